@@ -1,0 +1,46 @@
+import ./samples { honeycomb }
+import ./triangulation
+
+// Two triangles that share the side from the first point to the second. As the diamond gets flatter
+// it becomes a square, and then the other diagonal takes over.
+fn diamond(height: Int) -> List<Point> {
+  [
+    Point { x: -100, y: 0 },
+    Point { x: 100, y: 0 },
+    Point { x: 0, y: height },
+    Point { x: 0, y: -height },
+  ]
+}
+
+// Tries every way of moving the four points diagonally by `step`.
+fn can_flip(points: [Point], step: Int) -> Bool {
+  for choice in 0..256 {
+    moved = List.filled_by(4, i => Point {
+      x: points[i].x + if ((choice >> (2 * i)) & 1) == 0 { step } else { -step },
+      y: points[i].y + if ((choice >> (2 * i)) & 2) == 0 { step } else { -step },
+    })
+
+    if clearance(moved[0], moved[1], moved[2], moved[3]) <= 0 { return true }
+  }
+
+  false
+}
+
+test "a honeycomb's triangle is steady, but only in the order that turns left" {
+  points = honeycomb(900)
+  ring = triangulation.ring_around(points, 36)
+  expect is_steady_triangle(points, 36, ring[0], ring[1])
+  expect not is_steady_triangle(points, 36, ring[1], ring[0])
+  expect not is_steady_triangle(points, 36, ring[0], ring[2])
+  expect not is_steady_triangle(points, 36, ring[0], ring[3])
+  expect not is_steady_triangle(points, 36, ring[0], ring[0])
+}
+
+test "a near square is refused, and a diamond that would survive two nudges isn't" {
+  points = diamond(each(90..=173))
+  if can_flip(points, nudge) { expect not is_steady_triangle(points, 0, 1, 2) }
+  if not can_flip(points, 2 * nudge) { expect is_steady_triangle(points, 0, 1, 2) }
+}
+
+expect can_flip(diamond(110), nudge) and not can_flip(diamond(110), 0)
+expect not can_flip(diamond(140), 2 * nudge)
