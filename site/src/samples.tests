@@ -46,3 +46,13 @@ fn shares_wall(points: [Point], spike: Int, other: Int) -> Bool {
 
   true
 }
+
+// The smallest flaw. Spike 0 has five neighbors, spike 1 has seven, and the rest surround them.
+pub fn lone_flaw() -> List<Point> {
+  var points: List<Point> = [Point { x: -90, y: 0 }, Point { x: 90, y: 0 }]
+  for (x, y) in [(-236, 106), (-34, 171), (140, 215), (290, 96)] {
+    points.extend([Point { x, y }, Point { x, y: -y }])
+  }
+
+  points
+}
