@@ -1,0 +1,45 @@
+// Helpers for the page tests, which play fields that they've also grown for themselves.
+import test_tabs { BrowserTab, TestColor, css, open_blank_tab, wait }
+import ./dish { Dish }
+import ./field { Field }
+import ./growth { grow }
+import ./stage
+import ./vector { Vector }
+
+pub data Table { tab: BrowserTab, dish: Dish, field: Field }
+
+// Opens a field, and waits for its spikes to rise.
+pub fn sit_down(dish: Dish, seed: Int) -> Table {
+  tab = open_blank_tab()
+  tab.set_frame_rate(4)
+  tab.visit("/?dish={dish.number()}&seed={seed}")
+  wait(2500ms)
+  Table { tab, dish, field: grow(dish, seed) }
+}
+
+pub fn canvas() -> Text { css("canvas") }
+
+pub fn Table.tip(self, spike: Int) -> Vector {
+  point = @field.mesh.points[spike]
+  Vector { x: F64(point.x) / 200.0, y: F64(point.y) / 200.0 }
+}
+
+pub fn Table.pixel(self, place: Vector) -> Vector {
+  width = @tab.bounding_box(canvas()).width
+  (place - stage.bowl_center) * (width / stage.span(@dish)) + width / 2.0
+}
+
+pub fn Table.point_at(self, place: Vector) {
+  pixel = @pixel(place)
+  @tab.point_at(canvas(), pixel.x, pixel.y)
+}
+
+pub fn Table.color_at(self, place: Vector) -> TestColor {
+  pixel = @pixel(place)
+  @tab.color_at(canvas(), pixel.x, pixel.y)
+}
+
+pub fn Table.brightness_at(self, place: Vector) -> Int {
+  color = @color_at(place)
+  color.r + color.g + color.b
+}

@@ -1,0 +1,22 @@
+// Where things are on the canvas. Places are in spacings from the middle of the field.
+import ./dish { Dish }
+import ./mesh { Mesh }
+import ./vector { Vector }
+
+// The bowl is centered on the spikes' feet, which are below their tips.
+pub const bowl_center = Vector { y: 0.32 }
+
+pub fn pool_radius(dish: Dish) -> F64 { dish.radius + 0.42 }
+
+pub fn bowl_radius(dish: Dish) -> F64 { pool_radius(dish) * 1.045 }
+
+// How many spacings the canvas is across.
+pub fn span(dish: Dish) -> F64 { bowl_radius(dish) * 2.02 }
+
+// The place at a pixel of a canvas that's `width` across.
+pub fn place_at(dish: Dish, pixel: Vector, width: F64) -> Vector {
+  (pixel / width - 0.5) * span(dish) + bowl_center
+}
+
+// A spike's tip is drawn exactly at the point that was triangulated.
+pub fn tip_of(mesh: Mesh, spike: Int) -> Vector { Vector.of(mesh.points[spike]) }
