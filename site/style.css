@@ -24,6 +24,30 @@ main {
 h1 { font-size: 1.3rem; font-weight: 500; line-height: 1.1 }
 h1 em { color: var(--five) }
 
+h2 { margin-top: 0.3rem; color: var(--gold); font-size: 1.05rem; font-weight: 500 }
+
+h2 small, .tally dt {
+  color: var(--muted-foreground);
+  font: 600 0.72rem var(--font-sans);
+  letter-spacing: 0.1em;
+  text-transform: uppercase;
+}
+
+h2 small { margin-right: 0.3rem }
+
+.panel { display: grid; gap: 0.9rem; align-content: start }
+.panel > [role=status] { min-height: 4.5em; line-height: 1.5 }
+
+.tally {
+  display: grid;
+  grid-template-columns: repeat(3, 1fr);
+  padding-block: 0.6rem;
+  border-block: 1px solid var(--border);
+}
+
+.tally dd { margin: 0; font: 1.7rem/1.2 var(--font-heading); font-variant-numeric: lining-nums }
+.tally small { color: var(--muted-foreground); font-size: 1rem }
+
 /* A finger that drags moves the light, and two fingers can still zoom in. */
 canvas {
   width: calc(100% + 1.5rem);
@@ -54,6 +78,8 @@ canvas {
 
   main > header { padding-top: clamp(0rem, 12dvh - 4.5rem, 8rem) }
   h1 { font-size: 2.1rem }
+  h2 { margin-top: 1.4rem; font-size: 1.5rem }
+  h2 small { display: block }
 
   canvas {
     position: sticky;

@@ -1,8 +1,15 @@
 import ./board { Board }
+import ./dish { Dish }
+import ./game
+import ./panel { Panel }
 
 view Page() {
   <main class="dark">
-    <header><h1>"The Spike With " <em>"Five"</em> " Neighbors"</h1></header>
+    <header>
+      <h1>"The Spike With " <em>"Five"</em> " Neighbors"</h1>
+      <h2><small>"Dish {game.dish.number()} of {Dish.all.size} "</small>{game.dish.title}</h2>
+    </header>
     <Board/>
+    <Panel/>
   </main>
 }

@@ -4,6 +4,9 @@ import ./easing { progress }
 import ./game
 import ./lamp { Lamp }
 import ./paint_liquid
+import ./paint_marks
+import ./pen { Pen }
+import ./press { Press }
 import ./stage
 import ./vector { Vector }
 
@@ -11,6 +14,10 @@ import ./vector { Vector }
 const most_pixels = 1600
 
 var lamp = Lamp {}
+var press: Press? = none
+
+// The spike that a tap would choose.
+var aimed: Int? = none
 
 pub view Board() {
   <canvas
@@ -18,9 +25,41 @@ pub view Board() {
     role="img"
     aria-label="The dish"
     on.mount={await animate(element)}
-    on.pointermove={@lamp.goal = place_of(event)}
-    on.pointerleave={@lamp.goal = none}
+    on.pointerdown={start_press(event)}
+    on.pointermove={follow(event)}
+    on.pointerup={end_press(event)}
+    on.pointercancel={@press = none}
+    on.pointerleave={leave(event)}
   ></canvas>
+}
+
+fn start_press(event: PointerEvent) {
+  follow(event)
+
+  // A second finger makes it a pinch.
+  is_only_finger = browser.event_of(event.handle)?.as<browser.PointerEvent>()?.is_primary else true
+  @press = if event.button == 0 and is_only_finger { Press(event) } else { none }
+}
+
+fn follow(event: PointerEvent) {
+  @lamp.goal = place_of(event)
+  @aimed = if event.touch { none } else { spike_under(event) }
+  if @press is some(press) and press.is_dragged_to(event) { @press = none }
+}
+
+fn end_press(event: PointerEvent) {
+  started = @press.take() else return
+  if started.is_tap(event) and spike_under(event) is some(spike) { game.tap(spike) }
+}
+
+// The light stays where a finger left it, so that what was under the finger can be seen.
+fn leave(event: PointerEvent) {
+  @aimed = none
+  if not event.touch { @lamp.goal = none }
+}
+
+fn spike_under(event: PointerEvent) -> Int? {
+  stage.spike_at(game.round.field.mesh, place_of(event))
 }
 
 fn place_of(event: PointerEvent) -> Vector {
@@ -45,7 +84,7 @@ fn animate(canvas: HTMLCanvasElement) {
 }
 
 // Gives the canvas a pixel for each of the screen's, wipes it, and has the pen draw in spacings.
-fn prepare(canvas: HTMLCanvasElement, pen: CanvasRenderingContext2D) {
+fn prepare(canvas: HTMLCanvasElement, pen: Pen) {
   pixels =
     (F64(canvas.client_width) * window.device_pixel_ratio).round().to_int_clamped(1, most_pixels)
   if canvas.width != pixels or canvas.height != pixels {
@@ -60,8 +99,12 @@ fn prepare(canvas: HTMLCanvasElement, pen: CanvasRenderingContext2D) {
   pen.set_transform(scale, 0, 0, scale, origin.x, origin.y)
 }
 
-fn paint(pen: CanvasRenderingContext2D, sprites: OffscreenCanvas) {
+fn paint(pen: Pen, sprites: OffscreenCanvas) {
   rise = progress(0.0, game.rise_time, game.age)
   paint_liquid.paint_bowl(pen, game.dish, @lamp.place)
   paint_liquid.paint_spikes(pen, sprites, game.dish, game.round.field.mesh, @lamp.place, rise)
+  paint_marks.paint_marks(pen, game.round, game.last_tap, game.age)
+  if @aimed is some(spike) and rise == 1.0 {
+    paint_marks.paint_aim(pen, game.round.field.mesh, spike)
+  }
 }

@@ -76,6 +76,8 @@ fn is_steady_ring(points: [Point], spike: Int, ring: [Int]) -> Bool {
   true
 }
 
+pub fn Mesh.spikes(self) -> List<Int> { List.filled_by(@points.size, spike => spike) }
+
 pub fn Mesh.is_rim(self, spike: Int) -> Bool { is_beyond(@points[spike], @inner_radius) }
 
 pub fn Mesh.neighbor_count(self, spike: Int) -> Size { @rings[spike].size }

@@ -5,10 +5,9 @@ import ./dish { Dish }
 import ./easing { progress, smoothstep }
 import ./gloss { bearings, distances, pixels_per_spacing, sprite_height, sprite_width }
 import ./mesh { Mesh }
+import ./pen { Pen, fill_disc }
 import ./stage { bowl_center, bowl_radius, pool_radius, tip_of }
 import ./vector { Vector }
-
-type Pen = CanvasRenderingContext2D
 
 pub fn make_sprites() -> OffscreenCanvas {
   sheet = OffscreenCanvas(gloss.sheet_width, gloss.sheet_height)
@@ -49,12 +48,6 @@ pub fn paint_bowl(pen: Pen, dish: Dish, lamp: Vector) {
   fill_disc(pen, bowl_center, pool_radius(dish))
 }
 
-pub fn fill_disc(pen: Pen, center: Vector, radius: F64) {
-  pen.begin_path()
-  pen.arc(center.x, center.y, radius, 0, tau)
-  pen.fill()
-}
-
 // `rise` goes from 0 to 1 as the spikes come up, starting from the middle.
 pub fn paint_spikes(
   pen: Pen,
@@ -64,8 +57,7 @@ pub fn paint_spikes(
   lamp: Vector,
   rise: F64,
 ) {
-  far_to_near =
-    List.filled_by(mesh.points.size, spike => spike).sorted_by(spike => mesh.points[spike].y)
+  far_to_near = mesh.spikes().sorted_by(spike => mesh.points[spike].y)
   for spike in far_to_near {
     tip = tip_of(mesh, spike)
     delay = 0.55 * tip.length() / dish.radius

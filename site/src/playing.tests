@@ -43,3 +43,29 @@ pub fn Table.brightness_at(self, place: Vector) -> Int {
   color = @color_at(place)
   color.r + color.g + color.b
 }
+
+pub fn Table.tap(self, spike: Int) {
+  @point_at(@tip(spike))
+  @tab.pointer_down()
+  @tab.pointer_up()
+}
+
+// The inner spikes that have six neighbors, starting from the middle.
+pub fn Table.sixes(self) -> List<Int> {
+  mesh = @field.mesh
+  mesh.spikes()
+    .filter(spike => mesh.rings[spike].size == 6)
+    .sorted_by(spike => @tip(spike).length())
+}
+
+// The flaws, the misses and the score.
+pub fn Table.tally(self) -> Text { @tab.texts(css(".tally dd")).join(", ") }
+
+pub fn Table.status(self) -> Text { @tab.texts(css(".panel [role=status]")).join(" ") }
+
+pub const pink = TestColor { r: 255, g: 125, b: 156, a: 255 }
+pub const cyan = TestColor { r: 95, g: 224, b: 230, a: 255 }
+pub const gray = TestColor { r: 170, g: 178, b: 197, a: 255 }
+
+// The color of the disc that a spike's number is written on.
+pub fn Table.badge(self, spike: Int) -> TestColor { @color_at(@tip(spike) + Vector { x: 0.2 }) }

@@ -10,7 +10,7 @@ pub type Verdict = found(Int) | found_before(Int) | miss | missed_before | rim |
 
 pub data Progress { is_found: Bool = false, is_hinted: Bool = false }
 
-fn Progress.points(self) -> Int {
+pub fn Progress.points(self) -> Int {
   if not @is_found { 0 } else if @is_hinted { hinted_flaw_points } else { flaw_points }
 }
 

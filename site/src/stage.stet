@@ -20,3 +20,11 @@ pub fn place_at(dish: Dish, pixel: Vector, width: F64) -> Vector {
 
 // A spike's tip is drawn exactly at the point that was triangulated.
 pub fn tip_of(mesh: Mesh, spike: Int) -> Vector { Vector.of(mesh.points[spike]) }
+
+// The spike that someone means by pointing at a place. People aim at the body as often as at the
+// tip, so this measures from between the two.
+pub fn spike_at(mesh: Mesh, place: Vector) -> Int? {
+  aim = place - Vector { y: 0.24 }
+  nearest = try mesh.spikes().min_by(spike => tip_of(mesh, spike).distance(aim))
+  if tip_of(mesh, nearest).distance(aim) < 0.75 { nearest } else { none }
+}

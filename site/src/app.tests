@@ -1,0 +1,85 @@
+import test_tabs { css, open_tab, wait }
+import ./playing { canvas, cyan, gray, pink, sit_down }
+
+with test_tabs
+
+test "a flaw scores once, whichever of its spikes is tapped first" {
+  table = sit_down(:wide, 1)
+  (one, other) = (table.field.flaws[0], table.field.flaws[1])
+  expect table.tally() == "0 of 4, 0 of 3, 0"
+  table.tap(one.five)
+  expect table.status() == "Five neighbors, and there's its seven! That's 100 points."
+  table.tap(one.seven)
+  table.tap(one.five)
+  expect table.status().starts_with("You've found that flaw already.")
+  expect table.tally() == "1 of 4, 0 of 3, 100"
+  table.tap(other.seven)
+  expect table.status() == "Seven neighbors, and there's its five! That's 100 points."
+  expect table.tally() == "2 of 4, 0 of 3, 200"
+}
+
+test "a flaw is marked once it's found, with a line to each neighbor, and the others stay hidden" {
+  table = sit_down(:pair, 1)
+  (found, hidden) = (table.field.flaws[1], table.field.flaws[0])
+  expect table.badge(found.five) != pink
+  table.tap(found.seven)
+  wait(1s)
+  expect table.badge(found.five) == pink and table.badge(found.seven) == cyan
+  expect table.badge(hidden.five) != pink and table.badge(hidden.seven) != cyan
+  for (spike, color) in [(found.five, pink), (found.seven, cyan)] {
+    for neighbor in table.field.mesh.rings[spike] {
+      if found.has(neighbor) { continue }
+      expect table.color_at(table.tip(spike) * 0.3 + table.tip(neighbor) * 0.7) == color
+    }
+  }
+}
+
+test "a six costs one miss however often it's tapped, and the rim costs none" {
+  table = sit_down(:first, 1)
+  six = table.sixes()[0]
+  table.tap(six)
+  expect table.status() == "That one has six neighbors. 2 more misses end the search."
+  table.tap(six)
+  table.tap(0)
+  expect table.status().starts_with("The small spikes at the rim are never flaws")
+  expect table.tally() == "0 of 1, 1 of 3, 0"
+  expect table.badge(six) == gray
+}
+
+test "a finger's tap counts, but not its drag, rest or pinch, or a touch that's interrupted" {
+  table = sit_down(:first, 1)
+  tab = table.tab
+  at = table.pixel(table.tip(table.sixes()[0]))
+  tab.finger_down(canvas(), at.x, at.y)
+  tab.finger_move(canvas(), at.x + 80.0, at.y)
+  tab.finger_move(canvas(), at.x, at.y)
+  tab.finger_up()
+
+  tab.finger_down(canvas(), at.x, at.y)
+  wait(1s)
+  tab.finger_up()
+
+  tab.finger_down(canvas(), at.x, at.y)
+  tab.finger_down(canvas(), at.x + 80.0, at.y, finger: 2)
+  tab.finger_up(finger: 2)
+  tab.finger_up()
+
+  tab.finger_down(canvas(), at.x, at.y)
+  tab.cancel_touch()
+  expect table.tally() == "0 of 1, 0 of 3, 0"
+
+  tab.finger_down(canvas(), at.x, at.y)
+  tab.finger_up()
+  expect table.tally() == "0 of 1, 1 of 3, 0"
+}
+
+test "a right click isn't a tap, and nor is a click while the spikes are still rising" {
+  tab = open_tab("/?dish=1&seed=1")
+  tab.set_frame_rate(4)
+  tab.click(canvas())
+  wait(2s)
+  tab.right_click(canvas())
+  expect tab.has_text(css("[role=status]"), "Nearly every spike has six neighbors.")
+  tab.click(canvas())
+  expect not tab.has_text(css("[role=status]"), "Nearly every spike has six neighbors.")
+}

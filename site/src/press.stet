@@ -1,0 +1,21 @@
+// Tells a tap from a drag, which only moves the light and mustn't cost a miss.
+
+const most_pixels = 12.0
+
+// A finger that rests for longer than this is holding the light still.
+const most_milliseconds = 600.0
+
+pub type Press { pointer: Int, x: F64, y: F64, time: F64 }
+
+pub fn Press.new(down: PointerEvent) -> Press {
+  Press { pointer: down.id, x: down.client_x, y: down.client_y, time: down.time_stamp }
+}
+
+pub fn Press.is_dragged_to(self, event: PointerEvent) -> Bool {
+  (event.client_x - @x).hypot(event.client_y - @y) > most_pixels
+}
+
+pub fn Press.is_tap(self, up: PointerEvent) -> Bool {
+  is_resting = up.touch and up.time_stamp - @time > most_milliseconds
+  up.id == @pointer and not @is_dragged_to(up) and not is_resting
+}

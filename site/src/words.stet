@@ -1,0 +1,33 @@
+// What the page says.
+import ./dish { Dish }
+import ./round { Round, Verdict, most_misses }
+
+pub table introduction(dish: Dish) -> Str {
+  :first  => "Nearly every spike has six neighbors. Move the light, and tap one that has five or seven."
+  :pair   => "Look along the rows. Where two of them close in on each other, a third has just ended."
+  :wide   => "A wider dish, where the rows have room to bend gently. A five always stands beside a seven."
+  :shiver => "The spikes have jitter now. A crooked six is still a six, so count before you tap."
+  :seam   => "Two patches grew with different alignments. A line of flaws stitches them together."
+  :island => "The patch in the middle is turned against the rest. Search all along its shore."
+  :tremor => "Heavy jitter, and the lamp is burning low. Trust the long rows over the small gaps."
+  :night  => "Three patches, two seams and one stray flaw, by the last of the light."
+}
+
+pub fn after_tap(round: Round, spike: Int, verdict: Verdict) -> Text {
+  match verdict {
+    :found(flaw) => "{pair_at(round, spike)} That's {round.progress[flaw].points()} points."
+    :found_before(_) => "You've found that flaw already. Its five and its seven score only once."
+    :miss => "That one has six neighbors. {(most_misses - round.misses.size).with_noun("more miss ends", "more misses end")} the search."
+    :missed_before => "It still has six neighbors, but a spike only costs one miss."
+    :rim => "The small spikes at the rim are never flaws, and tapping them is free."
+    :too_late => "This search is over."
+  }
+}
+
+fn pair_at(round: Round, spike: Int) -> Str {
+  if round.field.mesh.neighbor_count(spike) == 5 {
+    "Five neighbors, and there's its seven!"
+  } else {
+    "Seven neighbors, and there's its five!"
+  }
+}
