@@ -1,0 +1,70 @@
+// Traces the rows of spikes that explain a flaw, and measures which way each patch is turned.
+import ./field { Field, Flaw }
+import ./mesh { Mesh }
+import ./vector { Vector }
+
+// How many spikes of each flank are shown on either side of the flaw.
+const flank_length = 5
+
+// `spikes` runs from the rim, or from another flaw, to the five where the row ends. The flanks are
+// the rows on either side of it, which carry on past the flaw and close the gap.
+pub data ExtraRow { spikes: List<Int>, flanks: List<List<Int>> }
+
+// Two rows end at every five, 60° apart, and either can be called the extra one. This picks the one
+// that's easier to follow.
+pub fn extra_row(field: Field, flaw: Flaw) -> ExtraRow {
+  (one, other) = (row_toward(field.mesh, flaw, 1), row_toward(field.mesh, flaw, -1))
+  if merit(field.mesh, other) > merit(field.mesh, one) { other } else { one }
+}
+
+fn merit(mesh: Mesh, row: ExtraRow) -> (Bool, Int) { (mesh.is_rim(row.spikes[0]), row.spikes.size) }
+
+// `way` is 1 or -1, for the two ways round the five from its seven.
+fn row_toward(mesh: Mesh, flaw: Flaw, way: Int) -> ExtraRow {
+  around = List.filled_by(5, steps => step_around(mesh, flaw.five, flaw.seven, way * steps))
+  past_seven = step_around(mesh, flaw.seven, flaw.five, way * 3)
+  near_flank =
+    flank(mesh, flaw.seven, around[1]).reversed() + flank(mesh, flaw.seven, past_seven)[1..]
+  far_flank = flank(mesh, around[4], around[3]).reversed() + flank(mesh, around[3], around[4])[2..]
+  ExtraRow {
+    spikes: follow(mesh, flaw.five, around[2]).reversed(),
+    flanks: [near_flank, far_flank],
+  }
+}
+
+fn flank(mesh: Mesh, first: Int, second: Int) -> List<Int> {
+  var row = follow(mesh, first, second)
+  row.truncate(flank_length)
+  row
+}
+
+// A row goes straight through a six, and stops at any other spike.
+fn follow(mesh: Mesh, first: Int, second: Int) -> List<Int> {
+  var row: List<Int> = [first, second]
+  loop {
+    (previous, last) = (row[row.size - 2], row[row.size - 1])
+    if mesh.neighbor_count(last) != 6 { return row }
+    next = step_around(mesh, last, previous, 3)
+    if row.has(next) { return row }
+    row.push(next)
+  }
+}
+
+// The neighbor of `spike` that's so many steps round from the neighbor `from`.
+fn step_around(mesh: Mesh, spike: Int, from: Int, steps: Int) -> Int {
+  ring = mesh.rings[spike]
+  start = ring.find(from) else panic("a spike isn't its neighbor's neighbor")
+  ring[(start + steps).floor_mod(ring.size)]
+}
+
+// The direction of a spike's rows. Its angle is multiplied by six, since a honeycomb looks the same
+// after a sixth of a turn. It's zero at the rim.
+pub fn alignment(mesh: Mesh, spike: Int) -> Vector {
+  var sum = Vector {}
+  for neighbor in mesh.rings[spike] {
+    toward = Vector.of(mesh.points[neighbor]) - Vector.of(mesh.points[spike])
+    sum += Vector.at_angle(6.0 * toward.angle()) / 6.0
+  }
+
+  sum
+}
