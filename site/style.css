@@ -4,13 +4,14 @@
 
 :root {
   --font-heading: "Iowan Old Style", "Palatino Linotype", Palatino, Georgia, serif;
+  --font-size: 1rem;
   --night: #07080f;
   --gold: #ffd98a;
   --five: #ff7d9c;
   --seven: #5fe0e6;
 }
 
-html, body { background: var(--night) }
+html, body, main { background: var(--night) }
 
 /* On a phone, everything is in one column, with the dish near the top. */
 main {
@@ -21,10 +22,11 @@ main {
   padding: 0.9rem 1rem 2rem;
 }
 
-h1 { font-size: 1.3rem; font-weight: 500; line-height: 1.1 }
+h1, h2, h3 { font-family: var(--font-heading); font-weight: 500 }
+h1 { font-size: 1.3rem; line-height: 1.1 }
 h1 em { color: var(--five) }
 
-h2 { margin-top: 0.3rem; color: var(--gold); font-size: 1.05rem; font-weight: 500 }
+h2 { margin-top: 0.3rem; color: var(--gold); font-size: 1.05rem }
 
 h2 small, .tally dt {
   color: var(--muted-foreground);
@@ -47,6 +49,22 @@ h2 small { margin-right: 0.3rem }
 
 .tally dd { margin: 0; font: 1.7rem/1.2 var(--font-heading); font-variant-numeric: lining-nums }
 .tally small { color: var(--muted-foreground); font-size: 1rem }
+
+.actions { display: flex; gap: 0.5rem }
+.actions button { flex: auto; min-height: 2.75rem }
+
+.aside { display: grid; gap: 0.5rem }
+.aside h3 { font-size: 1.15rem }
+.aside p { color: var(--muted-foreground); font-size: 0.88rem }
+
+.gold { color: var(--gold) }
+.five { color: var(--five) }
+.seven { color: var(--seven) }
+
+.flaws { display: flex; flex-wrap: wrap; gap: 0.35rem }
+.flaws button { border: 1px solid var(--border); background: none }
+.flaws .missed { border-style: dashed; color: var(--muted-foreground) }
+.flaws [aria-pressed=true] { border-color: var(--gold); color: var(--gold) }
 
 /* A finger that drags moves the light, and two fingers can still zoom in. */
 canvas {

@@ -83,3 +83,43 @@ test "a right click isn't a tap, and nor is a click while the spikes are still r
   tab.click(canvas())
   expect not tab.has_text(css("[role=status]"), "Nearly every spike has six neighbors.")
 }
+
+test "the third miss ends the search, and later taps change nothing" {
+  table = sit_down(:pair, 1)
+  table.tap(table.field.flaws[1].five)
+  for six in table.sixes()[..2] { table.tap(six) }
+  expect table.status() == "That one has six neighbors. 1 more miss ends the search."
+  table.tap(table.sixes()[2])
+  expect table.status() == "That was the last miss. The broken ring marks the flaw that got away."
+  expect table.tab.texts(css(".flaws button")) == ["1 · missed", "2 · found"]
+  table.tap(table.field.flaws[0].five)
+  table.tap(table.sixes()[3])
+  expect table.tally() == "1 of 2, 3 of 3, 100"
+  expect not table.tab.is_visible("Next dish")
+}
+
+test "clearing a dish leads to the next, which starts afresh" {
+  table = sit_down(:pair, 1)
+  table.tap(table.sixes()[0])
+  for flaw in table.field.flaws { table.tap(flaw.seven) }
+  expect table.status().starts_with("You found all 2 flaws!")
+  table.tab.double_click("Next dish")
+  expect table.tab.texts(css("h2")) == ["Dish 3 of 8 Deep Field"]
+  expect table.tally() == "0 of 4, 0 of 3, 0"
+  expect table.status().starts_with("A wider dish")
+}
+
+test "the last dish has no next one, but can be poured again" {
+  table = sit_down(:night, 1)
+  for flaw in table.field.flaws { table.tap(flaw.five) }
+  expect table.tally() == "7 of 7, 0 of 3, 700" and not table.tab.is_visible("Next dish")
+  table.tab.click("Pour this dish again")
+  expect table.tally() == "0 of 7, 0 of 3, 0"
+}
+
+test "a double click on giving up doesn't skip the reveal" {
+  table = sit_down(:wide, 1)
+  table.tab.double_click("Give up and reveal")
+  expect table.status()
+    == "Here's what was hiding. The broken rings mark the 4 flaws that got away."
+}

@@ -1,12 +1,13 @@
 // The canvas, with its frame loop and its pointer.
 import browser
-import ./easing { progress }
 import ./game
 import ./lamp { Lamp }
+import ./paint_ending
 import ./paint_liquid
 import ./paint_marks
 import ./pen { Pen }
 import ./press { Press }
+import ./scene
 import ./stage
 import ./vector { Vector }
 
@@ -18,6 +19,14 @@ var press: Press? = none
 
 // The spike that a tap would choose.
 var aimed: Int? = none
+
+// A spike's number means nothing in another field.
+task forget_spikes {
+  restart on game.dish, game.seed
+
+  @aimed = none
+  @press = none
+}
 
 pub view Board() {
   <canvas
@@ -79,7 +88,7 @@ fn animate(canvas: HTMLCanvasElement) {
     game.tick(seconds)
     @lamp.advance(seconds, game.dish.inner_radius())
     prepare(canvas, pen)
-    paint(pen, sprites)
+    scene.paint(pen, sprites, @lamp.place, @aimed)
   }
 }
 
@@ -97,14 +106,6 @@ fn prepare(canvas: HTMLCanvasElement, pen: Pen) {
   scale = F64(pixels) / stage.span(game.dish)
   origin = stage.bowl_center * -scale + F64(pixels) / 2.0
   pen.set_transform(scale, 0, 0, scale, origin.x, origin.y)
-}
-
-fn paint(pen: Pen, sprites: OffscreenCanvas) {
-  rise = progress(0.0, game.rise_time, game.age)
-  paint_liquid.paint_bowl(pen, game.dish, @lamp.place)
-  paint_liquid.paint_spikes(pen, sprites, game.dish, game.round.field.mesh, @lamp.place, rise)
-  paint_marks.paint_marks(pen, game.round, game.last_tap, game.age)
-  if @aimed is some(spike) and rise == 1.0 {
-    paint_marks.paint_aim(pen, game.round.field.mesh, spike)
-  }
+  pen.line_cap = :round
+  pen.line_join = :round
 }

@@ -2,6 +2,7 @@
 import router
 import ./dish { Dish }
 import ./growth { grow }
+import ./ending { Ending }
 import ./round { Round, Verdict }
 
 const seed_count = 1_000_000
@@ -20,14 +21,46 @@ pub var age = 0.0
 pub data Tap { spike: Int, verdict: Verdict, age: F64 }
 
 pub var last_tap: Tap? = none
+pub var ending: Ending? = none
 
 fn linked_dish() -> Dish? { Dish.numbered(try (try router.query("dish")).to_int()) }
 
-pub fn tick(seconds: F64) { @age += seconds }
+pub fn tick(seconds: F64) {
+  @age += seconds
+  if edit @ending is some(ending) { ending.advance(@age, @round.field.flaws.size) }
+}
 
-// A spike can't be tapped until it has reached the place where it's counted.
+// Starts over, with a new field of the given dish.
+pub fn pour(next: Dish) {
+  @dish = next
+  @seed = Random.below(seed_count)
+  @round = Round(grow(next, @seed))
+  @age = 0.0
+  @last_tap = none
+  @ending = none
+}
+
 pub fn tap(spike: Int) {
-  if @age < rise_time or @round.is_over() { return }
+  // A spike can't be tapped until it has reached the place where it's counted.
+  if @age < rise_time { return }
+  if @round.is_over() {
+    if @round.field.flaw_at(spike) is some(flaw) { follow_row(flaw) }
+    return
+  }
+
   verdict = @round.tap(spike)
   @last_tap = Tap { spike, verdict, age: @age }
+  if @round.is_over() { finish() }
+}
+
+pub fn give_up() {
+  if @round.is_over() { return }
+  @round.give_up()
+  finish()
+}
+
+fn finish() { @ending = Ending(max(@age, rise_time)) }
+
+pub fn follow_row(flaw: Int) {
+  if edit @ending is some(ending) { ending.pick(flaw, @age) }
 }

@@ -6,47 +6,50 @@ import ./game { Tap }
 import ./mesh { Mesh }
 import ./pen { Pen, color_of, fill_disc, night, stroke_circle, stroke_path, trace_path, write }
 import ./round { Round }
-import ./stage { tip_of }
+import ./stage { cell_of, tip_of }
 
 // A new mark takes this many seconds to count its way round the neighbors.
 const counting_time = 0.6
 
-pub fn paint_marks(pen: Pen, round: Round, last_tap: Tap?, age: F64) {
-  tap = last_tap else return
-  mesh = round.field.mesh
-  counted = progress(0.0, counting_time, age - tap.age)
-  for spike in round.misses {
-    paint_counts(pen, mesh, [spike], if spike == tap.spike { counted } else { 1.0 })
-  }
+// `counted` goes from 0 to 1 as the lines reach out to one neighbor after another.
+pub data Mark { spike: Int, counted: F64 }
 
+// The spikes that have been tapped, and their partners. The other flaws appear as the reveal
+// spreads.
+pub fn marks_of(round: Round, last_tap: Tap?, age: F64, spread: F64) -> List<Mark> {
+  tapped = last_tap?.spike else -1
+  fresh = progress(0.0, counting_time, age - (last_tap?.age else 0.0))
+  var marks =
+    round.misses.map(spike => Mark { spike, counted: if spike == tapped { fresh } else { 1.0 } })
   for i, flaw in round.field.flaws {
-    if not round.progress[i].is_found { continue }
-    paint_flaw(pen, mesh, flaw, if flaw.has(tap.spike) { counted } else { 1.0 })
+    counted = if not round.progress[i].is_found {
+      progress(0.5, 1.0, spread)
+    } else if flaw.has(tapped) {
+      fresh
+    } else {
+      1.0
+    }
+
+    if counted == 0.0 { continue }
+    marks.extend([Mark { spike: flaw.five, counted }, Mark { spike: flaw.seven, counted }])
   }
 
-  paint_ripple(pen, mesh, tap.spike, progress(0.0, 0.9, age - tap.age))
+  marks
 }
 
-pub fn paint_flaw(pen: Pen, mesh: Mesh, flaw: Flaw, counted: F64) {
-  paint_counts(pen, mesh, [flaw.five, flaw.seven], counted)
+pub fn paint_neighbors(pen: Pen, mesh: Mesh, marks: [Mark]) {
+  for mark in marks { paint_cell(pen, mesh, mark.spike, mark.counted) }
+  for mark in marks { paint_spokes(pen, mesh, mark.spike, mark.counted) }
 }
 
-// The numbers go on last, so that one spike's lines don't cross another's number.
-fn paint_counts(pen: Pen, mesh: Mesh, spikes: [Int], counted: F64) {
-  for spike in spikes { paint_cell(pen, mesh, spike, counted) }
-  for spike in spikes { paint_spokes(pen, mesh, spike, counted) }
-  for spike in spikes { paint_number(pen, mesh, spike, counted) }
+pub fn paint_numbers(pen: Pen, mesh: Mesh, marks: [Mark]) {
+  for mark in marks { paint_number(pen, mesh, mark.spike, mark.counted) }
 }
 
-// A spike's cell has a side for each neighbor.
 fn paint_cell(pen: Pen, mesh: Mesh, spike: Int, counted: F64) {
-  (tip, ring) = (tip_of(mesh, spike), mesh.rings[spike])
-  trace_path(pen, List.filled_by(ring.size, i => {
-    (tip + tip_of(mesh, ring[i]) + tip_of(mesh, ring[(i + 1) % ring.size])) / 3.0
-  }))
-
-  pen.fill_style = color_of(ring.size)
-  pen.global_alpha = 0.3 * counted
+  trace_path(pen, cell_of(mesh, spike))
+  pen.fill_style = color_of(mesh.neighbor_count(spike))
+  pen.global_alpha = 0.38 * counted
   pen.fill()
   pen.global_alpha = 1
 }
@@ -73,7 +76,8 @@ fn paint_number(pen: Pen, mesh: Mesh, spike: Int, counted: F64) {
   write(pen, "{count}", tip, 0.4 * size)
 }
 
-fn paint_ripple(pen: Pen, mesh: Mesh, spike: Int, spread: F64) {
+pub fn paint_ripple(pen: Pen, mesh: Mesh, spike: Int, seconds: F64) {
+  spread = progress(0.0, 0.9, seconds)
   left = (1.0 - spread) * (1.0 - spread)
   pen.stroke_style = color_of(mesh.neighbor_count(spike))
   pen.line_width = 0.06

@@ -1,4 +1,5 @@
 // The words, figures and buttons beside the dish.
+import ./dish { Dish }
 import ./game
 import ./round { most_misses }
 import ./words
@@ -7,10 +8,16 @@ pub view Panel() {
   <section class="panel">
     <Tally/>
     <p role="status">{status()}</p>
+    if game.ending is some(ending) {
+      <Afterward followed={ending.flaw}/>
+    } else {
+      <Searching/>
+    }
   </section>
 }
 
 fn status() -> Text {
+  if game.round.is_over() { return words.outcome(game.round) }
   if game.last_tap is some(tap) { return words.after_tap(game.round, tap.spike, tap.verdict) }
   words.introduction(game.dish)
 }
@@ -26,4 +33,46 @@ view Tally() {
     </div>
     <div><dt>"Score"</dt><dd>"{game.round.score()}"</dd></div>
   </dl>
+}
+
+view Searching() {
+  <div class="actions">
+    <button on.click={game.give_up()}>"Give up and reveal"</button>
+  </div>
+}
+
+view Afterward(followed: Int) {
+  next = if game.round.is_cleared() { Dish.numbered(game.dish.number() + 1) } else { none }
+
+  <div class="actions">
+    if next is some(dish) {
+      <button class="primary" autofocus on.click={game.pour(dish)}>"Next dish"</button>
+    }
+    <button class.primary={next is none} autofocus={next is none} on.click={game.pour(game.dish)}>
+      "Pour this dish again"
+    </button>
+  </div>
+  <div class="aside">
+    <h3>"The extra row"</h3>
+    <p>
+      "The "
+      <b class="gold">"gold row"</b>
+      " stops at the "
+      <b class="five">"five"</b>
+      ". The white rows on either side bend in and close the gap at the "
+      <b class="seven">"seven"</b> "."
+    </p>
+    <div class="flaws" role="group" aria-label="Follow a flaw's row">
+      for i, flaw in game.round.progress key i {
+        <button
+          class="small"
+          class.missed={not flaw.is_found}
+          aria-pressed={i == followed}
+          on.click={game.follow_row(i)}
+        >
+          "{i + 1} · {if flaw.is_found { "found" } else { "missed" }}"
+        </button>
+      }
+    </div>
+  </div>
 }

@@ -28,3 +28,11 @@ pub fn spike_at(mesh: Mesh, place: Vector) -> Int? {
   nearest = try mesh.spikes().min_by(spike => tip_of(mesh, spike).distance(aim))
   if tip_of(mesh, nearest).distance(aim) < 0.75 { nearest } else { none }
 }
+
+// The corners of a spike's cell in the honeycomb, which has a side for each neighbor.
+pub fn cell_of(mesh: Mesh, spike: Int) -> List<Vector> {
+  ring = mesh.rings[spike]
+  List.filled_by(ring.size, i => {
+    (tip_of(mesh, spike) + tip_of(mesh, ring[i]) + tip_of(mesh, ring[(i + 1) % ring.size])) / 3.0
+  })
+}

@@ -31,3 +31,14 @@ fn pair_at(round: Round, spike: Int) -> Str {
     "Seven neighbors, and there's its five!"
   }
 }
+
+pub fn outcome(round: Round) -> Text {
+  total = round.field.flaws.size
+  if round.is_cleared() {
+    return if total == 1 { "You found the flaw!" } else { "You found all {total} flaws!" }
+  }
+
+  reason = if round.has_given_up { "Here's what was hiding." } else { "That was the last miss." }
+  left = total - round.found_count()
+  "{reason} The broken {if left == 1 { "ring marks the flaw" } else { "rings mark the {left} flaws" }} that got away."
+}

@@ -1,0 +1,54 @@
+import test_tabs { TestColor, css, wait }
+import ./playing { Table, cyan, pink, sit_down }
+import ./rows { extra_row }
+import ./samples { slow_neighbors }
+
+with test_tabs
+
+fn halfway(table: Table, a: Int, b: Int) -> Vector { (table.tip(a) + table.tip(b)) / 2.0 }
+
+fn is_gold_along(table: Table, flaw: Int) -> Bool {
+  row = extra_row(table.field, table.field.flaws[flaw]).spikes
+  List
+    .filled_by(row.size - 2, i => table.color_at(halfway(table, row[i], row[i + 1])))
+    .all(color => color == TestColor { r: 255, g: 217, b: 138, a: 255 })
+}
+
+test "the reveal marks every flaw, and joins each spike to its neighbors" {
+  table = sit_down(:first, 4)
+  table.tab.click("Give up and reveal")
+  table.point_at(Vector { x: 5.3 })
+  wait(2s)
+  flaw = table.field.flaws[0]
+  expect table.badge(flaw.five) == pink and table.badge(flaw.seven) == cyan
+
+  var lines = 0
+  for spike in table.sixes() {
+    if table.tip(spike).distance(table.tip(flaw.five)) < 3.0 { continue }
+    for neighbor in slow_neighbors(table.field.mesh.points, spike) {
+      on_line = table.tip(spike) * 0.7 + table.tip(neighbor) * 0.3
+      aside = (table.tip(neighbor) - table.tip(spike)) * Vector { y: 0.12 }
+      expect table.color_at(on_line).b > table.color_at(on_line + aside).b + 20
+      lines += 1
+    }
+  }
+
+  expect lines > 60
+}
+
+test "each flaw's row is followed in turn, until one is picked by its button or its spike" {
+  table = sit_down(:pair, 1)
+  followed = css(".flaws [aria-pressed=true]")
+  table.tab.click("Give up and reveal")
+  wait(5s)
+  expect is_gold_along(table, 0) and not is_gold_along(table, 1)
+  wait(4500ms)
+  expect is_gold_along(table, 1) and not is_gold_along(table, 0)
+  expect table.tab.texts(followed) == ["2 · missed"]
+
+  table.tab.click("1 · missed")
+  wait(7s)
+  expect is_gold_along(table, 0) and table.tab.texts(followed) == ["1 · missed"]
+  table.tap(table.field.flaws[1].seven)
+  expect table.tab.texts(followed) == ["2 · missed"]
+}

@@ -1,0 +1,38 @@
+// Paints one frame of the game, from the back to the front.
+import browser
+import ./easing { progress }
+import ./game
+import ./paint_ending
+import ./paint_liquid
+import ./paint_marks
+import ./pen { Pen }
+import ./rows { extra_row }
+import ./vector { Vector }
+
+pub fn paint(pen: Pen, sprites: OffscreenCanvas, lamp: Vector, aimed: Int?) {
+  (field, mesh) = (game.round.field, game.round.field.mesh)
+  rise = progress(0.0, game.rise_time, game.age)
+  paint_liquid.paint_bowl(pen, game.dish, lamp)
+  paint_liquid.paint_spikes(pen, sprites, game.dish, mesh, lamp, rise)
+
+  spread = game.ending?.spread(game.age) else 0.0
+  marks = paint_marks.marks_of(game.round, game.last_tap, game.age, spread)
+  if spread > 0.0 { paint_ending.paint_lines(pen, game.dish, mesh, spread) }
+  paint_marks.paint_neighbors(pen, mesh, marks)
+  if game.ending is some(ending) {
+    paint_ending.paint_unfound(pen, game.round, spread)
+    paint_ending.paint_row(
+      pen,
+      mesh,
+      extra_row(field, field.flaws[ending.flaw]),
+      ending.traced(game.age),
+    )
+  } else if aimed is some(spike) and rise == 1.0 {
+    paint_marks.paint_aim(pen, mesh, spike)
+  }
+
+  paint_marks.paint_numbers(pen, mesh, marks)
+  if game.last_tap is some(tap) {
+    paint_marks.paint_ripple(pen, mesh, tap.spike, game.age - tap.age)
+  }
+}
