@@ -57,6 +57,14 @@ h2 small { margin-right: 0.3rem }
 .aside h3 { font-size: 1.15rem }
 .aside p { color: var(--muted-foreground); font-size: 0.88rem }
 
+.legend { display: flex; justify-content: space-around; text-align: center }
+.legend figure { margin: 0; font-size: 0.8rem }
+.legend svg { display: block; width: 4.2rem; margin: 0 auto 0.2rem }
+.legend line { stroke: currentColor; stroke-width: 2 }
+.legend circle { fill: currentColor }
+.legend text { fill: var(--night); font-size: 15px; font-weight: 700; text-anchor: middle }
+
+.six { color: #aab2c5 }
 .gold { color: var(--gold) }
 .five { color: var(--five) }
 .seven { color: var(--seven) }

@@ -1,5 +1,6 @@
 import test_tabs { css, open_tab, wait }
-import ./playing { canvas, cyan, gray, pink, sit_down }
+import ./playing { canvas, cyan, gold, gray, pink, sit_down }
+import ./rows
 
 with test_tabs
 
@@ -122,4 +123,25 @@ test "a double click on giving up doesn't skip the reveal" {
   table.tab.double_click("Give up and reveal")
   expect table.status()
     == "Here's what was hiding. The broken rings mark the 4 flaws that got away."
+}
+
+test "a hint draws the start of a row that leads to a flaw, and halves only that flaw's points" {
+  table = sit_down(:wide, 1)
+  row = rows.extra_row(table.field, table.field.flaws[1]).spikes
+  table.tap(table.field.flaws[0].five)
+  expect table.color_at(table.tip(row[1])) != gold
+  table.tab.click("Hint")
+  wait(1s)
+  table.tab.click("Hint")
+  wait(2s)
+  expect table.status().ends_with("That flaw is now worth 50 points.")
+  expect table.color_at(table.tip(row[1])) == gold
+  expect table.color_at(table.tip(row[row.size - 2])) != gold
+
+  table.tap(row[row.size - 1])
+  expect table.status().ends_with("That's 50 points.")
+  table.tap(table.field.flaws[2].five)
+  wait(1s)
+  expect table.tally() == "3 of 4, 0 of 3, 250"
+  expect table.color_at(table.tip(row[1])) != gold
 }

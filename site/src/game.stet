@@ -3,7 +3,8 @@ import router
 import ./dish { Dish }
 import ./growth { grow }
 import ./ending { Ending }
-import ./round { Round, Verdict }
+import ./round { Round }
+import ./words
 
 const seed_count = 1_000_000
 
@@ -18,10 +19,12 @@ pub var round = Round(grow(@dish, @seed))
 // The seconds since this field was poured, by which everything is animated.
 pub var age = 0.0
 
-pub data Tap { spike: Int, verdict: Verdict, age: F64 }
+pub data Tap { spike: Int, age: F64 }
 
 pub var last_tap: Tap? = none
+pub var hinted_at = 0.0
 pub var ending: Ending? = none
+pub var message: Text = words.introduction(@dish)
 
 fn linked_dish() -> Dish? { Dish.numbered(try (try router.query("dish")).to_int()) }
 
@@ -38,6 +41,7 @@ pub fn pour(next: Dish) {
   @age = 0.0
   @last_tap = none
   @ending = none
+  @message = words.introduction(next)
 }
 
 pub fn tap(spike: Int) {
@@ -49,8 +53,17 @@ pub fn tap(spike: Int) {
   }
 
   verdict = @round.tap(spike)
-  @last_tap = Tap { spike, verdict, age: @age }
+  @last_tap = Tap { spike, age: @age }
+  @message = words.after_tap(@round, spike, verdict)
   if @round.is_over() { finish() }
+}
+
+// Asking again draws the same hint again, at no more cost.
+pub fn take_hint() {
+  if @round.is_over() { return }
+  @round.take_hint()
+  @hinted_at = max(@age, rise_time)
+  @message = words.hint
 }
 
 pub fn give_up() {
@@ -59,7 +72,10 @@ pub fn give_up() {
   finish()
 }
 
-fn finish() { @ending = Ending(max(@age, rise_time)) }
+fn finish() {
+  @ending = Ending(max(@age, rise_time))
+  @message = words.outcome(@round)
+}
 
 pub fn follow_row(flaw: Int) {
   if edit @ending is some(ending) { ending.pick(flaw, @age) }

@@ -1,11 +1,11 @@
-// Paints the ending: the lines between neighbors, every flaw, and the extra row.
+// Paints the ending: the lines between neighbors, the patches, and the flaws that got away.
 import browser
 import ./dish { Dish }
 import ./easing { progress }
 import ./mesh { Mesh }
-import ./pen { Pen, fill_disc, gold, stroke_circle, stroke_path, trace_path }
+import ./pen { Pen, fill_disc, stroke_circle, trace_path }
 import ./round { Round }
-import ./rows { ExtraRow, alignment }
+import ./rows { alignment }
 import ./stage { bowl_center, cell_of, pool_radius, tip_of }
 import ./vector { Vector }
 
@@ -63,31 +63,4 @@ fn paint_mesh(pen: Pen, mesh: Mesh, reach: F64) {
   pen.stroke_style = "rgb(170 195 240 / 0.5)"
   pen.line_width = 0.03
   pen.stroke()
-}
-
-// A bead of light runs down the row, and then the rows beside it light up.
-pub fn paint_row(pen: Pen, mesh: Mesh, row: ExtraRow, traced: F64) {
-  if traced == 0.0 { return }
-  pen.stroke_style = "rgb(240 244 255 / {0.9 * progress(0.7, 1.0, traced)})"
-  pen.line_width = 0.075
-  for flank in row.flanks { stroke_path(pen, flank.map(spike => tip_of(mesh, spike))) }
-  paint_thread(pen, first_part(row.spikes.map(spike => tip_of(mesh, spike)), traced))
-}
-
-fn paint_thread(pen: Pen, places: [Vector]) {
-  pen.stroke_style = "rgb(255 190 90 / 0.25)"
-  pen.line_width = 0.36
-  stroke_path(pen, places)
-  pen.stroke_style = gold
-  pen.line_width = 0.12
-  stroke_path(pen, places)
-  pen.fill_style = gold
-  for place in places { fill_disc(pen, place, 0.13) }
-}
-
-// The given share of a path, which may stop between two of its places.
-fn first_part(path: [Vector], share: F64) -> List<Vector> {
-  steps = share * F64(path.size - 1)
-  whole = steps.to_int_clamped(0, path.size - 2)
-  path[..whole + 1].list() + [path[whole] + (path[whole + 1] - path[whole]) * (steps - F64(whole))]
 }

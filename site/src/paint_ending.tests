@@ -1,5 +1,5 @@
-import test_tabs { TestColor, css, wait }
-import ./playing { Table, cyan, pink, sit_down }
+import test_tabs { css, wait }
+import ./playing { Table, cyan, gold, pink, sit_down }
 import ./rows { extra_row }
 import ./samples { slow_neighbors }
 
@@ -11,7 +11,7 @@ fn is_gold_along(table: Table, flaw: Int) -> Bool {
   row = extra_row(table.field, table.field.flaws[flaw]).spikes
   List
     .filled_by(row.size - 2, i => table.color_at(halfway(table, row[i], row[i + 1])))
-    .all(color => color == TestColor { r: 255, g: 217, b: 138, a: 255 })
+    .all(color => color == gold)
 }
 
 test "the reveal marks every flaw, and joins each spike to its neighbors" {

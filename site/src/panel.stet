@@ -1,25 +1,21 @@
 // The words, figures and buttons beside the dish.
+import icons { Icon }
 import ./dish { Dish }
 import ./game
+import ./legend { Legend }
 import ./round { most_misses }
 import ./words
 
 pub view Panel() {
   <section class="panel">
     <Tally/>
-    <p role="status">{status()}</p>
+    <p role="status">{game.message}</p>
     if game.ending is some(ending) {
       <Afterward followed={ending.flaw}/>
     } else {
       <Searching/>
     }
   </section>
-}
-
-fn status() -> Text {
-  if game.round.is_over() { return words.outcome(game.round) }
-  if game.last_tap is some(tap) { return words.after_tap(game.round, tap.spike, tap.verdict) }
-  words.introduction(game.dish)
 }
 
 view Tally() {
@@ -37,8 +33,10 @@ view Tally() {
 
 view Searching() {
   <div class="actions">
-    <button on.click={game.give_up()}>"Give up and reveal"</button>
+    <button on.click={game.take_hint()}><Icon name={icons.lightbulb}/>"Hint"</button>
+    <button on.click={game.give_up()}><Icon name={icons.eye}/>"Give up and reveal"</button>
   </div>
+  <Legend/>
 }
 
 view Afterward(followed: Int) {

@@ -65,6 +65,7 @@ pub fn Table.status(self) -> Text { @tab.texts(css(".panel [role=status]")).join
 
 pub const pink = TestColor { r: 255, g: 125, b: 156, a: 255 }
 pub const cyan = TestColor { r: 95, g: 224, b: 230, a: 255 }
+pub const gold = TestColor { r: 255, g: 217, b: 138, a: 255 }
 pub const gray = TestColor { r: 170, g: 178, b: 197, a: 255 }
 
 // The color of the disc that a spike's number is written on.

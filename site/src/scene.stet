@@ -5,6 +5,7 @@ import ./game
 import ./paint_ending
 import ./paint_liquid
 import ./paint_marks
+import ./paint_rows
 import ./pen { Pen }
 import ./rows { extra_row }
 import ./vector { Vector }
@@ -21,7 +22,7 @@ pub fn paint(pen: Pen, sprites: OffscreenCanvas, lamp: Vector, aimed: Int?) {
   paint_marks.paint_neighbors(pen, mesh, marks)
   if game.ending is some(ending) {
     paint_ending.paint_unfound(pen, game.round, spread)
-    paint_ending.paint_row(
+    paint_rows.paint_row(
       pen,
       mesh,
       extra_row(field, field.flaws[ending.flaw]),
@@ -29,6 +30,10 @@ pub fn paint(pen: Pen, sprites: OffscreenCanvas, lamp: Vector, aimed: Int?) {
     )
   } else if aimed is some(spike) and rise == 1.0 {
     paint_marks.paint_aim(pen, mesh, spike)
+  }
+
+  if game.ending is none and game.round.hinted_flaw() is some(flaw) {
+    paint_rows.paint_hint(pen, mesh, extra_row(field, field.flaws[flaw]), game.age - game.hinted_at)
   }
 
   paint_marks.paint_numbers(pen, mesh, marks)

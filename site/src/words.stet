@@ -1,6 +1,6 @@
 // What the page says.
 import ./dish { Dish }
-import ./round { Round, Verdict, most_misses }
+import ./round { Round, Verdict, hinted_flaw_points, most_misses }
 
 pub table introduction(dish: Dish) -> Str {
   :first  => "Nearly every spike has six neighbors. Move the light, and tap one that has five or seven."
@@ -12,6 +12,8 @@ pub table introduction(dish: Dish) -> Str {
   :tremor => "Heavy jitter, and the lamp is burning low. Trust the long rows over the small gaps."
   :night  => "Three patches, two seams and one stray flaw, by the last of the light."
 }
+
+pub const hint = "The gold row is one too many. Follow it on, and tap the spike where it ends. That flaw is now worth {hinted_flaw_points} points."
 
 pub fn after_tap(round: Round, spike: Int, verdict: Verdict) -> Text {
   match verdict {
