@@ -74,6 +74,28 @@ h2 small { margin-right: 0.3rem }
 .flaws .missed { border-style: dashed; color: var(--muted-foreground) }
 .flaws [aria-pressed=true] { border-color: var(--gold); color: var(--gold) }
 
+.shelf { display: grid; grid-template-columns: repeat(8, 1fr) }
+.shelf button { display: grid; gap: 0.15rem; justify-items: center; padding: 0.2rem 0 }
+.shelf .gold { font-size: 0.62rem; line-height: 1 }
+.shelf .unearned { color: #2d3142 }
+
+.shelf b {
+  display: grid;
+  place-items: center;
+  width: 2rem;
+  height: 2rem;
+  border: 1px solid #3b3f52;
+  border-radius: 50%;
+  font: 1rem var(--font-heading);
+}
+
+.shelf button:hover b { border-color: var(--gold) }
+.shelf [aria-current=true] b { border-color: var(--gold); background: var(--gold); color: var(--night) }
+
+nav footer { display: flex; align-items: center; margin-top: 0.4rem }
+nav footer p { flex: auto; color: var(--muted-foreground); font-size: 0.85rem }
+nav footer b { color: var(--foreground) }
+
 /* A finger that drags moves the light, and two fingers can still zoom in. */
 canvas {
   width: calc(100% + 1.5rem);
@@ -94,7 +116,7 @@ canvas {
     --gutter: clamp(1.25rem, 4vw, 4rem);
     --dish: min(100dvh - 2rem, 100vw - var(--panel) - var(--gutter) - 4rem);
 
-    grid-template: auto 1fr / var(--dish) var(--panel);
+    grid-template: auto 1fr auto / var(--dish) var(--panel);
     gap: 1.1rem var(--gutter);
     justify-content: center;
     max-width: none;
@@ -102,7 +124,8 @@ canvas {
     padding: 1rem;
   }
 
-  main > header { padding-top: clamp(0rem, 12dvh - 4.5rem, 8rem) }
+  main > header { padding-top: max(0rem, 50dvh - 24.5rem) }
+  main > nav { padding-bottom: max(0rem, 50dvh - 24.5rem) }
   h1 { font-size: 2.1rem }
   h2 { margin-top: 1.4rem; font-size: 1.5rem }
   h2 small { display: block }
@@ -110,7 +133,7 @@ canvas {
   canvas {
     position: sticky;
     top: calc(50dvh - var(--dish) / 2);
-    grid-area: 1 / 1 / 3;
+    grid-area: 1 / 1 / 4;
     width: 100%;
     margin: 0;
   }

@@ -1,7 +1,9 @@
+import widgets/tooltips { Tooltips }
 import ./board { Board }
 import ./dish { Dish }
 import ./game
 import ./panel { Panel }
+import ./shelf { Shelf }
 
 view Page() {
   <main class="dark">
@@ -11,5 +13,7 @@ view Page() {
     </header>
     <Board/>
     <Panel/>
+    <Shelf/>
+    <Tooltips/>
   </main>
 }

@@ -1,8 +1,10 @@
 // The state of the game, and everything that can change it.
 import router
+import storage
 import ./dish { Dish }
 import ./growth { grow }
 import ./ending { Ending }
+import ./records { Best, Records }
 import ./round { Round }
 import ./words
 
@@ -11,8 +13,10 @@ const seed_count = 1_000_000
 // The spikes take this many seconds to rise.
 pub const rise_time = 1.5
 
+pub live records = storage.slot("records", Records {})
+
 // A link can name a dish and a seed, so that two people can search the same field.
-pub var dish = linked_dish() else Dish.first
+pub var dish = linked_dish() else @records.value.next_dish()
 pub var seed = router.query("seed")?.to_int() else Random.below(seed_count)
 pub var round = Round(grow(@dish, @seed))
 
@@ -42,6 +46,14 @@ pub fn pour(next: Dish) {
   @last_tap = none
   @ending = none
   @message = words.introduction(next)
+
+  // Otherwise a reload would go back to the link's field.
+  if router.query("dish") is not none or router.query("seed") is not none { router.replace("?") }
+}
+
+// A stray click on the dish that's being searched doesn't throw the search away.
+pub fn choose(chosen: Dish) {
+  if chosen != @dish or @round.is_over() { pour(chosen) }
 }
 
 pub fn tap(spike: Int) {
@@ -75,6 +87,8 @@ pub fn give_up() {
 fn finish() {
   @ending = Ending(max(@age, rise_time))
   @message = words.outcome(@round)
+  (played, outcome) = (@dish, Best { score: u16(@round.score()), stars: @round.stars() })
+  @records.change(it => it.add(played, outcome))
 }
 
 pub fn follow_row(flaw: Int) {

@@ -116,15 +116,15 @@ pub fn Round.give_up(edit self) {
 
 pub type Stars = Int where 0 <= it <= 3
 
-// One star is for finding every flaw, one for also making no misses, and one for also needing no
-// hints.
+// Finding every flaw earns three stars, less one for any misses and one for any hints.
 pub fn Round.stars(self) -> Stars {
   claim (result > 0) == @is_cleared()
 
   if not @is_cleared() { return 0 }
-  is_unaided = @progress.all(flaw => not flaw.is_hinted)
-  1 + (if @misses.is_empty() { 1 } else { 0 }) + (if is_unaided { 1 } else { 0 })
+  3 - (if @misses.is_empty() { 0 } else { 1 }) - (if @was_hinted() { 1 } else { 0 })
 }
+
+pub fn Round.was_hinted(self) -> Bool { @progress.any(flaw => flaw.is_hinted) }
 
 // However the round has gone, a tap on one spike of a flaw leaves nothing for the other to earn.
 pub proof fn a_flaw_scores_once(round: Round, flaw: Int, first: Int, second: Int) {

@@ -37,10 +37,18 @@ fn pair_at(round: Round, spike: Int) -> Str {
 pub fn outcome(round: Round) -> Text {
   total = round.field.flaws.size
   if round.is_cleared() {
-    return if total == 1 { "You found the flaw!" } else { "You found all {total} flaws!" }
+    found = if total == 1 { "the flaw" } else { "all {total} flaws" }
+    return "You found {found}! That's {round.stars().with_noun("star", "stars")}, {reason_for_stars(round.misses.size > 0, round.was_hinted())}."
   }
 
   reason = if round.has_given_up { "Here's what was hiding." } else { "That was the last miss." }
   left = total - round.found_count()
   "{reason} The broken {if left == 1 { "ring marks the flaw" } else { "rings mark the {left} flaws" }} that got away."
+}
+
+table reason_for_stars(has_missed: Bool, was_hinted: Bool) -> Str {
+  false | false => "for a perfect search"
+  true  | false => "with one lost for missing"
+  false | true  => "with one lost for taking a hint"
+  true  | true  => "with one lost for missing and one for taking a hint"
 }

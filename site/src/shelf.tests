@@ -1,0 +1,52 @@
+import test_tabs { css, open_blank_tab, open_tab }
+import ./playing { sit_down }
+
+with test_tabs
+
+const total = "nav footer b"
+
+test "stars and scores outlast a reload, which takes up the first dish that isn't cleared" {
+  table = sit_down(:first, 1)
+  table.tab.click("Hint")
+  table.tap(table.field.flaws[0].five)
+  expect table.status() == "You found the flaw! That's 2 stars, with one lost for taking a hint."
+  table.tab.visit("/")
+  expect table.tab.texts(css("h2")) == ["Dish 2 of 8 Still Water"]
+  expect table.tab.is_visible("Dish 1, First Drop, 2 stars")
+  expect table.tab.texts(css(".shelf .unearned"))[..2] == ["★", "★★★"]
+  expect table.tab.texts(css(total)) == ["50"]
+}
+
+test "a worse try keeps the best, and two open tabs both add to it" {
+  (one, other) = (sit_down(:pair, 1), sit_down(:first, 1))
+  for flaw in one.field.flaws { one.tap(flaw.five) }
+  other.tap(other.sixes()[0])
+  other.tap(other.field.flaws[0].seven)
+  expect one.status() == "You found all 2 flaws! That's 3 stars, for a perfect search."
+  expect other.status() == "You found the flaw! That's 2 stars, with one lost for missing."
+
+  one.tab.click("Pour this dish again")
+  one.tab.click("Hint")
+  one.tab.click("Give up and reveal")
+  expect one.tab.is_visible("Dish 2, Still Water, 3 stars")
+  expect one.tab.texts(css(total)) == ["300"] and other.tab.texts(css(total)) == ["300"]
+}
+
+test "choosing the dish that's being searched keeps it, and choosing another leaves the link" {
+  table = sit_down(:pair, 1)
+  table.tap(table.field.flaws[0].five)
+  table.tab.click("Dish 2, Still Water, 0 stars")
+  expect table.tally() == "1 of 2, 0 of 3, 100"
+  table.tab.click("Dish 6, The Island, 0 stars")
+  expect table.tally() == "0 of 6, 0 of 3, 0"
+  expect table.tab.texts(css("[aria-current=true] b")) == ["6"]
+  expect not table.tab.address().contains("seed")
+}
+
+test "a broken link or broken records give the first dish" {
+  tab = open_blank_tab()
+  tab.store(:local, "records", `{"best":{"first":{"score":100,"stars":9}}}`)
+  tab.visit(each("/?dish=9&seed=x", "/?dish=0&seed=-9223372036854775808", "/?dish=&seed="))
+  expect tab.texts(css("h2")) == ["Dish 1 of 8 First Drop"]
+  expect tab.texts(css(total)) == ["0"]
+}
