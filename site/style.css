@@ -64,6 +64,9 @@ h2 small { margin-right: 0.3rem }
 .legend circle { fill: currentColor }
 .legend text { fill: var(--night); font-size: 15px; font-weight: 700; text-anchor: middle }
 
+.keys { display: none }
+main:has(canvas:focus-visible) .keys { display: block }
+
 .six { color: #aab2c5 }
 .gold { color: var(--gold) }
 .five { color: var(--five) }

@@ -21,18 +21,21 @@ var press: Press? = none
 var aimed: Int? = none
 
 // A spike's number means nothing in another field.
-task forget_spikes {
+task forget_aim {
   restart on game.dish, game.seed
 
   @aimed = none
   @press = none
+  @lamp.goal = none
 }
 
 pub view Board() {
   <canvas
     id="dish"
-    role="img"
-    aria-label="The dish"
+    tabindex="0"
+    role="application"
+    aria-label="The dish. The arrow keys move the light from spike to spike, and Enter taps one."
+    on.keydown={handle_key(event)}
     on.mount={await animate(element)}
     on.pointerdown={start_press(event)}
     on.pointermove={follow(event)}
@@ -65,6 +68,28 @@ fn end_press(event: PointerEvent) {
 fn leave(event: PointerEvent) {
   @aimed = none
   if not event.touch { @lamp.goal = none }
+}
+
+fn handle_key(event: KeyEvent) {
+  if event.ctrl or event.alt or event.meta { return }
+  match event.key {
+    "ArrowLeft" => step(Vector { x: -1.0 })
+    "ArrowRight" => step(Vector { x: 1.0 })
+    "ArrowUp" => step(Vector { y: -1.0 })
+    "ArrowDown" => step(Vector { y: 1.0 })
+    "Enter" | " " => if @aimed is some(spike) and not event.repeat { game.tap(spike) }
+    else => return
+  }
+
+  event.prevent_default()
+}
+
+// The first step lands in the middle.
+fn step(direction: Vector) {
+  mesh = game.round.field.mesh
+  @aimed =
+    @aimed.map(from => stage.spike_toward(mesh, from, direction)) else stage.middle_spike(mesh)
+  @lamp.goal = @aimed.map(spike => stage.tip_of(mesh, spike))
 }
 
 fn spike_under(event: PointerEvent) -> Int? {

@@ -1,5 +1,6 @@
 import test_tabs { wait }
-import ./playing { sit_down }
+import ./mesh { Mesh }
+import ./playing { canvas, sit_down }
 
 with test_tabs
 
@@ -30,4 +31,37 @@ test "the light follows the pointer" {
 
 fn glow(table: playing.Table, place: Vector) -> Int {
   List.filled_by(12, i => table.color_at(place + Vector.at_angle(F64(i)) * 0.8).r).sum()
+}
+
+// The keys that lead from the middle to a spike, found by trying them all.
+fn keys_to(mesh: Mesh, goal: Int) -> List<Text> {
+  arrows = [("left", -1.0, 0.0), ("right", 1.0, 0.0), ("up", 0.0, -1.0), ("down", 0.0, 1.0)]
+  var routes = Map<Int, List<Text>>()
+  routes[stage.middle_spike(mesh) else panic("no spikes")] = []
+  loop {
+    if routes.get(goal) is some(route) { return route }
+    for from, route in copy routes {
+      for (key, x, y) in arrows {
+        _ = routes.get_or_insert(stage.spike_toward(mesh, from, Vector { x, y }), route + [key])
+      }
+    }
+  }
+}
+
+test "a dish can be played by the keyboard alone" {
+  table = sit_down(:first, each(1, 2))
+  tab = table.tab
+  tab.press("tab")
+  tab.press("enter")
+  expect tab.is_focused(canvas()) and table.tally() == "0 of 1, 0 of 3, 0"
+  tab.press("down")
+  for key in keys_to(table.field.mesh, table.field.flaws[0].five) { tab.press(key) }
+  tab.press("space")
+  expect table.tally() == "1 of 1, 0 of 3, 100" and tab.is_focused("Next dish")
+
+  // The spike that was aimed at belongs to the old field.
+  tab.press("enter")
+  wait(2s)
+  tab.press("enter")
+  expect tab.is_focused(canvas()) and table.status().starts_with("Look along the rows.")
 }

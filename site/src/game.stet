@@ -46,6 +46,7 @@ pub fn pour(next: Dish) {
   @last_tap = none
   @ending = none
   @message = words.introduction(next)
+  Window.focus("dish")
 
   // Otherwise a reload would go back to the link's field.
   if router.query("dish") is not none or router.query("seed") is not none { router.replace("?") }

@@ -13,6 +13,7 @@ pub view Legend() {
       "Count the bright tips round a spike. Each flaw is a five beside a seven, and either will do. "
       "The small spikes at the rim count as neighbors, but are never flaws."
     </p>
+    <p class="keys">"The arrow keys move the light, and Enter taps."</p>
   </div>
 }
 

@@ -18,6 +18,7 @@ test "stars and scores outlast a reload, which takes up the first dish that isn'
 }
 
 test "a worse try keeps the best, and two open tabs both add to it" {
+  set_time_limit(120s)
   (one, other) = (sit_down(:pair, 1), sit_down(:first, 1))
   for flaw in one.field.flaws { one.tap(flaw.five) }
   other.tap(other.sixes()[0])

@@ -36,3 +36,15 @@ pub fn cell_of(mesh: Mesh, spike: Int) -> List<Vector> {
     (tip_of(mesh, spike) + tip_of(mesh, ring[i]) + tip_of(mesh, ring[(i + 1) % ring.size])) / 3.0
   })
 }
+
+pub fn middle_spike(mesh: Mesh) -> Int? {
+  mesh.spikes().min_by(spike => tip_of(mesh, spike).length())
+}
+
+// Where an arrow key leads from a spike. It stays put if there's only rim that way.
+pub fn spike_toward(mesh: Mesh, from: Int, direction: Vector) -> Int {
+  start = tip_of(mesh, from)
+  ahead = mesh.spikes()
+    .filter(spike => not mesh.is_rim(spike) and (tip_of(mesh, spike) - start).dot(direction) > 0.3)
+  ahead.min_by(spike => tip_of(mesh, spike).distance(start + direction * 0.7)) else from
+}

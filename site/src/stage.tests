@@ -9,3 +9,18 @@ test "a spike is chosen by its tip or its body, and nothing is chosen off the li
 
   expect spike_at(mesh, Vector { x: 9.5 }) is none
 }
+
+test "the arrow keys reach every spike inside the rim" {
+  mesh = grow(Dish.all[each(0..8)], each(0..4)).mesh
+  var reached: List<Int> = [middle_spike(mesh) else panic("no spikes")], next = 0
+  while next < reached.size {
+    for (x, y) in [(1.0, 0.0), (-1.0, 0.0), (0.0, 1.0), (0.0, -1.0)] {
+      spike = spike_toward(mesh, reached[next], Vector { x, y })
+      if not reached.has(spike) { reached.push(spike) }
+    }
+
+    next += 1
+  }
+
+  expect reached.sorted() == mesh.spikes().filter(spike => not mesh.is_rim(spike))
+}
