@@ -1,3 +1,4 @@
+import widgets/toasts { ToastList }
 import widgets/tooltips { Tooltips }
 import ./board { Board }
 import ./dish { Dish }
@@ -15,5 +16,6 @@ view Page() {
     <Panel/>
     <Shelf/>
     <Tooltips/>
+    <ToastList/>
   </main>
 }

@@ -111,7 +111,10 @@ fn animate(canvas: HTMLCanvasElement) {
     seconds = min(now - last_frame, 250.0) / 1000.0
     last_frame = now
     game.tick(seconds)
-    @lamp.advance(seconds, game.dish.inner_radius())
+    if @lamp.goal is not none or not Window.matches_media("(prefers-reduced-motion: reduce)") {
+      @lamp.advance(seconds, game.dish.inner_radius())
+    }
+
     prepare(canvas, pen)
     scene.paint(pen, sprites, @lamp.place, @aimed)
   }

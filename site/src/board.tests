@@ -65,3 +65,13 @@ test "a dish can be played by the keyboard alone" {
   tab.press("enter")
   expect tab.is_focused(canvas()) and table.status().starts_with("Look along the rows.")
 }
+
+test "the light wanders by itself, unless the player has asked for less motion" {
+  is_reduced = each(false, true)
+  table = sit_down(:first, 1)
+  table.tab.set_reduced_motion(is_reduced)
+  wait(500ms)
+  before = glow(table, Vector { x: -1.0 })
+  wait(3s)
+  expect (glow(table, Vector { x: -1.0 }) == before) == is_reduced
+}

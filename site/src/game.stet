@@ -6,6 +6,7 @@ import ./growth { grow }
 import ./ending { Ending }
 import ./records { Best, Records }
 import ./round { Round }
+import ./sound
 import ./words
 
 const seed_count = 1_000_000
@@ -68,6 +69,7 @@ pub fn tap(spike: Int) {
   verdict = @round.tap(spike)
   @last_tap = Tap { spike, age: @age }
   @message = words.after_tap(@round, spike, verdict)
+  if verdict is :found(_) | :miss { sound.play_count(@round.field.mesh.neighbor_count(spike)) }
   if @round.is_over() { finish() }
 }
 
@@ -88,6 +90,7 @@ pub fn give_up() {
 fn finish() {
   @ending = Ending(max(@age, rise_time))
   @message = words.outcome(@round)
+  if @round.is_cleared() { sound.play_cleared() }
   (played, outcome) = (@dish, Best { score: u16(@round.score()), stars: @round.stars() })
   @records.change(it => it.add(played, outcome))
 }

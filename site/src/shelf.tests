@@ -1,5 +1,6 @@
-import test_tabs { css, open_blank_tab, open_tab }
-import ./playing { sit_down }
+import test_tabs { css, open_blank_tab, wait }
+import ./growth { grow }
+import ./playing { Table, sit_down }
 
 with test_tabs
 
@@ -50,4 +51,24 @@ test "a broken link or broken records give the first dish" {
   tab.visit(each("/?dish=9&seed=x", "/?dish=0&seed=-9223372036854775808", "/?dish=&seed="))
   expect tab.texts(css("h2")) == ["Dish 1 of 8 First Drop"]
   expect tab.texts(css(total)) == ["0"]
+}
+
+test "a copied link names the field that's in the dish" {
+  table = sit_down(:first, 1)
+  table.tab.click("Dish 5, The Seam, 0 stars")
+  table.tab.click("Copy a link to this field")
+  link = table.tab.copied() else panic("nothing was copied")
+  seed = link.cut_text("/?dish=5&seed=").1?.to_int() else panic("the link is {link}")
+  wait(2s)
+  shared = Table { tab: table.tab, dish: :seam, field: grow(:seam, seed) }
+  for flaw in shared.field.flaws { shared.tap(flaw.five) }
+  expect shared.tally() == "4 of 4, 0 of 3, 400"
+}
+
+test "muting outlasts a reload" {
+  tab = sit_down(:first, 1).tab
+  expect tab.attribute("Mute", "aria-pressed") == "false"
+  tab.click("Mute")
+  tab.reload()
+  expect tab.attribute("Mute", "aria-pressed") == "true"
 }
