@@ -17,11 +17,12 @@ html, body, main { background: var(--night) }
 main {
   display: grid;
   gap: 0.9rem;
-  max-width: 40rem;
+  max-width: clamp(20rem, 100dvh - 12rem, 44rem);
   margin: 0 auto;
   padding: 0.9rem 1rem 2rem;
 }
 
+:where(h1, h2, h3, p, dl) { margin: 0 }
 h1, h2, h3 { font-family: var(--font-heading); font-weight: 500 }
 h1 { font-size: 1.3rem; line-height: 1.1 }
 h1 em { color: var(--five) }
@@ -36,6 +37,22 @@ h2 small, .tally dt {
 }
 
 h2 small { margin-right: 0.3rem }
+
+main > header { position: relative }
+
+.stars { position: absolute; right: 0; bottom: 0; color: #2d3142; font-size: 1.4rem; line-height: 1.1 }
+.stars span { display: inline-block }
+.stars .earned { color: var(--gold); text-shadow: 0 0 0.6em rgb(255 190 90 / 0.6) }
+
+@media (prefers-reduced-motion: no-preference) {
+  .stars .earned { animation: earn 500ms ease-out backwards }
+}
+
+@keyframes earn {
+  from { opacity: 0; scale: 2.4 }
+}
+
+.toasts { --toasts-inset: auto auto 1rem 1rem }
 
 .panel { display: grid; gap: 0.9rem; align-content: start }
 .panel > [role=status] { min-height: 4.5em; line-height: 1.5 }
@@ -52,8 +69,10 @@ h2 small { margin-right: 0.3rem }
 
 .actions { display: flex; gap: 0.5rem }
 .actions button { flex: auto; min-height: 2.75rem }
+.actions button:not(.primary) { border: 1px solid #2d3142; background: #131626 }
+.actions button:not(.primary):hover { background: #1d2138 }
 
-.aside { display: grid; gap: 0.5rem }
+.aside { display: grid; gap: 0.7rem; margin-top: 0.6rem }
 .aside h3 { font-size: 1.15rem }
 .aside p { color: var(--muted-foreground); font-size: 0.88rem }
 
@@ -73,13 +92,13 @@ main:has(canvas:focus-visible) .keys { display: block }
 .seven { color: var(--seven) }
 
 .flaws { display: flex; flex-wrap: wrap; gap: 0.35rem }
-.flaws button { border: 1px solid var(--border); background: none }
+.flaws button { padding-inline: 0.45rem; font-size: 0.82rem; border: 1px solid var(--border); background: none }
 .flaws .missed { border-style: dashed; color: var(--muted-foreground) }
 .flaws [aria-pressed=true] { border-color: var(--gold); color: var(--gold) }
 
 .shelf { display: grid; grid-template-columns: repeat(8, 1fr) }
 .shelf button { display: grid; gap: 0.15rem; justify-items: center; padding: 0.2rem 0 }
-.shelf .gold { font-size: 0.62rem; line-height: 1 }
+.shelf .gold { font-size: 0.72rem; line-height: 1 }
 .shelf .unearned { color: #2d3142 }
 
 .shelf b {
@@ -113,7 +132,7 @@ canvas {
 }
 
 /* On a wide screen, the dish fills the height, and the rest is beside it. */
-@media (min-aspect-ratio: 6/5) and (min-width: 40rem) {
+@media (min-aspect-ratio: 6/5) and (min-width: 36rem) {
   main {
     --panel: clamp(17rem, 28vw, 23rem);
     --gutter: clamp(1.25rem, 4vw, 4rem);
@@ -129,9 +148,6 @@ canvas {
 
   main > header { padding-top: max(0rem, 50dvh - 24.5rem) }
   main > nav { padding-bottom: max(0rem, 50dvh - 24.5rem) }
-  h1 { font-size: 2.1rem }
-  h2 { margin-top: 1.4rem; font-size: 1.5rem }
-  h2 small { display: block }
 
   canvas {
     position: sticky;
@@ -140,4 +156,11 @@ canvas {
     width: 100%;
     margin: 0;
   }
+}
+
+@media (min-aspect-ratio: 6/5) and (min-height: 48rem) {
+  h1 { font-size: 2.2rem }
+  h2 { margin-top: 1.4rem; font-size: 1.5rem }
+  h2 small { display: block }
+  .stars { font-size: 2rem }
 }

@@ -11,6 +11,7 @@ view Page() {
     <header>
       <h1>"The Spike With " <em>"Five"</em> " Neighbors"</h1>
       <h2><small>"Dish {game.dish.number()} of {Dish.all.size} "</small>{game.dish.title}</h2>
+      if game.round.is_cleared() { <Stars count={game.round.stars()}/> }
     </header>
     <Board/>
     <Panel/>
@@ -18,4 +19,12 @@ view Page() {
     <Tooltips/>
     <ToastList/>
   </main>
+}
+
+view Stars(count: Int) {
+  <div class="stars" role="img" aria-label={count.with_noun("star", "stars")}>
+    for i in 0..3 {
+      <span class.earned={i < count} style.animation-delay="{600 + i * 220}ms">"★"</span>
+    }
+  </div>
 }

@@ -145,3 +145,22 @@ test "a hint draws the start of a row that leads to a flaw, and halves only that
   expect table.tally() == "3 of 4, 0 of 3, 250"
   expect table.color_at(table.tip(row[1])) != gold
 }
+
+test "the whole dish fits the window, and a tap still lands on its spike after a resize" {
+  set_time_limit(120s)
+  (width, height) = each((320, 640), (390, 760), (740, 360), (700, 640), (820, 1100), (1366, 650))
+  table = sit_down(:pair, 1)
+  table.tab.resize(width, height)
+  wait(500ms)
+  box = table.tab.bounding_box(canvas())
+  expect box.y >= 0.0 and box.y + box.height <= F64(height) and box.width.is_near(box.height, 1.0)
+  expect not table.tab.overflows_horizontally(css("html"))
+  for flaw in table.field.flaws { table.tap(flaw.five) }
+  expect table.tally() == "2 of 2, 0 of 3, 200"
+  expect not table.tab.overflows_horizontally(css("html"))
+}
+
+test "random steps never break the page" {
+  set_time_limit(120s)
+  sit_down(:first, 1).tab.run_random_steps(60)
+}

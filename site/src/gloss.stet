@@ -124,13 +124,21 @@ fn room_light(mirrored: Vec3<F64>, height: F64) -> Color {
     + vec3(0.22, 0.3, 0.4) * glint(height)
 }
 
-// The lamp shows as a sharp reflection inside a soft amber sheen.
+// The lamp shows as a sharp reflection inside a soft amber sheen. Its light also comes
+// back off the neighbors, as a thin streak down the far side.
 fn lit(surface: Surface, toward_lamp: Vec3<F64>) -> Color {
   aim = surface.mirrored.dot(toward_lamp)
   sharp = smoothstep(0.9, 0.965, aim)
   soft = smoothstep(0.1, 1.0, aim)
   facing = max(0.0, surface.normal.dot(toward_lamp))
+  away = vec3(-toward_lamp.x, -toward_lamp.y, 0.0)
+  streak = smoothstep(
+    0.94,
+    1.0,
+    vec3(surface.normal.x, surface.normal.y, 0.0).normalize_or_zero().dot(away.normalize_or_zero()),
+  )
   surface.unlit
+    + vec3(0.5, 0.3, 0.13) * (streak * smoothstep(0.15, 0.7, surface.height))
     + vec3(0.55, 0.62, 0.62) * sharp
     + vec3(0.5, 0.28, 0.09) * (soft * soft + 0.12 * facing)
     + vec3(0.8, 0.68, 0.45) * glint(surface.height)

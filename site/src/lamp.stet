@@ -23,7 +23,7 @@ fn Lamp.glide(edit self, goal: Vector, haste: F64) {
 
 // Two circles that turn at unrelated rates take it over the whole dish in time.
 fn wandering_place(seconds: F64) -> Vector {
-  Vector.at_angle(4.0 + seconds * 0.37) * 0.55 + Vector.at_angle(-seconds * 0.23) * 0.35
+  Vector.at_angle(4.0 + seconds * 0.37) * 0.45 + Vector.at_angle(-seconds * 0.23) * 0.28
 }
 
 test "the lamp reaches its goal within a second, at any frame rate" {

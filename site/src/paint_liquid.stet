@@ -18,34 +18,49 @@ pub fn make_sprites() -> OffscreenCanvas {
 }
 
 pub fn paint_bowl(pen: Pen, dish: Dish, lamp: Vector) {
-  // The brass is brightest on the side that's nearest to the lamp.
-  brass = pen.create_conic_gradient((lamp - bowl_center).angle(), bowl_center.x, bowl_center.y)
-  shine = 34.0 + 40.0 * progress(0.0, dish.radius, lamp.distance(bowl_center))
-  for (at, lightness) in [
-    (0.0, shine),
-    (0.1, 28.0),
-    (0.3, 11.0),
-    (0.5, 24.0),
-    (0.7, 11.0),
-    (0.9, 28.0),
-    (1.0, shine),
-  ] {
-    brass.add_color_stop(at, "hsl(36 {lightness + 8.0}% {lightness}%)")
-  }
-
-  pen.fill_style = brass
+  pen.fill_style = brass(pen, dish, lamp)
   fill_disc(pen, bowl_center, bowl_radius(dish))
   pen.fill_style = "rgb(0 0 0 / 0.55)"
   fill_disc(pen, bowl_center, pool_radius(dish) * 1.022)
-
-  under = lamp + Vector { y: gloss.lean }
-  glow = pen.create_radial_gradient(under.x, under.y, 0, under.x, under.y, dish.glow * 1.25)
-  glow.add_color_stop(0, "#b9792f")
-  glow.add_color_stop(0.25, "#7a4720")
-  glow.add_color_stop(0.6, "#2a1a19")
-  glow.add_color_stop(1, "#080b16")
-  pen.fill_style = glow
+  pen.fill_style = glow(pen, dish, lamp + Vector { y: gloss.lean })
   fill_disc(pen, bowl_center, pool_radius(dish))
+  pen.fill_style = edge_shade(pen, dish)
+  fill_disc(pen, bowl_center, pool_radius(dish))
+}
+
+// The brass is brightest on the side that's nearest to the lamp.
+fn brass(pen: Pen, dish: Dish, lamp: Vector) -> CanvasGradient {
+  gradient = pen.create_conic_gradient((lamp - bowl_center).angle(), bowl_center.x, bowl_center.y)
+  shine = 34.0 + 40.0 * progress(0.0, dish.radius, lamp.distance(bowl_center))
+  for (at, lightness) in [(0.0, shine), (0.1, 28.0), (0.3, 11.0), (0.5, 24.0)] {
+    color = "hsl(36 {lightness + 8.0}% {lightness}%)"
+    gradient.add_color_stop(at, color)
+    gradient.add_color_stop(1.0 - at, color)
+  }
+
+  gradient
+}
+
+// This shows between the spikes, as a honeycomb of light.
+fn glow(pen: Pen, dish: Dish, center: Vector) -> CanvasGradient {
+  gradient = pen.create_radial_gradient(center.x, center.y, 0, center.x, center.y, dish.glow * 1.25)
+  gradient.add_color_stop(0, "#c98636")
+  gradient.add_color_stop(0.25, "#83491c")
+  gradient.add_color_stop(0.6, "#2a1a19")
+  gradient.add_color_stop(1, "#0a0f1e")
+  gradient
+}
+
+// The open liquid at the edge stays black, up to the thin gleam where it climbs the bowl.
+fn edge_shade(pen: Pen, dish: Dish) -> CanvasGradient {
+  (x, y) = (bowl_center.x, bowl_center.y)
+  gradient = pen.create_radial_gradient(x, y, dish.inner_radius() - 0.6, x, y, pool_radius(dish))
+  gradient.add_color_stop(0, "rgb(4 6 14 / 0)")
+  gradient.add_color_stop(0.45, "rgb(4 6 14 / 0.7)")
+  gradient.add_color_stop(0.88, "rgb(4 6 14 / 0.85)")
+  gradient.add_color_stop(0.96, "rgb(50 70 110 / 0.45)")
+  gradient.add_color_stop(1, "rgb(4 6 14 / 0.9)")
+  gradient
 }
 
 // `rise` goes from 0 to 1 as the spikes come up, starting from the middle.

@@ -59,6 +59,7 @@ view Afterward(followed: Int) {
       <b class="five">"five"</b>
       ". The white rows on either side bend in and close the gap at the "
       <b class="seven">"seven"</b> "."
+      if game.dish.patches != :one { " The tints show which way each patch is turned." }
     </p>
     <div class="flaws" role="group" aria-label="Follow a flaw's row">
       for i, flaw in game.round.progress key i {

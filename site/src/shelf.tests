@@ -11,6 +11,7 @@ test "stars and scores outlast a reload, which takes up the first dish that isn'
   table.tab.click("Hint")
   table.tap(table.field.flaws[0].five)
   expect table.status() == "You found the flaw! That's 2 stars, with one lost for taking a hint."
+  expect table.tab.count(css(".stars .earned")) == 2
   table.tab.visit("/")
   expect table.tab.texts(css("h2")) == ["Dish 2 of 8 Still Water"]
   expect table.tab.is_visible("Dish 1, First Drop, 2 stars")
