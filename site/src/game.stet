@@ -31,6 +31,9 @@ pub var hinted_at = 0.0
 pub var ending: Ending? = none
 pub var message: Text = words.introduction(@dish)
 
+// Views read this and not `ending`, which is touched in every frame.
+pub live followed_flaw = @ending?.flaw
+
 fn linked_dish() -> Dish? { Dish.numbered(try (try router.query("dish")).to_int()) }
 
 pub fn tick(seconds: F64) {

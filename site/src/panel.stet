@@ -10,8 +10,8 @@ pub view Panel() {
   <section class="panel">
     <Tally/>
     <p role="status">{game.message}</p>
-    if game.ending is some(ending) {
-      <Afterward followed={ending.flaw}/>
+    if game.followed_flaw is some(flaw) {
+      <Afterward followed={flaw}/>
     } else {
       <Searching/>
     }

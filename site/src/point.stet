@@ -29,3 +29,42 @@ pub fn clearance(a: Point, b: Point, c: Point, point: Point) -> Int {
     + b.squared_distance(point) * turn(point, a, c)
     + c.squared_distance(point) * turn(point, b, a)
 }
+
+// The squared distance to the place (x / scale, y / scale), in units that are `scale` times finer.
+spec fn distance_to(point: Point, x: Int, y: Int, scale: Int) -> Int {
+  (scale * point.x - x) * (scale * point.x - x) + (scale * point.y - y) * (scale * point.y - y)
+}
+
+// The rule about neighbors is stated with `clearance`, so this shows that it means what it says. If
+// a place is equally far from three corners, the points with clearance are those further from it.
+pub proof fn clearance_is_outside(
+  a: Point,
+  b: Point,
+  c: Point,
+  d: Point,
+  x: Int,
+  y: Int,
+  scale: Int,
+) {
+  require scale > 0 and turn(a, b, c) > 0
+  require distance_to(a, x, y, scale) == distance_to(b, x, y, scale)
+  require distance_to(a, x, y, scale) == distance_to(c, x, y, scale)
+  claim (clearance(a, b, c, d) > 0) == (distance_to(d, x, y, scale) > distance_to(a, x, y, scale))
+
+  radius = distance_to(a, x, y, scale)
+  prove scale * scale * clearance(a, b, c, d)
+    == (distance_to(d, x, y, scale) - radius) * turn(a, b, c)
+      - (distance_to(b, x, y, scale) - radius) * turn(d, c, a)
+      - (distance_to(c, x, y, scale) - radius) * turn(d, a, b)
+  signs_agree(
+    scale * scale,
+    clearance(a, b, c, d),
+    distance_to(d, x, y, scale) - radius,
+    turn(a, b, c),
+  )
+}
+
+proof fn signs_agree(a: Int, b: Int, c: Int, d: Int) {
+  require a > 0, d > 0, a * b == c * d
+  claim (b > 0) == (c > 0)
+}

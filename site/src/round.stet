@@ -46,6 +46,13 @@ pub fn Round.found_count(self) -> Size { @progress.count(flaw => flaw.is_found) 
 pub fn Round.is_cleared(self) -> Bool { @progress.all(flaw => flaw.is_found) }
 
 pub fn Round.is_over(self) -> Bool {
+  // A search is never cut short while there's a flaw to find and a miss to spare.
+  claim if @found_count() < @field.flaws.size and @misses.size < most_misses {
+    result == @has_given_up
+  }
+
+  claim if @found_count() == @field.flaws.size or @misses.size >= most_misses { result }
+
   @is_cleared() or @misses.size == most_misses or @has_given_up
 }
 
@@ -55,7 +62,7 @@ pub fn Round.tap(edit self, spike: Int) -> Verdict {
 
   // Either spike of a flaw finds it, and that scores unless the flaw was found before.
   claim every i, flaw in @field.flaws {
-    if flaw.has(spike) and not old @is_over() {
+    if (spike == flaw.five or spike == flaw.seven) and not old @is_over() {
       spec before = old @progress[i]
       spec worth = if before.is_hinted { hinted_flaw_points } else { flaw_points }
       @progress[i].is_found
