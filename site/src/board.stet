@@ -2,9 +2,7 @@
 import browser
 import ./game
 import ./lamp { Lamp }
-import ./paint_ending
 import ./paint_liquid
-import ./paint_marks
 import ./pen { Pen }
 import ./press { Press }
 import ./scene
@@ -122,8 +120,8 @@ fn animate(canvas: HTMLCanvasElement) {
 
 // Gives the canvas a pixel for each of the screen's, wipes it, and has the pen draw in spacings.
 fn prepare(canvas: HTMLCanvasElement, pen: Pen) {
-  pixels =
-    (F64(canvas.client_width) * window.device_pixel_ratio).round().to_int_clamped(1, most_pixels)
+  wanted = F64(canvas.client_width) * window.device_pixel_ratio
+  pixels = wanted.round().to_int_clamped(1, most_pixels)
   if canvas.width != pixels or canvas.height != pixels {
     canvas.width = pixels
     canvas.height = pixels

@@ -56,7 +56,9 @@ test "a dish can be played by the keyboard alone" {
   expect tab.is_focused(canvas()) and table.tally() == "0 of 1, 0 of 3, 0"
   tab.press("down")
   for key in keys_to(table.field.mesh, table.field.flaws[0].five) { tab.press(key) }
-  tab.press("space")
+  tab.key_down("enter")
+  tab.key_repeat("enter")
+  tab.key_up("enter")
   expect table.tally() == "1 of 1, 0 of 3, 100" and tab.is_focused("Next dish")
 
   // The spike that was aimed at belongs to the old field.

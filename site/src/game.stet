@@ -2,8 +2,8 @@
 import router
 import storage
 import ./dish { Dish }
-import ./growth { grow }
 import ./ending { Ending }
+import ./growth { grow }
 import ./records { Best, Records }
 import ./round { Round }
 import ./sound

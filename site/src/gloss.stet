@@ -131,12 +131,9 @@ fn lit(surface: Surface, toward_lamp: Vec3<F64>) -> Color {
   sharp = smoothstep(0.9, 0.965, aim)
   soft = smoothstep(0.1, 1.0, aim)
   facing = max(0.0, surface.normal.dot(toward_lamp))
-  away = vec3(-toward_lamp.x, -toward_lamp.y, 0.0)
-  streak = smoothstep(
-    0.94,
-    1.0,
-    vec3(surface.normal.x, surface.normal.y, 0.0).normalize_or_zero().dot(away.normalize_or_zero()),
-  )
+  outward = vec3(surface.normal.x, surface.normal.y, 0.0).normalize_or_zero()
+  away = vec3(-toward_lamp.x, -toward_lamp.y, 0.0).normalize_or_zero()
+  streak = smoothstep(0.94, 1.0, outward.dot(away))
   surface.unlit
     + vec3(0.5, 0.3, 0.13) * (streak * smoothstep(0.15, 0.7, surface.height))
     + vec3(0.55, 0.62, 0.62) * sharp

@@ -60,3 +60,12 @@ test "later dishes have jitter" {
   expect unevenness(grow(:first, seed)) < 0.025
   expect unevenness(grow(:tremor, seed)) > 0.05
 }
+
+test "no flaw touches another, so it's plain which five goes with which seven" {
+  field = grow(each(Dish.island, Dish.tremor, Dish.night), each(0..10))
+  for i, flaw in field.flaws {
+    for neighbor in field.mesh.rings[flaw.five] + field.mesh.rings[flaw.seven] {
+      expect (field.flaw_at(neighbor) else i) == i
+    }
+  }
+}

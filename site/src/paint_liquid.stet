@@ -11,10 +11,17 @@ import ./vector { Vector }
 
 pub fn make_sprites() -> OffscreenCanvas {
   sheet = OffscreenCanvas(gloss.sheet_width, gloss.sheet_height)
+  fill_sheet(sheet)
+
+  // A browser that's short of graphics memory may wipe a canvas.
+  sheet.on_contextrestored(_ => fill_sheet(sheet))
+  sheet
+}
+
+fn fill_sheet(sheet: OffscreenCanvas) {
   pen = sheet.get_context("2d") else panic("no canvas for the sprites")
   pixels = Uint8ClampedArray(gloss.render_sheet())
   pen.put_image_data(ImageData(pixels, gloss.sheet_width, gloss.sheet_height), 0, 0)
-  sheet
 }
 
 pub fn paint_bowl(pen: Pen, dish: Dish, lamp: Vector) {

@@ -1,7 +1,6 @@
 // Paints what the player's taps have shown: each spike's neighbors, and how many there are.
 import browser
 import ./easing { progress, smoothstep }
-import ./field { Flaw }
 import ./game { Tap }
 import ./mesh { Mesh }
 import ./pen { Pen, color_of, fill_disc, night, stroke_circle, stroke_path, trace_path, write }
@@ -82,11 +81,8 @@ pub fn paint_ripple(pen: Pen, mesh: Mesh, spike: Int, seconds: F64) {
   pen.stroke_style = color_of(mesh.neighbor_count(spike))
   pen.line_width = 0.06
   pen.global_alpha = left
-  stroke_circle(
-    pen,
-    tip_of(mesh, spike),
-    0.3 + (1.0 - left) * if mesh.is_rim(spike) { 0.3 } else { 1.8 },
-  )
+  widest = if mesh.is_rim(spike) { 0.3 } else { 1.8 }
+  stroke_circle(pen, tip_of(mesh, spike), 0.3 + (1.0 - left) * widest)
   pen.global_alpha = 1
 }
 

@@ -13,13 +13,16 @@ pub table introduction(dish: Dish) -> Str {
   :night  => "Three patches, two seams and one stray flaw, by the last of the light."
 }
 
-pub const hint = "The gold row is one too many. Follow it on, and tap the spike where it ends. That flaw is now worth {hinted_flaw_points} points."
+pub const hint = "The gold row is an extra one. Follow it on, and tap the spike where it ends. That flaw is now worth {hinted_flaw_points} points."
 
 pub fn after_tap(round: Round, spike: Int, verdict: Verdict) -> Text {
   match verdict {
     :found(flaw) => "{pair_at(round, spike)} That's {round.progress[flaw].points()} points."
     :found_before(_) => "You've found that flaw already. Its five and its seven score only once."
-    :miss => "That one has six neighbors. {(most_misses - round.misses.size).with_noun("more miss ends", "more misses end")} the search."
+    :miss => {
+      spare = (most_misses - round.misses.size).with_noun("more miss ends", "more misses end")
+      "That one has six neighbors. {spare} the search."
+    }
     :missed_before => "It still has six neighbors, but a spike only costs one miss."
     :rim => "The small spikes at the rim are never flaws, and tapping them is free."
     :too_late => "This search is over."
@@ -38,12 +41,15 @@ pub fn outcome(round: Round) -> Text {
   total = round.field.flaws.size
   if round.is_cleared() {
     found = if total == 1 { "the flaw" } else { "all {total} flaws" }
-    return "You found {found}! That's {round.stars().with_noun("star", "stars")}, {reason_for_stars(round.misses.size > 0, round.was_hinted())}."
+    stars = round.stars().with_noun("star", "stars")
+    why = reason_for_stars(not round.misses.is_empty(), round.was_hinted())
+    return "You found {found}! That's {stars}, {why}."
   }
 
   reason = if round.has_given_up { "Here's what was hiding." } else { "That was the last miss." }
   left = total - round.found_count()
-  "{reason} The broken {if left == 1 { "ring marks the flaw" } else { "rings mark the {left} flaws" }} that got away."
+  marked = if left == 1 { "ring marks the flaw" } else { "rings mark the {left} flaws" }
+  "{reason} The broken {marked} that got away."
 }
 
 table reason_for_stars(has_missed: Bool, was_hinted: Bool) -> Str {
