@@ -54,19 +54,10 @@ pub proof fn clearance_is_covered(a: Move, b: Move, c: Move, d: Move, circle: Ci
     clearance(a.to, b.to, c.to, d.to),
   )
 
-  clearance_by_powers(a.to, b.to, c.to, d.to, circle)
   term_is_covered(d, a, b, c, circle)
   term_is_covered(a, d, b, c, circle)
   term_is_covered(b, d, c, a, circle)
   term_is_covered(c, d, a, b, circle)
-}
-
-proof fn clearance_by_powers(a: Point, b: Point, c: Point, d: Point, circle: Circle) {
-  claim clearance(a, b, c, d)
-    == power(d, circle) * turn(a, b, c)
-      - power(a, circle) * turn(d, b, c)
-      - power(b, circle) * turn(d, c, a)
-      - power(c, circle) * turn(d, a, b)
 }
 
 proof fn term_is_covered(point: Move, a: Move, b: Move, c: Move, circle: Circle) {
@@ -97,8 +88,6 @@ proof fn power_is_covered(point: Move, circle: Circle) {
 proof fn square_changes_little(from: Int, to: Int) {
   require (to - from).abs() <= nudge
   claim (to * to - from * from).abs() <= nudge * (2 * from.abs() + nudge)
-
-  product_is_small(to - from, to + from)
 }
 
 // The corners are moved one at a time, since each then changes the area in proportion to its move.
@@ -109,22 +98,9 @@ pub proof fn turn_is_covered(a: Move, b: Move, c: Move) {
   corner_changes_little(a, b.from, c.from)
   corner_changes_little(b, c.from, a.to)
   corner_changes_little(c, a.to, b.to)
-  prove turn(a.to, b.from, c.from) == turn(b.from, c.from, a.to)
-  prove turn(b.to, c.from, a.to) == turn(c.from, a.to, b.to)
-  prove turn(c.to, a.to, b.to) == turn(a.to, b.to, c.to)
-  prove blocks_apart(c.from, a.to) <= blocks_apart(c.from, a.from) + 2 * nudge
-  prove blocks_apart(a.to, b.to) <= blocks_apart(a.from, b.from) + 4 * nudge
 }
 
 proof fn corner_changes_little(a: Move, b: Point, c: Point) {
   require is_small(a)
   claim (turn(a.to, b, c) - turn(a.from, b, c)).abs() <= nudge * blocks_apart(b, c)
-
-  product_is_small(a.to.x - a.from.x, b.y - c.y)
-  product_is_small(a.to.y - a.from.y, b.x - c.x)
-}
-
-proof fn product_is_small(step: Int, factor: Int) {
-  require step.abs() <= nudge
-  claim (step * factor).abs() <= nudge * factor.abs()
 }

@@ -87,6 +87,4 @@ pub proof fn counts_are_true_and_steady(mesh: Mesh, spike: Int, moved: List<Poin
   require 0 <= spike < mesh.points.size and not mesh.is_rim(spike)
   claim is_ring(mesh.points, spike, mesh.rings[spike])
   claim if is_nudged(mesh.points, moved) { is_ring(moved, spike, mesh.rings[spike]) }
-
-  prove is_nudged(mesh.points, mesh.points)
 }

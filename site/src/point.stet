@@ -52,10 +52,6 @@ pub proof fn clearance_is_outside(
   claim (clearance(a, b, c, d) > 0) == (distance_to(d, x, y, scale) > distance_to(a, x, y, scale))
 
   radius = distance_to(a, x, y, scale)
-  prove scale * scale * clearance(a, b, c, d)
-    == (distance_to(d, x, y, scale) - radius) * turn(a, b, c)
-      - (distance_to(b, x, y, scale) - radius) * turn(d, c, a)
-      - (distance_to(c, x, y, scale) - radius) * turn(d, a, b)
   signs_agree(
     scale * scale,
     clearance(a, b, c, d),
