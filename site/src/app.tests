@@ -1,6 +1,7 @@
 import test_tabs { css, open_tab, wait }
 import ./playing { canvas, cyan, gold, gray, pink, sit_down }
 import ./rows
+import ./vector { Vector }
 
 with test_tabs
 
@@ -163,4 +164,32 @@ test "the whole dish fits the window, and a tap still lands on its spike after a
 test "random steps never break the page" {
   set_time_limit(120s)
   sit_down(:first, 1).tab.run_random_steps(60)
+}
+
+test "a five and a seven are labeled the right way round" {
+  table = sit_down(:first, 1)
+  flaw = table.field.flaws[0]
+  table.tap(flaw.five)
+  wait(2s)
+
+  // In any font, the lower right of a 5 is inked, and that of a 7 isn't.
+  inks = [flaw.five, flaw.seven].map(spike => {
+    List
+      .filled_by(6, i => table.tip(spike) + Vector { x: 0.05 + 0.01 * F64(i), y: 0.06 })
+      .count(place => table.brightness_at(place) < 150)
+  })
+
+  expect inks[0] >= 3 and inks[1] == 0
+}
+
+test "nothing of a large dish's search is carried into a small one" {
+  table = sit_down(:night, 1)
+  table.tab.click("Hint")
+  table.tap(table.sixes().max() else panic("no sixes"))
+  table.tab.press("up")
+  table.tab.click("Dish 1, First Drop, 0 stars")
+  wait(2s)
+  expect table.tally() == "0 of 1, 0 of 3, 0"
+  table.tab.click(canvas())
+  expect not table.status().starts_with("Nearly every spike")
 }

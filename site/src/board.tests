@@ -57,6 +57,7 @@ test "a dish can be played by the keyboard alone" {
   tab.press("down")
   for key in keys_to(table.field.mesh, table.field.flaws[0].five) { tab.press(key) }
   tab.key_down("enter")
+  wait(1s)
   tab.key_repeat("enter")
   tab.key_up("enter")
   expect table.tally() == "1 of 1, 0 of 3, 100" and tab.is_focused("Next dish")
@@ -76,4 +77,18 @@ test "the light wanders by itself, unless the player has asked for less motion" 
   before = glow(table, Vector { x: -1.0 })
   wait(3s)
   expect (glow(table, Vector { x: -1.0 }) == before) == is_reduced
+}
+
+// How much of the blue window is mirrored where a full-sized spike's left flank would be.
+fn flank_blue(table: playing.Table, is_rim: Bool) -> Int {
+  mesh = table.field.mesh
+  spikes = mesh.spikes().filter(spike => mesh.is_rim(spike) == is_rim and table.tip(spike).x < -1.0)
+  spikes.sum(spike => table.color_at(table.tip(spike) + Vector { x: -0.3, y: 0.4 }).b) / spikes.size
+}
+
+test "the spikes at the rim are smaller than the rest" {
+  table = sit_down(:shiver, 3)
+  table.point_at(Vector { x: 6.0 })
+  wait(1s)
+  expect flank_blue(table, false) * 2 > flank_blue(table, true) * 3
 }

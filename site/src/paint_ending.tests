@@ -52,3 +52,40 @@ test "each flaw's row is followed in turn, until one is picked by its button or 
   table.tap(table.field.flaws[1].seven)
   expect table.tab.texts(followed) == ["2 · missed"]
 }
+
+// How many of 60 places on the circle round a flaw are a neutral, light gray.
+fn dashes_round(table: Table, flaw: Int) -> Int {
+  pair = table.field.flaws[flaw]
+  center = table.tip(pair.five) * 0.45 + table.tip(pair.seven) * 0.55
+  List
+    .filled_by(60, i => table.color_at(center + Vector.at_angle(F64(i) * 0.1047) * 1.72))
+    .count(color => color.r > 130 and color.b > 130 and (color.b - color.r).abs() < 30)
+}
+
+test "a broken ring marks only the flaw that got away, and white rows flank the gold one" {
+  table = sit_down(:pair, 1)
+  table.tap(table.field.flaws[1].five)
+  table.tab.click("Give up and reveal")
+  wait(5s)
+  expect dashes_round(table, 0) > 15 and dashes_round(table, 1) < 6
+  for flank in extra_row(table.field, table.field.flaws[0]).flanks {
+    for i in 1..flank.size {
+      expect table.brightness_at(halfway(table, flank[i - 1], flank[i])) > 640
+    }
+  }
+}
+
+// How much redder than green the cells are that lie between two distances from the middle.
+fn redness(table: Table, from: F64, to: F64) -> Int {
+  spikes = table.sixes().filter(spike => from <= table.tip(spike).length() < to)
+  colors = spikes.map(spike => table.color_at(table.tip(spike) + Vector { y: 0.3 }))
+  colors.sum(color => color.r - color.g) / colors.size
+}
+
+test "the island is tinted differently from its surroundings" {
+  table = sit_down(:island, 2)
+  table.tab.click("Give up and reveal")
+  table.point_at(Vector { x: 7.6 })
+  wait(2500ms)
+  expect (redness(table, 0.0, 1.8) - redness(table, 5.0, 6.2)).abs() > 20
+}
