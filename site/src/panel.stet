@@ -42,11 +42,7 @@ view Searching() {
 view Afterward(followed: Int) {
   next = if game.round.is_cleared() { Dish.numbered(game.dish.number() + 1) } else { none }
 
-  // The focus comes here when the search ends, so a key that's still held would skip the reveal.
-  <div
-    class="actions"
-    on.keydown={if event.repeat and event.key != "Tab" { event.prevent_default() }}
-  >
+  <div class="actions">
     if next is some(dish) {
       <button class="primary" autofocus on.click={game.pour(dish)}>"Next dish"</button>
     }

@@ -29,8 +29,9 @@ test "a worse try keeps the best, and two open tabs both add to it" {
   expect other.status() == "You found the flaw! That's 2 stars, with one lost for missing."
 
   one.tab.click("Pour this dish again")
-  one.tab.click("Hint")
+  wait(1s)
   one.tab.click("Give up and reveal")
+  expect one.tally() == "0 of 2, 0 of 3, 0" and one.tab.is_visible("Pour this dish again")
   expect one.tab.is_visible("Dish 2, Still Water, 3 stars")
   expect one.tab.texts(css(total)) == ["300"] and other.tab.texts(css(total)) == ["300"]
 }
