@@ -1,7 +1,5 @@
 import ./growth { grow }
 
-const sample = grow(:wide, 1)
-
 fn sixes(field: Field) -> List<Int> {
   List
     .filled_by(field.mesh.points.size, spike => spike)
@@ -9,6 +7,7 @@ fn sixes(field: Field) -> List<Int> {
 }
 
 test "a flaw scores once, whichever of its spikes is tapped" {
+  sample = grow(:wide, 1)
   flaw = sample.flaws[2]
   (first, second) = (each(flaw.five, flaw.seven), each(flaw.five, flaw.seven))
   var round = Round(sample)
@@ -18,6 +17,7 @@ test "a flaw scores once, whichever of its spikes is tapped" {
 }
 
 test "the rim costs nothing, a six costs one miss, and the third miss ends the round" {
+  sample = grow(:wide, 1)
   var round = Round(sample)
   rim = sample.mesh.rings.find_where(ring => ring.is_empty()) else panic("no rim")
   plain = sixes(sample)
@@ -31,6 +31,7 @@ test "the rim costs nothing, a six costs one miss, and the third miss ends the r
 }
 
 test "a hint halves one flaw's points, however often it's asked for" {
+  sample = grow(:wide, 1)
   var round = Round(sample)
   _ = round.tap(sample.flaws[0].five)
   round.take_hint()
@@ -41,6 +42,7 @@ test "a hint halves one flaw's points, however often it's asked for" {
 }
 
 test "a miss and a hint each cost a star" {
+  sample = grow(:wide, 1)
   (has_miss, has_hint, stars) =
     each((false, false, 3), (true, false, 2), (false, true, 2), (true, true, 1))
   var round = Round(sample)
@@ -51,6 +53,7 @@ test "a miss and a hint each cost a star" {
 }
 
 test "giving up keeps the score, and ends the search" {
+  sample = grow(:wide, 1)
   var round = Round(sample)
   _ = round.tap(sample.flaws[0].five)
   round.give_up()
