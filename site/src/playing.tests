@@ -44,8 +44,10 @@ pub fn Table.brightness_at(self, place: Vector) -> Int {
   color.r + color.g + color.b
 }
 
-pub fn Table.tap(self, spike: Int) {
-  @point_at(@tip(spike))
+pub fn Table.tap(self, spike: Int) { @tap_at(@tip(spike)) }
+
+pub fn Table.tap_at(self, place: Vector) {
+  @point_at(place)
   @tab.pointer_down()
   @tab.pointer_up()
 }

@@ -1,0 +1,81 @@
+// A link holds only a dish's number and a seed, so the field has to be grown from those in the same
+// way for good. If the figures here stop matching, then links that have already been sent no longer
+// open their fields. Mend the code, and not the figures.
+import codec
+import sha256 { sha256 }
+import test_tabs { BrowserTab, css, open_blank_tab, wait }
+import ./dish { Dish }
+import ./growth { grow }
+import ./playing { Table, sit_down }
+import ./vector { Vector }
+
+// It takes many seeds to notice a change in which fields are only just accepted.
+const seeds = List.filled_by(30, i => i * 34_482) + [1, 999_999]
+
+// A digest of where the rim, the spikes and the flaws are in the fields of those seeds.
+fn fingerprint(dish_number: Int) -> Text {
+  dish = Dish.numbered(dish_number) else panic("no such dish")
+  var layout = ""
+  for seed in seeds {
+    field = grow(dish, seed)
+    layout += "rim {field.mesh.inner_radius}\n"
+    for point in field.mesh.points { layout += "spike {point.x} {point.y}\n" }
+    for flaw in field.flaws { layout += "flaw {flaw.five} {flaw.seven}\n" }
+  }
+
+  codec.hex(sha256(layout)[..8])
+}
+
+test fingerprint {
+  1 => "11ce07878b17e86d"
+  2 => "115f4f725b1541f2"
+  3 => "a03d2826a1fb525b"
+  4 => "24e4129da9336bff"
+  5 => "63c03aa560803a16"
+  6 => "2938c3ac9d36131b"
+  7 => "5408a7862b06f0dd"
+  8 => "05d8a2f1133d38dc"
+}
+
+test "a link that was sent long ago has its flaws in the same places" with test_tabs {
+  tab = open_blank_tab()
+  tab.set_frame_rate(4)
+
+  // The friend's own progress doesn't choose the dish.
+  tab.store(:local, "records", `{"best":{"first":{"score":100,"stars":3}}}`)
+  tab.visit("/?dish=5&seed=271828")
+  wait(2500ms)
+  expect tab.texts(css("h2")) == ["Dish 5 of 8 The Seam"]
+  table = Table { tab, dish: :seam, field: grow(:seam, 271828) }
+  for (x, y) in [(-1.56, -3.3), (-4.39, 1.58), (0.1, -0.23), (2.48, 2.31)] {
+    table.tap_at(Vector { x, y })
+  }
+
+  expect table.tally() == "4 of 4, 0 of 3, 400"
+}
+
+fn copy_link(tab: BrowserTab) -> Text {
+  wait(1s)
+  tab.click("Copy a link to this field")
+  wait(1s)
+  link = tab.copied() else panic("nothing was copied")
+  link.cut('?').1 else panic("the link is {link}")
+}
+
+test "every pour and every visit has a new field, but a link's outlasts a reload" with test_tabs {
+  tab = sit_down(:first, 7).tab
+  tab.reload()
+  var links: List<Text> = [copy_link(tab)]
+  expect links == ["dish=1&seed=7"]
+  for _ in 0..2 {
+    tab.click("Give up and reveal")
+    wait(1s)
+    tab.click("Pour this dish again")
+    links.push(copy_link(tab))
+    tab.reload()
+    links.push(copy_link(tab))
+  }
+
+  expect links.all(link => link.starts_with("dish=1&seed="))
+  expect Set.of(links).size == 5
+}
