@@ -1,5 +1,4 @@
 import random
-import ./nudge { nudge }
 import ./samples { honeycomb, slow_neighbors }
 
 test "only the spikes inside the rim have neighbors" {
@@ -35,8 +34,8 @@ test "in a mesh that's accepted, nudges leave the Voronoi neighbors as they were
     accepted += 1
     for _ in 0..10 {
       moved = List.filled_by(mesh.points.size, i => Point {
-        x: mesh.points[i].x + if rng.chance(0.5) { nudge } else { -nudge },
-        y: mesh.points[i].y + if rng.chance(0.5) { nudge } else { -nudge },
+        x: mesh.points[i].x + if rng.chance(0.5) { 6 } else { -6 },
+        y: mesh.points[i].y + if rng.chance(0.5) { 6 } else { -6 },
       })
 
       for spike, ring in mesh.rings {

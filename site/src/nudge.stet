@@ -3,11 +3,13 @@
 import ./bounds { Circle, Move, nudged_clearance, nudged_turn, rough_circle }
 import ./point { Point, clearance, turn }
 
-// How far a nudge may move each spike along each axis. It's 3% of the spacing, or about a pixel.
+// How far the bounds allow for each spike to move along each axis.
 pub const nudge = 6
 
+// What a nudge may do: 6 units is 3% of the spacing, or about a pixel. This is the promise, so it
+// has its own number, and the proofs fail if the bounds allow for less.
 pub spec fn is_near(point: Point, moved: Point) -> Bool {
-  (moved.x - point.x).abs() <= nudge and (moved.y - point.y).abs() <= nudge
+  (moved.x - point.x).abs() <= 6 and (moved.y - point.y).abs() <= 6
 }
 
 // Any of the spikes may have moved, or all of them, each in its own direction.

@@ -38,9 +38,18 @@ test "a honeycomb's triangle is steady, but only in the order that turns left" {
 
 test "a near square is refused, and a diamond that would survive two nudges isn't" {
   points = diamond(each(90..=173))
-  if can_flip(points, nudge) { expect not is_steady_triangle(points, 0, 1, 2) }
-  if not can_flip(points, 2 * nudge) { expect is_steady_triangle(points, 0, 1, 2) }
+  if can_flip(points, 6) { expect not is_steady_triangle(points, 0, 1, 2) }
+  if not can_flip(points, 12) { expect is_steady_triangle(points, 0, 1, 2) }
 }
 
-expect can_flip(diamond(110), nudge) and not can_flip(diamond(110), 0)
-expect not can_flip(diamond(140), 2 * nudge)
+expect can_flip(diamond(110), 6) and not can_flip(diamond(110), 0)
+expect not can_flip(diamond(140), 12)
+
+test "a sliver is refused if a nudge of 6 units could flatten it" {
+  height = each(1..=20)
+  sliver = [Point { x: -200, y: 0 }, Point { x: 200, y: 0 }, Point { x: 0, y: height }]
+
+  // At worst, the base rises by 6 and the apex falls by 6.
+  if height <= 12 { expect not is_steady_triangle(sliver, 0, 1, 2) }
+  if height >= 15 { expect is_steady_triangle(sliver, 0, 1, 2) }
+}
