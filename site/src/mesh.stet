@@ -20,7 +20,7 @@ spec fn is_cycle(ring: [Int]) -> Bool {
   }
 }
 
-spec fn after(ring: [Int], i: Int) -> Int {
+pub spec fn after(ring: [Int], i: Int) -> Int {
   ring[if i + 1 == ring.size { 0 } else { i + 1 }]
 }
 

@@ -1,0 +1,219 @@
+// What it means for two spikes to be neighbors, and the proof that a mesh lists all of a spike's
+// and no others. Nothing here runs.
+import ./mesh { Mesh, after, counts_are_true_and_steady, is_ring }
+import ./nudge { is_nudged, is_triangle }
+import ./point { Point, clearance, turn }
+
+// Neighbors are corners of one triangle of the Delaunay triangulation.
+pub spec fn are_neighbors(points: [Point], spike: Int, other: Int) -> Bool {
+  any third in 0..points.size { are_corners(points, spike, other, third) }
+}
+
+spec fn are_corners(points: [Point], a: Int, b: Int, c: Int) -> Bool {
+  is_triangle(points, a, b, c) or is_triangle(points, a, c, b)
+}
+
+spec fn true_count(points: [Point], spike: Int) -> Int {
+  range_list(0, points.size).count(other => are_neighbors(points, spike, other))
+}
+
+// The count that the game goes by is how many neighbors the spike has, before and after any nudge.
+pub proof fn no_nudge_changes_a_count(mesh: Mesh, spike: Int, moved: List<Point>) {
+  require 0 <= spike < mesh.points.size and not mesh.is_rim(spike)
+  claim mesh.neighbor_count(spike) == true_count(mesh.points, spike)
+  claim if is_nudged(mesh.points, moved) { mesh.neighbor_count(spike) == true_count(moved, spike) }
+
+  counts_are_true_and_steady(mesh, spike, moved)
+  ring_gives_count(mesh.points, spike, mesh.rings[spike])
+  if is_nudged(mesh.points, moved) { ring_gives_count(moved, spike, mesh.rings[spike]) }
+}
+
+proof fn ring_gives_count(points: [Point], spike: Int, ring: [Int]) {
+  require is_ring(points, spike, ring)
+  claim ring.size == true_count(points, spike)
+
+  prove every other in 0..points.size {
+    ring.has(other) == are_neighbors(points, spike, other)
+  } by {
+    ring_is_complete(points, spike, ring, other)
+  }
+
+  each_counts_once(ring, points.size)
+  count_same(
+    range_list(0, points.size),
+    other => ring.has(other),
+    other => are_neighbors(points, spike, other),
+  )
+}
+
+proof fn each_counts_once(spikes: [Int], total: Int) {
+  require every i, spike in spikes {
+    0 <= spike < total and every j in 0..i { spikes[j] != spike }
+  }
+
+  claim range_list(0, total).count(spike => spikes.has(spike)) == spikes.size
+
+  if spikes.last() is some(last) {
+    rest = spikes[..spikes.size - 1]
+    each_counts_once(rest, total)
+    count_differs_at(
+      range_list(0, total),
+      last,
+      spike => spikes.has(spike),
+      spike => rest.has(spike),
+    )
+  }
+}
+
+// A ring's triangles go all the way round, so any other spike lies behind one of them, and is
+// screened off by it.
+pub proof fn ring_is_complete(points: [Point], spike: Int, ring: [Int], other: Int) {
+  require is_ring(points, spike, ring), 0 <= other < points.size
+  claim ring.has(other) == are_neighbors(points, spike, other)
+
+  if ring.find(other) is some(i) {
+    prove is_triangle(points, spike, other, after(ring, i))
+  } else {
+    some_wedge_holds(points, spike, ring, other)
+    prove every i in 0..ring.size {
+      if is_in_wedge(points, spike, ring[i], after(ring, i), other) {
+        not are_neighbors(points, spike, other)
+      }
+    } by {
+      is_screened(points, spike, ring[i], after(ring, i), other)
+    }
+  }
+}
+
+// Seen from `spike`, `other` lies in a direction between those of `a` and `b`.
+spec fn is_in_wedge(points: [Point], spike: Int, a: Int, b: Int, other: Int) -> Bool {
+  side(points, spike, a, other) >= 0 and side(points, spike, b, other) <= 0
+}
+
+spec fn side(points: [Point], spike: Int, a: Int, b: Int) -> Int {
+  turn(points[spike], points[a], points[b])
+}
+
+// Any circle through the spike and the other would have `a` or `b` inside it.
+proof fn is_screened(points: [Point], spike: Int, a: Int, b: Int, other: Int) {
+  require is_triangle(points, spike, a, b), 0 <= other < points.size
+  require other != a and other != b and is_in_wedge(points, spike, a, b, other)
+  claim not are_neighbors(points, spike, other)
+
+  prove every third in 0..points.size {
+    if other != spike { not are_corners(points, spike, other, third) }
+  } by {
+    circle_takes_in_a_corner(points[spike], points[a], points[b], points[other], points[third])
+  }
+}
+
+proof fn circle_takes_in_a_corner(s: Point, a: Point, b: Point, p: Point, c: Point) {
+  require turn(s, a, p) >= 0, turn(s, b, p) <= 0, clearance(s, a, b, p) > 0
+  claim if turn(s, p, c) > 0 { clearance(s, p, c, a) < 0 or clearance(s, p, c, b) < 0 }
+  claim if turn(s, c, p) > 0 { clearance(s, c, p, a) < 0 or clearance(s, c, p, b) < 0 }
+
+  seen_from(s, a, b, p)
+  seen_from(s, p, c, a)
+  seen_from(s, p, c, b)
+  seen_from(s, c, p, a)
+  seen_from(s, c, p, b)
+  clearances_balance(offset(s, a), offset(s, b), offset(s, p), offset(s, c))
+}
+
+// The algebra is much shorter with the spike as the origin.
+spec data Offset { x: Int, y: Int }
+
+spec fn offset(from: Point, to: Point) -> Offset { Offset { x: to.x - from.x, y: to.y - from.y } }
+spec fn cross(a: Offset, b: Offset) -> Int { a.x * b.y - a.y * b.x }
+spec fn square(a: Offset) -> Int { a.x * a.x + a.y * a.y }
+
+spec fn room(a: Offset, b: Offset, p: Offset) -> Int {
+  square(p) * cross(a, b) - square(a) * cross(p, b) - square(b) * cross(a, p)
+}
+
+proof fn seen_from(s: Point, a: Point, b: Point, p: Point) {
+  claim clearance(s, a, b, p) == room(offset(s, a), offset(s, b), offset(s, p))
+}
+
+proof fn clearances_balance(a: Offset, b: Offset, p: Offset, c: Offset) {
+  require cross(a, p) >= 0, cross(b, p) <= 0, room(a, b, p) > 0
+  claim if cross(p, c) > 0 { room(p, c, a) < 0 or room(p, c, b) < 0 }
+  claim if cross(c, p) > 0 { room(c, p, a) < 0 or room(c, p, b) < 0 }
+
+  prove room(c, p, a) == -room(p, c, a) and room(c, p, b) == -room(p, c, b)
+
+  signs_balance(cross(b, p), room(p, c, a), cross(a, p), room(p, c, b), cross(p, c), room(a, b, p))
+}
+
+proof fn signs_balance(u: Int, x: Int, v: Int, y: Int, t: Int, k: Int) {
+  require u <= 0, v >= 0, k > 0, u * x - v * y == t * k
+  claim if t > 0 { x < 0 or y < 0 }
+  claim if t < 0 { x > 0 or y > 0 }
+}
+
+// Otherwise the whole ring would be on one side of the line to `other`, and could never close.
+proof fn some_wedge_holds(points: [Point], spike: Int, ring: [Int], other: Int) {
+  require is_ring(points, spike, ring), 0 <= other < points.size
+  claim any i in 0..ring.size { is_in_wedge(points, spike, ring[i], after(ring, i), other) }
+
+  if not is_in_any_wedge(points, spike, ring, other) {
+    last = ring.size - 1
+    prove every i in 0..ring.size {
+      if side(points, spike, ring[i], other) >= 0 { side(points, spike, ring[last], other) >= 0 }
+    } by {
+      stays_on_side(points, spike, ring, other, i, last)
+    }
+
+    prove every i in 0..ring.size {
+      if side(points, spike, ring[last], other) >= 0 { side(points, spike, ring[i], other) > 0 }
+    } by {
+      stays_on_side(points, spike, ring, other, 0, i)
+    }
+
+    keeps_turning(points, spike, ring, other, last)
+  }
+}
+
+spec fn is_in_any_wedge(points: [Point], spike: Int, ring: [Int], other: Int) -> Bool {
+  any i in 0..ring.size { is_in_wedge(points, spike, ring[i], after(ring, i), other) }
+}
+
+proof fn stays_on_side(points: [Point], spike: Int, ring: [Int], other: Int, from: Int, to: Int) {
+  require is_ring(points, spike, ring), 0 <= other < points.size, 0 <= from <= to < ring.size
+  require not is_in_any_wedge(points, spike, ring, other)
+  claim if side(points, spike, ring[from], other) >= 0 and from < to {
+    side(points, spike, ring[to], other) > 0
+  }
+
+  if from < to { stays_on_side(points, spike, ring, other, from, to - 1) }
+}
+
+proof fn keeps_turning(points: [Point], spike: Int, ring: [Int], other: Int, to: Int) {
+  require is_ring(points, spike, ring), 0 <= other < points.size, 1 <= to < ring.size
+  require ring.all(a => side(points, spike, a, other) > 0)
+    or ring.all(a => side(points, spike, a, other) < 0)
+  claim side(points, spike, ring[0], ring[to]) > 0
+
+  prove is_triangle(points, spike, ring[to - 1], after(ring, to - 1))
+
+  if to > 1 {
+    keeps_turning(points, spike, ring, other, to - 1)
+    turns_add_up(
+      points[spike],
+      points[ring[0]],
+      points[ring[to - 1]],
+      points[ring[to]],
+      points[other],
+    )
+  }
+}
+
+proof fn turns_add_up(s: Point, a: Point, b: Point, c: Point, p: Point) {
+  require turn(s, a, b) > 0, turn(s, b, c) > 0
+  require (turn(s, a, p) > 0 and turn(s, b, p) > 0 and turn(s, c, p) > 0)
+    or (turn(s, a, p) < 0 and turn(s, b, p) < 0 and turn(s, c, p) < 0)
+  claim turn(s, a, c) > 0
+
+  prove turn(s, a, c) * turn(s, b, p)
+    == turn(s, a, b) * turn(s, c, p) + turn(s, b, c) * turn(s, a, p)
+}
