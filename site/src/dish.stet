@@ -27,7 +27,12 @@ const rim_width = 1.25
 
 pub fn Dish.inner_radius(self) -> F64 { @radius - rim_width }
 
-pub fn Dish.flaw_count(self) -> Int { @patches.border_flaws + @strays }
+pub fn Dish.flaw_count(self) -> Int {
+  // A dish with no flaw would be over before it began.
+  claim result >= 1
+
+  @patches.border_flaws + @strays
+}
 
 // Dishes are numbered from 1.
 pub fn Dish.number(self) -> Int { Int(self) + 1 }

@@ -8,6 +8,8 @@ pub fn Flaw.has(self, spike: Int) -> Bool { spike == @five or spike == @seven }
 
 pub type Field { pub readonly mesh: Mesh, pub readonly flaws: List<Flaw> }
   claim every flaw in @flaws { is_pair(@mesh, flaw) }
+  // No flaw touches another, so it's plain which five goes with which seven.
+  claim every flaw in @flaws { stands_alone(@mesh, flaw) }
   // Every other spike inside the rim has six neighbors, so nothing that looks odd is a miss.
   claim every spike in 0..@mesh.points.size {
     @mesh.is_rim(spike) or @mesh.neighbor_count(spike) == 6 or @flaws.any(flaw => flaw.has(spike))
@@ -23,6 +25,13 @@ pub spec fn is_pair(mesh: Mesh, flaw: Flaw) -> Bool {
   is_inner_with(mesh, flaw.five, 5)
     and is_inner_with(mesh, flaw.seven, 7)
     and mesh.rings[flaw.five].has(flaw.seven)
+    and mesh.rings[flaw.seven].has(flaw.five)
+}
+
+spec fn stands_alone(mesh: Mesh, flaw: Flaw) -> Bool {
+  every other in mesh.rings[flaw.five] + mesh.rings[flaw.seven] {
+    other == flaw.five or other == flaw.seven or mesh.is_rim(other) or mesh.rings[other].size == 6
+  }
 }
 
 spec fn is_inner_with(mesh: Mesh, spike: Int, count: Int) -> Bool {
@@ -36,7 +45,9 @@ pub fn Field.of(take mesh: Mesh) -> Field? {
 
   var flaws = List<Flaw>()
   for five in 0..mesh.points.size {
-    invariant every flaw in flaws { is_pair(mesh, flaw) and flaw.five < five }
+    invariant every flaw in flaws {
+      is_pair(mesh, flaw) and stands_alone(mesh, flaw) and flaw.five < five
+    }
 
     if mesh.is_rim(five) or mesh.neighbor_count(five) != 5 { continue }
     seven = try only_odd_neighbor(mesh, five)
@@ -57,9 +68,23 @@ fn is_odd(mesh: Mesh, spike: Int) -> Bool {
 }
 
 fn only_odd_neighbor(mesh: Mesh, spike: Int) -> Int? {
+  claim if result is some(odd) {
+    mesh.rings[spike].has(odd)
+      and every other in mesh.rings[spike] { is_odd(mesh, other) == (other == odd) }
+  }
+
   if mesh.rings[spike].count(other => is_odd(mesh, other)) != 1 { return none }
   mesh.rings[spike].first_where(other => is_odd(mesh, other))
 }
 
 // The position in `flaws` of the one that a spike belongs to.
-pub fn Field.flaw_at(self, spike: Int) -> Int? { @flaws.find_where(flaw => flaw.has(spike)) }
+pub fn Field.flaw_at(self, spike: Int) -> Int? {
+  claim every i, flaw in @flaws { (result == i) == (spike == flaw.five or spike == flaw.seven) }
+
+  // The targets are all the fives and sevens inside the rim, and nothing else.
+  claim if 0 <= spike < @mesh.points.size {
+    (result is not none) == (not @mesh.is_rim(spike) and @mesh.rings[spike].size is 5 | 7)
+  }
+
+  @flaws.find_where(flaw => flaw.has(spike))
+}

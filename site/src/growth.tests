@@ -69,3 +69,16 @@ test "no flaw touches another, so it's plain which five goes with which seven" {
     }
   }
 }
+
+test "the rim is the outer 1.25 spacings of the dish, and has spikes all the way round" {
+  dish = Dish.all[each(0..8)]
+  mesh = grow(dish, each(0..3)).mesh
+  expect F64(mesh.inner_radius).is_near(dish.radius * 200.0 - 250.0, 0.01)
+  rim = mesh.spikes()
+    .filter(spike => mesh.is_rim(spike))
+    .map(spike => Vector.of(mesh.points[spike]))
+  for step in 0..24 {
+    place = Vector.at_angle(F64(step) * tau / 24.0) * (dish.radius - 0.625)
+    expect rim.any(spike => spike.distance(place) < 0.9)
+  }
+}

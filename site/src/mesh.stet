@@ -78,7 +78,13 @@ fn is_steady_ring(points: [Point], spike: Int, ring: [Int]) -> Bool {
 
 pub fn Mesh.spikes(self) -> List<Int> { List.filled_by(@points.size, spike => spike) }
 
-pub fn Mesh.is_rim(self, spike: Int) -> Bool { is_beyond(@points[spike], @inner_radius) }
+pub fn Mesh.is_rim(self, spike: Int) -> Bool {
+  // The rules about the rim all rest on this, so it's spelled out here.
+  spec point = @points[spike]
+  claim result == (point.x * point.x + point.y * point.y > @inner_radius * @inner_radius)
+
+  is_beyond(@points[spike], @inner_radius)
+}
 
 pub fn Mesh.neighbor_count(self, spike: Int) -> Size { @rings[spike].size }
 

@@ -47,3 +47,8 @@ test "in a mesh that's accepted, nudges leave the Voronoi neighbors as they were
   // The jitter is near the limit, so that some meshes only just pass.
   expect 5 < accepted < 55
 }
+
+test "a spike that's exactly on the line is inside the rim" {
+  expect Mesh.of(honeycomb(450), 200)?.is_rim(10) == some(false)
+  expect Mesh.of(honeycomb(450), 199)?.is_rim(10) == some(true)
+}
