@@ -1,6 +1,7 @@
 // One search of one field: what has been found, what has been missed, and the score.
 import ./field { Field }
 
+// The claims spell these numbers out, so that they can't drift from README.md unnoticed.
 pub const flaw_points = 100
 pub const hinted_flaw_points = 50
 pub const most_misses = 3
@@ -22,21 +23,41 @@ pub type Round {
   pub readonly has_given_up: Bool,
 }
   claim @progress.size == @field.flaws.size
-  claim @misses.size <= most_misses
+  claim @misses.size <= 3
   // Only a spike that really has six neighbors is ever held against the player.
   claim every spike in @misses {
     0 <= spike < @field.mesh.points.size and @field.mesh.rings[spike].size == 6
   }
+  claim every method { is_later(self, old self) }
+
+// Nothing takes back a find, a hint, a miss or a point, and a search that's over stays as it ended.
+spec fn is_later(round: Round, earlier: Round) -> Bool {
+  round.field == earlier.field
+    and round.score() >= earlier.score()
+    and round.misses.starts_with(earlier.misses)
+    and (not earlier.is_over() or identical(round, earlier))
+    and every i, flaw in earlier.progress {
+      if flaw.is_found {
+        round.progress[i] == flaw
+      } else {
+        round.progress[i].is_hinted or not flaw.is_hinted
+      }
+    }
+}
 
 pub fn Round.new(take field: Field) -> Round {
-  claim result.score() == 0 and result.misses.is_empty()
+  claim result.field == field and result.misses.is_empty() and not result.has_given_up
+  claim result.score() == 0
+    and every flaw in result.progress { not flaw.is_found and not flaw.is_hinted }
 
   progress = List.filled(field.flaws.size, Progress {})
   Round { field, progress, misses: [], has_given_up: false }
 }
 
 pub fn Round.score(self) -> Int {
-  claim 0 <= result <= flaw_points * @found_count()
+  claim 0 <= result <= 100 * @found_count()
+  claim result
+    == 100 * @found_count() - 50 * @progress.count(flaw => flaw.is_found and flaw.is_hinted)
 
   @progress.sum(flaw => flaw.points())
 }
@@ -47,25 +68,24 @@ pub fn Round.is_cleared(self) -> Bool { @progress.all(flaw => flaw.is_found) }
 
 pub fn Round.is_over(self) -> Bool {
   // A search is never cut short while there's a flaw to find and a miss to spare.
-  claim if @found_count() < @field.flaws.size and @misses.size < most_misses {
-    result == @has_given_up
-  }
+  claim if @found_count() < @field.flaws.size and @misses.size < 3 { result == @has_given_up }
 
-  claim if @found_count() == @field.flaws.size or @misses.size >= most_misses { result }
+  claim if @found_count() == @field.flaws.size or @misses.size >= 3 { result }
 
   @is_cleared() or @misses.size == most_misses or @has_given_up
 }
 
 pub fn Round.tap(edit self, spike: Int) -> Verdict {
   require 0 <= spike < @field.mesh.points.size
-  claim @field == old @field
+  claim @field == old @field and @has_given_up == old @has_given_up
 
   // Either spike of a flaw finds it, and that scores unless the flaw was found before.
   claim every i, flaw in @field.flaws {
     if (spike == flaw.five or spike == flaw.seven) and not old @is_over() {
       spec before = old @progress[i]
-      spec worth = if before.is_hinted { hinted_flaw_points } else { flaw_points }
+      spec worth = if before.is_hinted { 50 } else { 100 }
       @progress[i].is_found
+        and @progress[i].is_hinted == before.is_hinted
         and @misses == old @misses
         and @score() == old @score() + if before.is_found { 0 } else { worth }
     }
@@ -86,6 +106,17 @@ pub fn Round.tap(edit self, spike: Int) -> Verdict {
 
   claim if @field.mesh.is_rim(spike) or old @is_over() { identical(self, old self) }
 
+  // The player is told what really happened.
+  claim (result == :too_late) == old @is_over()
+  claim match result {
+    :found(i) => @field.flaws[i].has(spike) and not old @progress[i].is_found
+    :found_before(i) => @field.flaws[i].has(spike) and old @progress[i].is_found
+    :miss => @misses == old @misses + [spike]
+    :missed_before => (old @misses).has(spike)
+    :rim => @field.mesh.is_rim(spike)
+    :too_late => true
+  }
+
   if @is_over() { return :too_late }
   if @field.mesh.is_rim(spike) { return :rim }
   if @field.flaw_at(spike) is some(flaw) {
@@ -101,6 +132,11 @@ pub fn Round.tap(edit self, spike: Int) -> Verdict {
 
 // The flaw that a hint is pointing to.
 pub fn Round.hinted_flaw(self) -> Int? {
+  claim if result is some(i) { @progress[i].is_hinted and not @progress[i].is_found }
+  claim if result is none {
+    every flaw in @progress { flaw.is_found or not flaw.is_hinted }
+  }
+
   @progress.find_where(flaw => flaw.is_hinted and not flaw.is_found)
 }
 
@@ -110,6 +146,10 @@ pub fn Round.take_hint(edit self) {
   claim if not old @is_over() { @hinted_flaw() is not none }
   claim if old @is_over() or old @hinted_flaw() is not none { identical(self, old self) }
 
+  // It lowers the worth of no flaw but the one that it points to, and doesn't end the search.
+  claim every i, flaw in @progress { flaw == old @progress[i] or @hinted_flaw() == i }
+  claim @is_over() == old @is_over()
+
   if @is_over() or @hinted_flaw() is not none { return }
   flaw = @progress.find_where(flaw => not flaw.is_found) else return
   @progress[flaw].is_hinted = true
@@ -117,6 +157,7 @@ pub fn Round.take_hint(edit self) {
 
 pub fn Round.give_up(edit self) {
   claim @is_over() and @score() == old @score()
+  claim @progress == old @progress and @misses == old @misses
 
   if not @is_over() { @has_given_up = true }
 }
@@ -126,6 +167,12 @@ pub type Stars = Int where 0 <= it <= 3
 // Finding every flaw earns three stars, less one for any misses and one for any hints.
 pub fn Round.stars(self) -> Stars {
   claim (result > 0) == @is_cleared()
+  claim result
+    == if every flaw in @progress { flaw.is_found } {
+      3 - Int(@misses.size > 0) - Int(any flaw in @progress { flaw.is_hinted })
+    } else {
+      0
+    }
 
   if not @is_cleared() { return 0 }
   3 - (if @misses.is_empty() { 0 } else { 1 }) - (if @was_hinted() { 1 } else { 0 })
