@@ -5,6 +5,10 @@ import ./dish { Dish }
 import ./game
 import ./panel { Panel }
 import ./shelf { Shelf }
+import ./sound
+
+// Nothing else writes to storage, so no other handler can overwrite the best results.
+claim never uses Storage.set except [game.save, sound.toggle]
 
 view Page() {
   <main class="dark">

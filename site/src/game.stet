@@ -31,6 +31,9 @@ pub var hinted_at = 0.0
 pub var ending: Ending? = none
 pub var message: Text = words.introduction(@dish)
 
+// Only `finish` starts the reveal, so a new way to end a search can't skip it unnoticed.
+tested claim (@ending is not none) == @round.is_over()
+
 // Views read this and not `ending`, which is touched in every frame.
 pub live followed_flaw = @ending?.flaw
 
@@ -62,6 +65,8 @@ pub fn choose(chosen: Dish) {
 }
 
 pub fn tap(spike: Int) {
+  claim if @round.is_over() and not old @round.is_over() { finish called }
+
   // A spike can't be tapped until it has reached the place where it's counted.
   if @age < rise_time { return }
   if @round.is_over() {
@@ -85,16 +90,26 @@ pub fn take_hint() {
 }
 
 pub fn give_up() {
+  claim if not old @round.is_over() { finish called }
+
   if @round.is_over() { return }
   @round.give_up()
   finish()
 }
 
+// The result is saved however the search ended.
 fn finish() {
+  claim save(old @dish, Best.of(old @round)) called
+
+  save(@dish, Best.of(@round))
   @ending = Ending(max(@age, rise_time))
   @message = words.outcome(@round)
   if @round.is_cleared() { sound.play_cleared() }
-  (played, outcome) = (@dish, Best { score: u16(@round.score()), stars: @round.stars() })
+}
+
+fn save(played: Dish, outcome: Best) {
+  claim Records.add(_, played, outcome) called
+
   @records.change(it => it.add(played, outcome))
 }
 

@@ -74,3 +74,88 @@ test "muting outlasts a reload" {
   tab.reload()
   expect tab.attribute("Mute", "aria-pressed") == "true"
 }
+
+// It finds two of dish 3's four flaws, the second after a hint.
+fn score_150(table: Table) {
+  table.tap(table.field.flaws[3].five)
+  table.tab.click("Hint")
+  table.tap(table.field.flaws[0].seven)
+}
+
+test "the score of a search that's given up, or ends on the third miss, is kept without stars" {
+  gives_up = each(false, true)
+  table = sit_down(:wide, 1)
+  score_150(table)
+  expect table.tab.texts(css(total)) == ["0"]
+  if gives_up {
+    table.tab.click("Give up and reveal")
+  } else {
+    for six in table.sixes()[..3] { table.tap(six) }
+  }
+
+  expect table.tab.texts(css(total)) == ["150"] and table.tab.count(css(".stars")) == 0
+  expect table.tab.stored(:local, "records") == `{"best":{"wide":{"score":150,"stars":0}}}`
+  table.tab.visit("/")
+  expect table.tab.texts(css(total)) == ["150"]
+  expect table.tab.is_visible("Dish 3, Deep Field, 0 stars")
+}
+
+test "a search that's left for another dish isn't saved under either" {
+  table = sit_down(:wide, 1)
+  score_150(table)
+  table.tab.click("Dish 1, First Drop, 0 stars")
+  wait(1s)
+  table.tab.click("Give up and reveal")
+  expect table.tab.stored(:local, "records") == `{"best":{"first":{"score":0,"stars":0}}}`
+}
+
+test "a miss and a hint together leave one star, which opens the way to the next dish" {
+  table = sit_down(:first, 1)
+  table.tap(table.sixes()[0])
+  table.tab.click("Hint")
+  table.tap(table.field.flaws[0].seven)
+  expect table.status()
+    == "You found the flaw! That's 1 star, with one lost for missing and one for taking a hint."
+  expect table.tab.count(css(".stars .earned")) == 1 and table.tab.is_visible("Next dish")
+  table.tab.visit("/")
+  expect table.tab.is_visible("Dish 1, First Drop, 1 star")
+  expect table.tab.texts(css("h2")) == ["Dish 2 of 8 Still Water"]
+}
+
+// Results are saved under the names of Dish's cases, so renaming one would lose its results.
+const saved_long_ago = """
+  \{"best":\{
+    "first":\{"score":100,"stars":3}, "pair":\{"score":150,"stars":2},
+    "wide":\{"score":350,"stars":1}, "shiver":\{"score":300,"stars":3},
+    "seam":\{"score":400,"stars":2}, "island":\{"score":550,"stars":1},
+    "tremor":\{"score":500,"stars":3}, "night":\{"score":650,"stars":2}
+  }}
+  """
+
+test "results that were saved long ago still show, each on its own dish" {
+  tab = open_blank_tab()
+  tab.store(:local, "records", saved_long_ago)
+  tab.visit("/")
+  expect tab.texts(css(total)) == ["3,000"]
+  expect tab.texts(css("h2")) == ["Dish 8 of 8 Night Tide"]
+  for label in [
+    "Dish 1, First Drop, 3 stars",
+    "Dish 2, Still Water, 2 stars",
+    "Dish 3, Deep Field, 1 star",
+    "Dish 4, Shiver, 3 stars",
+    "Dish 5, The Seam, 2 stars",
+    "Dish 6, The Island, 1 star",
+    "Dish 7, Tremor, 3 stars",
+    "Dish 8, Night Tide, 2 stars",
+  ] {
+    expect tab.is_visible(label)
+  }
+}
+
+test "a search still ends in its reveal when the browser can save nothing" {
+  table = sit_down(:first, 1)
+  table.tab.set_storage_full(true)
+  table.tap(table.field.flaws[0].five)
+  expect table.tally() == "1 of 1, 0 of 3, 100" and table.tab.is_visible("Next dish")
+  expect table.tab.stored(:local, "records") is none
+}
