@@ -10,9 +10,25 @@ const flank_length = 5
 // the rows on either side of it, which carry on past the flaw and close the gap.
 pub data ExtraRow { spikes: List<Int>, flanks: List<List<Int>> }
 
+// Each spike between the two ends is a six, which has the one before and the one after on opposite
+// sides of it.
+pub spec fn is_row(mesh: Mesh, spikes: [Int]) -> Bool {
+  spikes.size >= 2 and every i in 1..spikes.size - 1 {
+    goes_straight(mesh, spikes[i - 1], spikes[i], spikes[i + 1])
+  }
+}
+
+spec fn goes_straight(mesh: Mesh, from: Int, through: Int, to: Int) -> Bool {
+  ring = mesh.rings.get(through) else return false
+  ring.size == 6 and any i in 0..6 { ring[i] == from and ring[(i + 3) % 6] == to }
+}
+
 // Two rows end at every five, 60° apart, and either can be called the extra one. This picks the one
 // that's easier to follow.
 pub fn extra_row(field: Field, flaw: Flaw) -> ExtraRow {
+  claim result.spikes.last() == flaw.five and is_row(field.mesh, result.spikes)
+  claim field.mesh.rings[flaw.five].has(result.spikes[result.spikes.size - 2])
+
   (one, other) = (row_toward(field.mesh, flaw, 1), row_toward(field.mesh, flaw, -1))
   if merit(field.mesh, other) > merit(field.mesh, one) { other } else { one }
 }
@@ -21,6 +37,9 @@ fn merit(mesh: Mesh, row: ExtraRow) -> (Bool, Int) { (mesh.is_rim(row.spikes[0])
 
 // `way` is 1 or -1, for the two ways round the five from its seven.
 fn row_toward(mesh: Mesh, flaw: Flaw, way: Int) -> ExtraRow {
+  claim result.spikes.last() == flaw.five and is_row(mesh, result.spikes)
+  claim mesh.rings[flaw.five].has(result.spikes[result.spikes.size - 2])
+
   around = List.filled_by(5, steps => step_around(mesh, flaw.five, flaw.seven, way * steps))
   past_seven = step_around(mesh, flaw.seven, flaw.five, way * 3)
   near_flank =
@@ -40,8 +59,12 @@ fn flank(mesh: Mesh, first: Int, second: Int) -> List<Int> {
 
 // A row goes straight through a six, and stops at any other spike.
 fn follow(mesh: Mesh, first: Int, second: Int) -> List<Int> {
+  claim is_row(mesh, result) and result[0] == first and result[1] == second
+
   var row: List<Int> = [first, second]
   loop {
+    invariant is_row(mesh, row) and row[0] == first and row[1] == second
+
     (previous, last) = (row[row.size - 2], row[row.size - 1])
     if mesh.neighbor_count(last) != 6 { return row }
     next = step_around(mesh, last, previous, 3)

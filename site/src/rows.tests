@@ -73,3 +73,25 @@ test "a dish with seams has large patches whose alignments differ" {
     .map(spike => (alignment(mesh, spike) / whole).angle().to_degrees() / 6.0)
   expect turns.count(turn => turn > 4.0) > 25 and turns.count(turn => turn < -4.0) > 25
 }
+
+test "of the two rows that end at a five, it follows one from the rim, and else the longer" {
+  var against_length = 0, by_length = 0
+  for seed in 0..12 {
+    field = grow(:tremor, seed)
+    for flaw in field.flaws {
+      both = [1, -1].map(way => row_toward(field.mesh, flaw, way).spikes)
+      from_rim = both.filter(row => field.mesh.is_rim(row[0]))
+      chosen = extra_row(field, flaw).spikes
+      expect both.has(chosen) and both[0] != both[1]
+      if from_rim.size == 1 {
+        expect chosen == from_rim[0]
+        if both.any(row => row.size > chosen.size) { against_length += 1 }
+      } else {
+        expect both.all(row => row.size <= chosen.size)
+        if both[0].size != both[1].size { by_length += 1 }
+      }
+    }
+  }
+
+  expect against_length > 0 and by_length > 0
+}
