@@ -92,3 +92,65 @@ test "the spikes at the rim are smaller than the rest" {
   wait(1s)
   expect flank_blue(table, false) * 2 > flank_blue(table, true) * 3
 }
+
+test "the space bar taps too, but not a key that's held down or pressed with another" {
+  table = sit_down(:first, 1)
+  tab = table.tab
+  tab.focus(canvas())
+  tab.press("down")
+  for key in ["ctrl+enter", "alt+enter", "meta+enter", "a"] { tab.press(key) }
+  expect table.tally() == "0 of 1, 0 of 3, 0"
+
+  tab.key_down("enter")
+  tab.press("right")
+  tab.key_repeat("enter")
+  tab.key_up("enter")
+  expect table.tally() == "0 of 1, 1 of 3, 0"
+  tab.press("space")
+  expect table.tally() == "0 of 1, 2 of 3, 0"
+}
+
+fn is_ringed(table: playing.Table, spike: Int) -> Bool {
+  List
+    .filled_by(6, i => table.color_at(table.tip(spike) + Vector.at_angle(F64(i)) * 0.32))
+    .all(color => color.b > 200)
+}
+
+test "the arrow keys carry the light, and a ring round the spike that Enter would tap" {
+  table = sit_down(:wide, 1)
+  table.tab.focus(canvas())
+  (left, right) = (Vector { x: -4.0 }, Vector { x: 4.0 })
+  for _ in 0..6 { table.tab.press("left") }
+  wait(1s)
+  expect glow(table, left) > 3 * glow(table, right)
+  for _ in 0..10 { table.tab.press("right") }
+  wait(1s)
+  expect glow(table, right) > 3 * glow(table, left)
+
+  ringed = table.sixes().filter(spike => table.tip(spike).x > 3.0 and is_ringed(table, spike))
+  expect ringed.size == 1
+  table.tab.press("enter")
+  wait(1s)
+  expect table.badge(ringed[0]) == playing.gray
+}
+
+test "the light follows a finger, and stays where it's lifted" {
+  table = sit_down(:wide, 1)
+  (left, right) = (Vector { x: -4.0 }, Vector { x: 4.0 })
+  (from, to) = (table.pixel(left), table.pixel(right))
+  table.tab.finger_down(canvas(), from.x, from.y)
+  table.tab.finger_move(canvas(), to.x, to.y)
+  table.tab.finger_up()
+  wait(4s)
+  expect glow(table, right) > 3 * glow(table, left)
+}
+
+test "the arrow keys and the space bar don't scroll the page" {
+  table = sit_down(:first, 1)
+  table.tab.resize(390, 600)
+  table.tab.focus(canvas())
+  before = table.tab.bounding_box(canvas())
+  for key in ["down", "down", "space"] { table.tab.press(key) }
+  wait(1s)
+  expect table.tab.bounding_box(canvas()) == before
+}

@@ -1,3 +1,4 @@
+import math
 import ./growth { grow }
 
 test "a spike is chosen by its tip or its body, and nothing is chosen off the liquid" {
@@ -23,4 +24,13 @@ test "the arrow keys reach every spike inside the rim" {
   }
 
   expect reached.sorted() == mesh.spikes().filter(spike => not mesh.is_rim(spike))
+}
+
+test "an arrow key leads to a nearby spike in its own direction" {
+  mesh = grow(each(Dish.first, Dish.tremor), 2).mesh
+  direction = Vector.at_angle(F64(each(0..4)) * math.tau / 4.0)
+  for spike in mesh.spikes().filter(spike => tip_of(mesh, spike).length() < 2.0) {
+    step = tip_of(mesh, spike_toward(mesh, spike, direction)) - tip_of(mesh, spike)
+    expect step.length() < 1.5 and step.dot(direction) > 0.5 * step.length()
+  }
 }

@@ -1,0 +1,66 @@
+import test_tabs { wait }
+import ./playing { canvas, sit_down }
+
+with test_tabs
+
+const untouched = "0 of 1, 0 of 3, 0"
+const one_miss = "0 of 1, 1 of 3, 0"
+
+test "a click may wobble or linger, but a mouse that's dragged only moves the light" {
+  table = sit_down(:first, 1)
+  tab = table.tab
+  at = table.pixel(table.tip(table.sixes()[0]))
+  for (x, y) in [(16.0, 0.0), (0.0, 16.0)] {
+    tab.point_at(canvas(), at.x, at.y)
+    tab.pointer_down()
+    tab.point_at(canvas(), at.x + x, at.y + y)
+    tab.point_at(canvas(), at.x, at.y)
+    tab.pointer_up()
+    expect table.tally() == untouched
+  }
+
+  tab.pointer_down()
+  tab.point_at(canvas(), at.x + 6.0, at.y + 6.0)
+  wait(2s)
+  tab.pointer_up()
+  expect table.tally() == one_miss
+}
+
+test "a finger may wobble, and take most of half a second" {
+  table = sit_down(:first, 1)
+  at = table.pixel(table.tip(table.sixes()[0]))
+  table.tab.finger_down(canvas(), at.x, at.y)
+  table.tab.finger_move(canvas(), at.x + 6.0, at.y + 6.0)
+  wait(400ms)
+  table.tab.finger_up()
+  expect table.tally() == one_miss
+}
+
+test "a pinch isn't a tap, whichever finger lifts first" {
+  (first, second) = each((1, 2), (2, 1))
+  table = sit_down(:first, 1)
+  for finger in [1, 2] {
+    at = table.pixel(table.tip(table.sixes()[finger]))
+    table.tab.finger_down(canvas(), at.x, at.y, finger: finger)
+  }
+
+  table.tab.finger_up(finger: first)
+  table.tab.finger_up(finger: second)
+  expect table.tally() == untouched
+}
+
+test "a press that begins beside the dish isn't a tap, even after one that left it" {
+  table = sit_down(:first, 1)
+  tab = table.tab
+  six = table.tip(table.sixes()[0])
+  table.point_at(six)
+  tab.pointer_down()
+  tab.hover(test_tabs.css("h1"))
+  tab.pointer_up()
+  tab.pointer_down()
+  table.point_at(six)
+  tab.pointer_up()
+  expect table.tally() == untouched
+  table.tap_at(six)
+  expect table.tally() == one_miss
+}
