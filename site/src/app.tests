@@ -42,6 +42,7 @@ test "a six costs one miss however often it's tapped, and the rim costs none" {
   table.tap(six)
   expect table.status() == "That one has six neighbors. 2 more misses end the search."
   table.tap(six)
+  expect table.status() == "It still has six neighbors, but a spike only costs one miss."
   table.tap(0)
   expect table.status().starts_with("The small spikes at the rim are never flaws")
   expect table.tally() == "0 of 1, 1 of 3, 0"
@@ -144,6 +145,16 @@ test "a hint draws the start of a row that leads to a flaw, and halves only that
   table.tap(table.field.flaws[2].five)
   wait(1s)
   expect table.tally() == "3 of 4, 0 of 3, 250"
+  expect table.color_at(table.tip(row[1])) != gold
+}
+
+test "a hint still shows when its row is only one step long, and doesn't reach the five" {
+  table = sit_down(:first, 8)
+  row = rows.extra_row(table.field, table.field.flaws[0]).spikes
+  expect row.size == 2
+  table.tab.click("Hint")
+  wait(2s)
+  expect table.color_at(table.tip(row[0]) * 0.7 + table.tip(row[1]) * 0.3) == gold
   expect table.color_at(table.tip(row[1])) != gold
 }
 

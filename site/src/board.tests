@@ -1,4 +1,5 @@
 import test_tabs { wait }
+import ./dish { Dish }
 import ./mesh { Mesh }
 import ./playing { canvas, sit_down }
 
@@ -15,6 +16,22 @@ test "a glinting tip is drawn at every inner position that was triangulated" {
     tip = table.tip(spike)
     if table.field.mesh.is_rim(spike) or tip.x > 1.0 { continue }
     expect table.brightness_at(tip + glint) > table.brightness_at(tip + Vector { y: 0.3 }) + 120
+  }
+}
+
+// The rim's spikes are counted as neighbors, so they have to be as true as the rest.
+test "every tip stands out just where it was triangulated, even at the rim or on a phone" {
+  set_time_limit(120s)
+  (dish, width, pixel_ratio) = each((Dish.first, 1280, 1.0), (Dish.tremor, 390, 3.0))
+  table = sit_down(dish, 3)
+  table.tab.resize(width, 800, pixel_ratio: pixel_ratio)
+  wait(500ms)
+  for spike in table.field.mesh.spikes() {
+    tip = table.tip(spike) + Vector { y: 0.03 }
+    here = table.color_at(tip).b
+    for aside in [Vector { x: -0.1 }, Vector { x: 0.1 }, Vector { y: -0.1 }] {
+      expect here > table.color_at(tip + aside).b + 20
+    }
   }
 }
 

@@ -10,7 +10,7 @@ fn halfway(table: Table, a: Int, b: Int) -> Vector { (table.tip(a) + table.tip(b
 fn is_gold_along(table: Table, flaw: Int) -> Bool {
   row = extra_row(table.field, table.field.flaws[flaw]).spikes
   List
-    .filled_by(row.size - 2, i => table.color_at(halfway(table, row[i], row[i + 1])))
+    .filled_by(row.size - 1, i => table.color_at(halfway(table, row[i], row[i + 1])))
     .all(color => color == gold)
 }
 
@@ -34,6 +34,38 @@ test "the reveal marks every flaw, and joins each spike to its neighbors" {
   }
 
   expect lines > 60
+}
+
+fn is_joined(table: Table, spike: Int, other: Int) -> Bool {
+  on_line = table.tip(spike) * 0.3 + table.tip(other) * 0.7
+  aside = (table.tip(other) - table.tip(spike)) * Vector { y: 0.1 }
+  table.color_at(on_line).b > table.color_at(on_line + aside).b + 20
+}
+
+test "the lines reach the rim of the largest dish, but not before the search is over" {
+  set_time_limit(120s)
+  table = sit_down(:night, 1)
+  mesh = table.field.mesh
+  var lines = List<(Int, Int)>()
+  for spike in table.sixes() {
+    if table.field.flaws.any(flaw => table.tip(flaw.five).distance(table.tip(spike)) < 3.5) {
+      continue
+    }
+
+    for other in slow_neighbors(mesh.points, spike) {
+      if mesh.is_rim(other) { lines.push((spike, other)) }
+    }
+  }
+
+  table.point_at(Vector {})
+  table.tab.click("Hint")
+  table.tap(table.field.flaws[0].five)
+  wait(2s)
+  expect lines.size == 16
+  expect lines.count(((spike, other)) => is_joined(table, spike, other)) == 0
+  table.tab.click("Give up and reveal")
+  wait(2s)
+  expect lines.count(((spike, other)) => not is_joined(table, spike, other)) == 0
 }
 
 test "each flaw's row is followed in turn, until one is picked by its button or its spike" {
