@@ -4,8 +4,13 @@ import ./board { Board }
 import ./dish { Dish }
 import ./game
 import ./panel { Panel }
+import ./round { Round }
 import ./shelf { Shelf }
 import ./sound
+
+// These are the two ways for a search to end, and both functions are proved to save its result.
+claim never uses Round.tap except [game.tap]
+claim never uses Round.give_up except [game.give_up]
 
 // Nothing else writes to storage, so no other handler can overwrite the best results.
 claim never uses Storage.set except [game.save, sound.toggle]

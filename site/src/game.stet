@@ -31,9 +31,6 @@ pub var hinted_at = 0.0
 pub var ending: Ending? = none
 pub var message: Text = words.introduction(@dish)
 
-// Only `finish` starts the reveal, so a new way to end a search can't skip it unnoticed.
-tested claim (@ending is not none) == @round.is_over()
-
 // Views read this and not `ending`, which is touched in every frame.
 pub live followed_flaw = @ending?.flaw
 
