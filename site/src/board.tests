@@ -158,8 +158,11 @@ test "the light follows a finger, and stays where it's lifted" {
   table.tab.finger_down(canvas(), from.x, from.y)
   table.tab.finger_move(canvas(), to.x, to.y)
   table.tab.finger_up()
-  wait(4s)
-  expect glow(table, right) > 3 * glow(table, left)
+  wait(2s)
+  lifted = glow(table, right)
+  expect lifted > 3 * glow(table, left)
+  wait(2s)
+  expect glow(table, right) == lifted
 }
 
 test "the arrow keys and the space bar don't scroll the page" {

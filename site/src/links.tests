@@ -78,4 +78,7 @@ test "every pour and every visit has a new field, but a link's outlasts a reload
 
   expect links.all(link => link.starts_with("dish=1&seed="))
   expect Set.of(links).size == 5
+
+  // With only a few seeds to draw from, a player would soon meet a field again.
+  expect links.any(link => (link.cut_last('=').1?.to_int() else 0) > 100_000)
 }

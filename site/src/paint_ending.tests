@@ -1,6 +1,7 @@
 import test_tabs { css, wait }
+import ./dish { Dish }
 import ./playing { Table, cyan, gold, pink, sit_down }
-import ./rows { extra_row }
+import ./rows { alignment, extra_row }
 import ./samples { slow_neighbors }
 
 with test_tabs
@@ -120,4 +121,23 @@ test "the island is tinted differently from its surroundings" {
   table.point_at(Vector { x: 7.6 })
   wait(2500ms)
   expect (redness(table, 0.0, 1.8) - redness(table, 5.0, 6.2)).abs() > 20
+}
+
+// The average of how much redder than green the cells are whose rows are turned the given way.
+fn redness_turned(table: Table, way: F64) -> Int {
+  mesh = table.field.mesh
+  var whole = Vector {}
+  for spike in mesh.spikes() { whole += alignment(mesh, spike) }
+  spikes = table.sixes().filter(spike => (alignment(mesh, spike) / whole).angle() * way > 0.4)
+  colors = spikes.map(spike => table.color_at(table.tip(spike) + Vector { y: 0.3 }))
+  colors.sum(color => color.r - color.g) / colors.size
+}
+
+test "the patches on either side of a seam are tinted differently" {
+  set_time_limit(120s)
+  table = sit_down(each(Dish.seam, Dish.night), 2)
+  table.tab.click("Give up and reveal")
+  table.point_at(Vector { y: 7.9 })
+  wait(2500ms)
+  expect redness_turned(table, 1.0) > redness_turned(table, -1.0) + 15
 }

@@ -1,5 +1,6 @@
-import test_tabs { wait }
+import test_tabs { css, wait }
 import ./playing { canvas, sit_down }
+import ./vector { Vector }
 
 with test_tabs
 
@@ -55,7 +56,7 @@ test "a press that begins beside the dish isn't a tap, even after one that left 
   six = table.tip(table.sixes()[0])
   table.point_at(six)
   tab.pointer_down()
-  tab.hover(test_tabs.css("h1"))
+  tab.hover(css("h1"))
   tab.pointer_up()
   tab.pointer_down()
   table.point_at(six)
@@ -63,4 +64,15 @@ test "a press that begins beside the dish isn't a tap, even after one that left 
   expect table.tally() == untouched
   table.tap_at(six)
   expect table.tally() == one_miss
+}
+
+test "after a pour, a click counts only once the spikes have finished rising" {
+  table = sit_down(:pair, 1)
+  table.tab.click("Dish 1, First Drop, 0 stars")
+  wait(1100ms)
+  table.tap_at(Vector {})
+  expect table.tally() == untouched
+  wait(700ms)
+  table.tap_at(Vector {})
+  expect table.tally() != untouched
 }

@@ -47,6 +47,13 @@ test "choosing the dish that's being searched keeps it, and choosing another lea
   expect not table.tab.address().contains("seed")
 }
 
+test "choosing the same dish once its search is over pours it again" {
+  table = sit_down(:first, 1)
+  table.tap(table.field.flaws[0].five)
+  table.tab.click("Dish 1, First Drop, 3 stars")
+  expect table.tally() == "0 of 1, 0 of 3, 0" and table.tab.is_visible("Hint")
+}
+
 test "a broken link or broken records give the first dish" {
   tab = open_blank_tab()
   tab.store(:local, "records", `{"best":{"first":{"score":100,"stars":9}}}`)
