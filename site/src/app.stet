@@ -15,6 +15,9 @@ claim never uses Round.give_up except [game.give_up]
 // Nothing else writes to storage, so no other handler can overwrite the best results.
 claim never uses Storage.set except [game.save, sound.toggle]
 
+// Every note goes by way of `ring`, which is proved to keep quiet while the sound is off.
+claim never uses sound.play_tone except [sound.ring]
+
 view Page() {
   <main class="dark">
     <header>

@@ -25,7 +25,12 @@ pub fn play_cleared() {
 }
 
 fn ring(semitones: Int, delay: F64, length: F64) {
-  if @is_muted.value { return }
+  claim if old @is_muted.value { play_tone never called }
+
+  if not @is_muted.value { play_tone(semitones, delay, length) }
+}
+
+fn play_tone(semitones: Int, delay: F64, length: F64) {
   if @audio is none and window.supports("AudioContext") { @audio = AudioContext() }
   context = @audio else return
   start = context.current_time + delay
