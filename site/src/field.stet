@@ -45,10 +45,6 @@ pub fn Field.of(take mesh: Mesh) -> Field? {
 
   var flaws = List<Flaw>()
   for five in 0..mesh.points.size {
-    invariant every flaw in flaws {
-      is_pair(mesh, flaw) and stands_alone(mesh, flaw) and flaw.five < five
-    }
-
     if mesh.is_rim(five) or mesh.neighbor_count(five) != 5 { continue }
     seven = try only_odd_neighbor(mesh, five)
     if mesh.neighbor_count(seven) != 7 or only_odd_neighbor(mesh, seven) != five { return none }

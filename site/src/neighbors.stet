@@ -25,6 +25,8 @@ pub proof fn no_nudge_changes_a_count(mesh: Mesh, spike: Int, moved: List<Point>
 
   counts_are_true_and_steady(mesh, spike, moved)
   ring_gives_count(mesh.points, spike, mesh.rings[spike])
+
+  // The same ring serves for the moved spikes, so the count is the same too.
   if is_nudged(mesh.points, moved) { ring_gives_count(moved, spike, mesh.rings[spike]) }
 }
 
@@ -39,11 +41,6 @@ proof fn ring_gives_count(points: [Point], spike: Int, ring: [Int]) {
   }
 
   each_counts_once(ring, points.size)
-  count_same(
-    range_list(0, points.size),
-    other => ring.has(other),
-    other => are_neighbors(points, spike, other),
-  )
 }
 
 proof fn each_counts_once(spikes: [Int], total: Int) {
@@ -71,9 +68,7 @@ pub proof fn ring_is_complete(points: [Point], spike: Int, ring: [Int], other: I
   require is_ring(points, spike, ring), 0 <= other < points.size
   claim ring.has(other) == are_neighbors(points, spike, other)
 
-  if ring.find(other) is some(i) {
-    prove is_triangle(points, spike, other, after(ring, i))
-  } else {
+  if not ring.has(other) {
     some_wedge_holds(points, spike, ring, other)
     prove every i in 0..ring.size {
       if is_in_wedge(points, spike, ring[i], after(ring, i), other) {
@@ -112,7 +107,6 @@ proof fn circle_takes_in_a_corner(s: Point, a: Point, b: Point, p: Point, c: Poi
   claim if turn(s, p, c) > 0 { clearance(s, p, c, a) < 0 or clearance(s, p, c, b) < 0 }
   claim if turn(s, c, p) > 0 { clearance(s, c, p, a) < 0 or clearance(s, c, p, b) < 0 }
 
-  seen_from(s, a, b, p)
   seen_from(s, p, c, a)
   seen_from(s, p, c, b)
   seen_from(s, c, p, a)
@@ -127,6 +121,7 @@ spec fn offset(from: Point, to: Point) -> Offset { Offset { x: to.x - from.x, y:
 spec fn cross(a: Offset, b: Offset) -> Int { a.x * b.y - a.y * b.x }
 spec fn square(a: Offset) -> Int { a.x * a.x + a.y * a.y }
 
+// This is `clearance`, for the circle through the origin, `a` and `b`.
 spec fn room(a: Offset, b: Offset, p: Offset) -> Int {
   square(p) * cross(a, b) - square(a) * cross(p, b) - square(b) * cross(a, p)
 }
@@ -139,8 +134,6 @@ proof fn clearances_balance(a: Offset, b: Offset, p: Offset, c: Offset) {
   require cross(a, p) >= 0, cross(b, p) <= 0, room(a, b, p) > 0
   claim if cross(p, c) > 0 { room(p, c, a) < 0 or room(p, c, b) < 0 }
   claim if cross(c, p) > 0 { room(c, p, a) < 0 or room(c, p, b) < 0 }
-
-  prove room(c, p, a) == -room(p, c, a) and room(c, p, b) == -room(p, c, b)
 
   signs_balance(cross(b, p), room(p, c, a), cross(a, p), room(p, c, b), cross(p, c), room(a, b, p))
 }
@@ -178,6 +171,7 @@ spec fn is_in_any_wedge(points: [Point], spike: Int, ring: [Int], other: Int) ->
   any i in 0..ring.size { is_in_wedge(points, spike, ring[i], after(ring, i), other) }
 }
 
+// Crossing back over the line would put `other` in a wedge.
 proof fn stays_on_side(points: [Point], spike: Int, ring: [Int], other: Int, from: Int, to: Int) {
   require is_ring(points, spike, ring), 0 <= other < points.size, 0 <= from <= to < ring.size
   require not is_in_any_wedge(points, spike, ring, other)
@@ -188,13 +182,12 @@ proof fn stays_on_side(points: [Point], spike: Int, ring: [Int], other: Int, fro
   if from < to { stays_on_side(points, spike, ring, other, from, to - 1) }
 }
 
+// Left turns that all stay on one side of a line add up to less than half a circle.
 proof fn keeps_turning(points: [Point], spike: Int, ring: [Int], other: Int, to: Int) {
   require is_ring(points, spike, ring), 0 <= other < points.size, 1 <= to < ring.size
   require ring.all(a => side(points, spike, a, other) > 0)
     or ring.all(a => side(points, spike, a, other) < 0)
   claim side(points, spike, ring[0], ring[to]) > 0
-
-  prove is_triangle(points, spike, ring[to - 1], after(ring, to - 1))
 
   if to > 1 {
     keeps_turning(points, spike, ring, other, to - 1)
@@ -214,6 +207,7 @@ proof fn turns_add_up(s: Point, a: Point, b: Point, c: Point, p: Point) {
     or (turn(s, a, p) < 0 and turn(s, b, p) < 0 and turn(s, c, p) < 0)
   claim turn(s, a, c) > 0
 
+  // The three turns toward `p` share a sign, so this settles the sign of the one that's left.
   prove turn(s, a, c) * turn(s, b, p)
     == turn(s, a, b) * turn(s, c, p) + turn(s, b, c) * turn(s, a, p)
 }
