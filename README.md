@@ -13,27 +13,37 @@ It's written in Stet, whose pages are experimental. It has only been tried in Ch
 
 ## The rules, and what's proved
 
-**Neighbor counts come from triangulating the final positions.** Those are whole numbers, 200 to a spacing. In any field that can be played, each spike inside the rim makes a Delaunay triangle with each of its listed neighbors and the next, all the way round (mesh.stet). That the spikes are drawn at those positions is only tested.
+**Neighbor counts come from triangulating the final positions.** Those are whole numbers, 200 to a spacing. In any field that can be played, the count of each spike inside the rim is the number of spikes that share a Delaunay triangle with it, with none added and none overlooked (mesh.stet, neighbors.stet). That the spikes are drawn at those positions is only tested.
 
-**A field is rejected if a tiny nudge would change a count.** In any field that can be played, those triangles are still Delaunay after every spike has moved by up to 6 units along each axis, each in its own direction (mesh.stet, nudge.stet). That's 3% of the spacing, or about a pixel. It covers the sixes as well as the targets, since tapping a six costs a miss.
+**A field is rejected if a tiny nudge would change a count.** In any field that can be played, those counts are the same after every spike has moved by up to 6 units along each axis, each in its own direction (nudge.stet, neighbors.stet). That's 3% of the spacing, or about a pixel. It covers the sixes as well as the targets, since tapping a six costs a miss.
 
-**Rim spikes are never targets.** Every flaw is a five and a neighboring seven, both inside the rim, and no spike is in two flaws. Every other spike inside the rim has six neighbors (field.stet). A tap on the rim changes nothing, and only a six is ever a miss (round.stet).
+**Rim spikes are never targets.** The rim is every spike beyond the field's inner radius (mesh.stet), and the targets are all the fives and sevens inside it. Every flaw is a five and a neighboring seven, no spike is in two flaws, and no flaw touches another. Every other spike inside the rim has six neighbors (field.stet). A tap on the rim changes nothing, and only a six is ever a miss (round.stet). The rim's width is only tested.
 
-**Each flaw scores once, whichever of its spikes is tapped.** During a search, a tap on either spike adds the flaw's points if it hadn't been found, and nothing if it had. No other tap scores, and none does once the search is over (round.stet).
+**Each flaw scores once, whichever of its spikes is tapped.** During a search, a tap on either spike adds 100 points, or 50 if a hint pointed to that flaw, and nothing if the flaw had been found. No other tap scores. A hint lowers the worth of just one flaw. A search ends when every flaw is found, on the third miss or by giving up, and not before. Nothing takes back a find or a point, and a search that's over stays as it ended. The stars follow the rule below (round.stet). Which spike a click or a key taps is only tested.
 
-The rules about fields are checked on every field as it's grown, and one that fails is thrown away. What's proved is that the checks let no bad field through, and not that any field passes. The proofs say nothing about a call that panics.
+**A search's result is saved however it ends.** A tap that ends a search, or giving up, adds its score and stars to that dish's records (game.stet). No other handler taps or gives up, and only the mute button writes anything else to storage (app.stet). Adding a result keeps the higher score and the more stars, and leaves the other dishes alone. A returning player starts at the first dish without stars, or else the last (records.stet). That the browser stores the records and reads them back is only tested.
 
-It's also proved that adding a result never lowers a dish's best score or stars (records.stet).
+**The extra row ends at its five,** and runs straight through sixes to get there (rows.stet). Where it starts, and the rows beside it, are only tested.
+
+It's also proved that no note starts while the sound is off (sound.stet, app.stet).
+
+### Where the proofs stop
+
+- The rules about fields are checked on every field as it's grown, and one that fails is thrown away. What's proved is that the checks let no bad field through, and not that any field passes.
+- The proofs say nothing about a call that panics.
+- The claims in game.stet, sound.stet and app.stet rely on Stet's experimental model of a page. Those in app.stet name the two ways that a search can end today, so a third would need a claim of its own.
 
 ## What's only tested
 
-- Fields do grow. At least a tenth of the tries at each dish succeed, and the page tries up to 1,000 times.
+- **A link always opens the same field.** links.tests holds a fingerprint of 32 fields of each dish, and plays one link in the browser. Any change to how fields are grown or accepted may break the links that have been sent, and one that alters only a rare field could get past it.
+- Fields do grow. At least a tenth of the tries at each dish succeed, and the page tries up to 1,000 times. Each pour draws a new seed.
 - The counts agree with a slow search for Voronoi neighbors, which shares no code with the triangulation.
-- Flaws don't touch each other, relaxing evens out the spacing, and later dishes have jitter and turned patches.
-- The extra row runs to its five, and the rows beside it close the gap.
-- A tap reaches the spike that it was aimed at, and a drag, a pinch or a resting finger isn't a tap.
-- The figures, messages, stars, links and saved results, the keyboard, and the fit in small windows.
-- The drawing. Tests read back pixels of the tips, marks, lines, rows, rings and tints.
+- The rim's width. Relaxing evens out the spacing, and later dishes have jitter and turned patches.
+- The rows beside the extra one close the gap, and the reveal follows every flaw's row in turn.
+- A tap reaches the spike that it was aimed at. A drag, a pinch or a resting finger isn't a tap, and nor is a click while the spikes are rising.
+- Results outlast a reload, add up across two tabs, and are still read from the text that's saved today.
+- The figures, messages and stars that are shown, the keyboard, and the fit in small windows.
+- The drawing. Tests read back pixels of the tips, marks, lines, rows, rings and tints, and see that no flaw is marked before it's found or revealed.
 
 No test listens to the sound. The puzzle is visual, so it can't be solved with a screen reader.
 
@@ -42,7 +52,7 @@ No test listens to the sound. The puzzle is visual, so it can't be solved with a
 - The rim is the outer 1.25 spacings of the dish. Its spikes are drawn smaller, and still count as neighbors.
 - Two rows end at every five, 60° apart. The page follows one that comes from the rim if it can, and the longer if both do.
 - Clearing a dish earns three stars, less one for any misses and one for any hints.
-- Every dish is open from the start. A search that's under way isn't saved.
+- Every dish is open from the start. A search that's under way isn't saved, and choosing another dish drops it.
 
 ## The code
 
@@ -50,7 +60,7 @@ It's all in site/src.
 
 | Job | Files |
 |-|-|
-| Neighbors and nudges | point, triangulation, estimate, bounds, nudge, mesh |
+| Neighbors and nudges | point, triangulation, estimate, bounds, nudge, mesh, and neighbors, which is all proof |
 | Growing a field | dish, lattice, growth, field |
 | Playing | round, rows, ending, records, and game, which has the state |
 | Input | board, press, stage, lamp |
