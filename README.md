@@ -21,7 +21,7 @@ It's written in Stet, whose pages are experimental. It has only been tried in Ch
 
 **Each flaw scores once, whichever of its spikes is tapped.** During a search, a tap on either spike adds 100 points, or 50 if a hint pointed to that flaw, and nothing if the flaw had been found. No other tap scores. A hint lowers the worth of just one flaw. A search ends when every flaw is found, on the third miss or by giving up, and not before. Nothing takes back a find or a point, and a search that's over stays as it ended. The stars follow the rule below (round.stet). Which spike a click or a key taps is only tested.
 
-**A search's result is saved however it ends.** A tap that ends a search, or giving up, adds its score and stars to that dish's records (game.stet). No other handler taps or gives up, and only the mute button writes anything else to storage (app.stet). Adding a result keeps the higher score and the more stars, and leaves the other dishes alone. A returning player starts at the first dish without stars, or else the last (records.stet). That the browser stores the records and reads them back is only tested.
+**A search's result is saved however it ends.** A tap that ends a search, or giving up, adds its score and stars to that dish's records (game.stet). Every tap and every giving up goes through those two functions, and only muting writes anything else to storage (app.stet). Adding a result keeps the higher score and the more stars, and leaves the other dishes alone. A returning player starts at the first dish without stars, or else the last (records.stet). That the browser stores the records and reads them back is only tested.
 
 **The extra row ends at its five,** and runs straight through sixes to get there (rows.stet). Where it starts, and the rows beside it, are only tested.
 
