@@ -52,6 +52,12 @@ pub fn Table.tap_at(self, place: Vector) {
   @tab.pointer_up()
 }
 
+pub fn Table.touch(self, spike: Int) {
+  pixel = @pixel(@tip(spike))
+  @tab.finger_down(canvas(), pixel.x, pixel.y)
+  @tab.finger_up()
+}
+
 // The inner spikes that have six neighbors, starting from the middle.
 pub fn Table.sixes(self) -> List<Int> {
   mesh = @field.mesh
