@@ -1,5 +1,5 @@
-import test_tabs { wait }
-import ./playing { canvas, sit_down }
+import test_tabs { css, wait }
+import ./playing { Table, canvas, sit_down }
 
 with test_tabs
 
@@ -21,4 +21,42 @@ test "nor does a space bar that's held a little long" {
   table.tab.key_repeat("space")
   table.tab.key_up("space")
   expect table.tally() == "1 of 1, 0 of 3, 100"
+}
+
+type Way = touch | third_miss | double_click | enter_twice | held_space | give_up | give_up_by_key
+
+fn end_search(table: Table, way: Way) {
+  (tab, five) = (table.tab, table.field.flaws[0].five)
+  table.point_at(table.tip(five))
+  match way {
+    :touch => table.touch(five)
+    :third_miss => for six in table.sixes()[..3] { table.touch(six) }
+    :double_click => tab.double_click(canvas())
+    :enter_twice => for _ in 0..2 { tab.press("enter") }
+    :held_space => {
+      tab.key_down("space")
+      tab.key_repeat("space")
+      tab.key_up("space")
+    }
+    :give_up => tab.tap("Give up and reveal")
+    :give_up_by_key => {
+      tab.focus("Give up and reveal")
+      for _ in 0..2 { tab.press("enter") }
+    }
+  }
+}
+
+test "however a search ends, its reveal is all in sight, and Tab leads on from there" {
+  set_time_limit(120s)
+  (width, height) = each((320, 480), (568, 320), (1280, 800))
+  table = sit_down(:first, 1)
+  table.tab.resize(width, height)
+  table.tab.focus(canvas())
+  end_search(table, Way.all[each(0..7)])
+  wait(1s)
+  expect table.tab.is_visible("The extra row")
+  box = table.tab.bounding_box(canvas())
+  expect box.y > -1.0 and box.y + box.height < F64(height) + 1.0
+  table.tab.press("tab")
+  expect table.tab.is_focused(css(".actions .primary"))
 }
