@@ -77,7 +77,9 @@ test "a dish can be played by the keyboard alone" {
   wait(1s)
   tab.key_repeat("enter")
   tab.key_up("enter")
-  expect table.tally() == "1 of 1, 0 of 3, 100" and tab.is_focused("Next dish")
+  expect table.tally() == "1 of 1, 0 of 3, 100" and tab.is_focused(canvas())
+  tab.press("tab")
+  expect tab.is_focused("Next dish")
 
   // The spike that was aimed at belongs to the old field.
   tab.press("enter")

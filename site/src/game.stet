@@ -92,6 +92,9 @@ pub fn give_up() {
   if @round.is_over() { return }
   @round.give_up()
   finish()
+
+  // Its button has gone, and on a phone the dish may have been scrolled away to reach it.
+  Window.focus("dish")
 }
 
 // The result is saved however the search ended.

@@ -42,11 +42,13 @@ view Searching() {
 view Afterward(followed: Int) {
   next = if game.round.is_cleared() { Dish.numbered(game.dish.number() + 1) } else { none }
 
+  // The focus stays on the dish. On one of these, it would scroll the reveal off a small screen,
+  // and the rest of the touch or key press that ended the search could pour the next field.
   <div class="actions">
     if next is some(dish) {
-      <button class="primary" autofocus on.click={game.pour(dish)}>"Next dish"</button>
+      <button class="primary" on.click={game.pour(dish)}>"Next dish"</button>
     }
-    <button class.primary={next is none} autofocus={next is none} on.click={game.pour(game.dish)}>
+    <button class.primary={next is none} on.click={game.pour(game.dish)}>
       "Pour this dish again"
     </button>
   </div>
