@@ -1,4 +1,4 @@
-import test_tabs { css, open_blank_tab, wait }
+import test_tabs { css, open_blank_tab, open_tab, wait }
 import ./growth { grow }
 import ./playing { Table, sit_down }
 
@@ -105,6 +105,19 @@ test "the score of a search that's given up, or ends on the third miss, is kept 
   table.tab.visit("/")
   expect table.tab.texts(css(total)) == ["150"]
   expect table.tab.is_visible("Dish 3, Deep Field, 0 stars")
+}
+
+test "the points of a search that's cut short by another dish, a reload or closing are kept" {
+  way = each("another dish", "reload", "close")
+  table = sit_down(:wide, 1)
+  score_150(table)
+  match way {
+    "another dish" => table.tab.click("Dish 1, First Drop, 0 stars")
+    "reload" => table.tab.reload()
+    else => table.tab.close()
+  }
+
+  expect open_tab("/").texts(css(total)) == ["150"]
 }
 
 test "a search that's left for another dish isn't saved under either" {
