@@ -8,7 +8,8 @@ import ./round { Round }
 import ./shelf { Shelf }
 import ./sound
 
-// These are the two ways for a search to end, and both functions are proved to save its result.
+// Only a tap scores, and `game.tap` is proved to save what it earns. Both of these are proved to
+// finish a search that they end.
 claim never uses Round.tap except [game.tap]
 claim never uses Round.give_up except [game.give_up]
 

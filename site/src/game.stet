@@ -5,7 +5,7 @@ import ./dish { Dish }
 import ./ending { Ending }
 import ./growth { grow }
 import ./records { Best, Records }
-import ./round { Round }
+import ./round { Round, tapped }
 import ./sound
 import ./words
 
@@ -63,6 +63,12 @@ pub fn choose(chosen: Dish) {
 
 pub fn tap(spike: Int) {
   claim if @round.is_over() and not old @round.is_over() { finish called }
+
+  // The player may leave at any moment, so the records never fall behind the search.
+  spec played = tapped(old @round, spike)
+  claim if played.score() != old @round.score() {
+    save(old @dish, Best.of(played)) called or @round == old @round
+  }
 
   // A spike can't be tapped until it has reached the place where it's counted.
   if @age < rise_time { return }

@@ -188,7 +188,7 @@ pub proof fn a_flaw_scores_once(round: Round, flaw: Int, first: Int, second: Int
   claim tapped(round, first).score() == tapped(round, second).score()
 }
 
-fn tapped(round: Round, spike: Int) -> Round {
+pub fn tapped(round: Round, spike: Int) -> Round {
   var after = round
   _ = after.tap(spike)
   after
