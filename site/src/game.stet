@@ -78,6 +78,7 @@ pub fn tap(spike: Int) {
   }
 
   verdict = @round.tap(spike)
+  if verdict is :found(_) { save(@dish, Best.of(@round)) }
   @last_tap = Tap { spike, age: @age }
   @message = words.after_tap(@round, spike, verdict)
   if verdict is :found(_) | :miss { sound.play_count(@round.field.mesh.neighbor_count(spike)) }
@@ -103,7 +104,6 @@ pub fn give_up() {
   Window.focus("dish")
 }
 
-// The result is saved however the search ended.
 fn finish() {
   claim save(old @dish, Best.of(old @round)) called
 

@@ -93,7 +93,7 @@ test "the score of a search that's given up, or ends on the third miss, is kept 
   gives_up = each(false, true)
   table = sit_down(:wide, 1)
   score_150(table)
-  expect table.tab.texts(css(total)) == ["0"]
+  expect table.tab.texts(css(total)) == ["150"]
   if gives_up {
     table.tab.click("Give up and reveal")
   } else {
@@ -120,13 +120,14 @@ test "the points of a search that's cut short by another dish, a reload or closi
   expect open_tab("/").texts(css(total)) == ["150"]
 }
 
-test "a search that's left for another dish isn't saved under either" {
+test "a search that's left for another dish is saved under its own, and not the next" {
   table = sit_down(:wide, 1)
   score_150(table)
   table.tab.click("Dish 1, First Drop, 0 stars")
   wait(1s)
   table.tab.click("Give up and reveal")
-  expect table.tab.stored(:local, "records") == `{"best":{"first":{"score":0,"stars":0}}}`
+  expect table.tab.stored(:local, "records")
+    == `{"best":{"wide":{"score":150,"stars":0},"first":{"score":0,"stars":0}}}`
 }
 
 test "a miss and a hint together leave one star, which opens the way to the next dish" {
