@@ -76,3 +76,13 @@ test "after a pour, a click counts only once the spikes have finished rising" {
   table.tap_at(Vector {})
   expect table.tally() != untouched
 }
+
+test "a finger that comes down on a five finds it, though it rolls as it lifts" {
+  table = sit_down(:night, 1)
+  table.tab.resize(390, 760)
+  at = table.pixel(table.tip(table.field.flaws[0].five))
+  table.tab.finger_down(canvas(), at.x, at.y)
+  table.tab.finger_move(canvas(), at.x + 2.0, at.y - 8.0)
+  table.tab.finger_up()
+  expect table.tally() == "1 of 7, 0 of 3, 100"
+}
