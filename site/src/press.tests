@@ -86,3 +86,27 @@ test "a finger that comes down on a five finds it, though it rolls as it lifts" 
   table.tab.finger_up()
   expect table.tally() == "1 of 7, 0 of 3, 100"
 }
+
+test "a tap counts for the spike that it came down on, whichever way it wobbles" {
+  set_time_limit(120s)
+  (is_finger, on_five) = (each(true, false), each(true, false))
+  table = sit_down(:night, 2)
+  tab = table.tab
+  tab.resize(320, 640)
+  for i, flaw in table.field.flaws {
+    from = table.pixel(table.tip(if on_five { flaw.five } else { flaw.seven }))
+    to = from + Vector.at_angle(F64(i) * 0.9) * 11.0
+    if is_finger {
+      tab.finger_down(canvas(), from.x, from.y)
+      tab.finger_move(canvas(), to.x, to.y)
+      tab.finger_up()
+    } else {
+      tab.point_at(canvas(), from.x, from.y)
+      tab.pointer_down()
+      tab.point_at(canvas(), to.x, to.y)
+      tab.pointer_up()
+    }
+  }
+
+  expect table.tally() == "7 of 7, 0 of 3, 700"
+}
