@@ -44,22 +44,27 @@ pub view Board() {
 }
 
 fn start_press(event: PointerEvent) {
+  @press = none
   follow(event)
 
   // A second finger makes it a pinch.
   is_only_finger = browser.event_of(event.handle)?.as<browser.PointerEvent>()?.is_primary else true
-  @press = if event.button == 0 and is_only_finger { Press(event) } else { none }
+  if event.button == 0 and is_only_finger and spike_under(event) is some(spike) {
+    @press = Press(event, spike)
+  }
 }
 
 fn follow(event: PointerEvent) {
   @lamp.goal = place_of(event)
-  @aimed = if event.touch { none } else { spike_under(event) }
   if @press is some(press) and press.is_dragged_to(event) { @press = none }
+  if @press is none {
+    @aimed = if event.touch { none } else { spike_under(event) }
+  }
 }
 
 fn end_press(event: PointerEvent) {
   started = @press.take() else return
-  if started.is_tap(event) and spike_under(event) is some(spike) { game.tap(spike) }
+  if started.is_tap(event) { game.tap(started.spike) }
 }
 
 // The light stays where a finger left it, so that what was under the finger can be seen.

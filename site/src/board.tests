@@ -153,6 +153,21 @@ test "the arrow keys carry the light, and a ring round the spike that Enter woul
   expect table.badge(ringed[0]) == playing.gray
 }
 
+test "the ring stays on the spike that's pressed, until the press becomes a drag" {
+  table = sit_down(:wide, 1)
+  pressed = table.sixes()[0]
+  next = table.field.mesh.rings[pressed][0]
+  (from, step) = (table.tip(pressed) + Vector { y: 0.24 }, table.tip(next) - table.tip(pressed))
+  table.point_at(from + step * 0.42)
+  table.tab.pointer_down()
+  table.point_at(from + step * 0.58)
+  wait(500ms)
+  expect is_ringed(table, pressed) and not is_ringed(table, next)
+  table.point_at(from + step)
+  wait(500ms)
+  expect is_ringed(table, next) and not is_ringed(table, pressed)
+}
+
 test "the light follows a finger, and stays where it's lifted" {
   table = sit_down(:wide, 1)
   (left, right) = (Vector { x: -4.0 }, Vector { x: 4.0 })

@@ -5,10 +5,11 @@ const most_pixels = 12.0
 // A finger that rests for longer than this is holding the light still.
 const most_milliseconds = 600.0
 
-pub type Press { pointer: Int, x: F64, y: F64, time: F64 }
+// `spike` is the one that it came down on. On a phone, a wobble can reach the next.
+pub type Press { pub readonly spike: Int, pointer: Int, x: F64, y: F64, time: F64 }
 
-pub fn Press.new(down: PointerEvent) -> Press {
-  Press { pointer: down.id, x: down.client_x, y: down.client_y, time: down.time_stamp }
+pub fn Press.new(down: PointerEvent, spike: Int) -> Press {
+  Press { spike, pointer: down.id, x: down.client_x, y: down.client_y, time: down.time_stamp }
 }
 
 pub fn Press.is_dragged_to(self, event: PointerEvent) -> Bool {
