@@ -20,6 +20,17 @@ test "a flaw scores once, whichever of its spikes is tapped first" {
   expect table.tally() == "2 of 4, 0 of 3, 200"
 }
 
+test "a tap on the top of a found flaw's number isn't a miss" {
+  table = sit_down(:pair, 1)
+  flaw = table.field.flaws[1]
+  table.tap(flaw.seven)
+  wait(1s)
+  top = table.tip(flaw.five) + Vector { y: -0.22 }
+  expect table.color_at(top) == pink
+  table.tap_at(top)
+  expect table.tally() == "1 of 2, 0 of 3, 100"
+}
+
 test "a flaw is marked once it's found, with a line to each neighbor, and the others stay hidden" {
   table = sit_down(:pair, 1)
   (found, hidden) = (table.field.flaws[1], table.field.flaws[0])
