@@ -1,5 +1,6 @@
+import math { tau }
 import test_tabs { css, open_tab, wait }
-import ./playing { canvas, cyan, gold, gray, pink, sit_down }
+import ./playing { Table, canvas, cyan, gold, gray, pink, sit_down }
 import ./rows
 import ./vector { Vector }
 
@@ -29,6 +30,40 @@ test "a tap on the top of a found flaw's number isn't a miss" {
   expect table.color_at(top) == pink
   table.tap_at(top)
   expect table.tally() == "1 of 2, 0 of 3, 100"
+}
+
+// Taps all round the edge of a spike's number.
+fn tap_round_number(table: Table, spike: Int, after_each: fn()) {
+  for step in 0..8 {
+    table.tap_at(table.tip(spike) + Vector.at_angle(F64(step) * tau / 8.0) * 0.25)
+    after_each()
+  }
+}
+
+test "every part of a number that's shown belongs to its own spike" {
+  set_time_limit(120s)
+  table = sit_down(:shiver, 373)
+  (flaws, six) = (table.field.flaws, table.sixes()[0])
+  for spike in [six, flaws[0].five, flaws[1].seven] { table.tap(spike) }
+  wait(1s)
+  for spike in [flaws[0].five, flaws[0].seven, flaws[1].five, flaws[1].seven] {
+    tap_round_number(table, spike, () => {
+      expect table.status().starts_with("You've found that flaw already.")
+    })
+  }
+
+  tap_round_number(table, six, () => {
+    expect table.status().starts_with("It still has six neighbors")
+  })
+
+  table.tab.click("Give up and reveal")
+  wait(2500ms)
+  for spike in [flaws[2].five, flaws[2].seven] {
+    tap_round_number(table, spike, () => {
+      expect table.tab.texts(css(".flaws [aria-pressed=true]")) == ["3 · missed"]
+      table.tap(flaws[0].five)
+    })
+  }
 }
 
 test "a flaw is marked once it's found, with a line to each neighbor, and the others stay hidden" {
