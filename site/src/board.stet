@@ -96,7 +96,8 @@ fn step(direction: Vector) {
 }
 
 fn spike_under(event: PointerEvent) -> Int? {
-  stage.spike_at(game.round.field.mesh, place_of(event))
+  place = place_of(event)
+  stage.number_at(game.round, place) else stage.spike_at(game.round.field.mesh, place)
 }
 
 fn place_of(event: PointerEvent) -> Vector {

@@ -5,7 +5,7 @@ import ./game { Tap }
 import ./mesh { Mesh }
 import ./pen { Pen, color_of, fill_disc, night, stroke_circle, stroke_path, trace_path, write }
 import ./round { Round }
-import ./stage { cell_of, tip_of }
+import ./stage { cell_of, number_radius, tip_of }
 
 // A new mark takes this many seconds to count its way round the neighbors.
 const counting_time = 0.6
@@ -70,7 +70,7 @@ fn paint_number(pen: Pen, mesh: Mesh, spike: Int, counted: F64) {
   (tip, count) = (tip_of(mesh, spike), mesh.neighbor_count(spike))
   size = 0.4 + 0.6 * smoothstep(0.0, 0.3, counted)
   pen.fill_style = color_of(count)
-  fill_disc(pen, tip, 0.27 * size)
+  fill_disc(pen, tip, number_radius * size)
   pen.fill_style = night
   write(pen, "{count}", tip, 0.4 * size)
 }

@@ -13,6 +13,9 @@ test "nothing marks a flaw until it's found or the reveal comes, even after a hi
   marked = marks_of(round, last_tap, 9.0, 0.0).map(mark => mark.spike)
   expect marked.sorted() == [six, found.five, found.seven].sorted()
 
+  // Nor does the way that taps are aimed, which favors just the spikes that have a number.
+  expect round.numbered_spikes().sorted() == marked.sorted()
+
   revealed = marks_of(round, last_tap, 12.0, 1.0)
   expect revealed.size == 9 and revealed.all(mark => mark.counted == 1.0)
 }

@@ -130,6 +130,16 @@ pub fn Round.tap(edit self, spike: Int) -> Verdict {
   :miss
 }
 
+// The spikes whose counts the player has been shown.
+pub fn Round.numbered_spikes(self) -> List<Int> {
+  var spikes = copy @misses
+  for i, flaw in @field.flaws {
+    if @progress[i].is_found or @is_over() { spikes.extend([flaw.five, flaw.seven]) }
+  }
+
+  spikes
+}
+
 // The flaw that a hint is pointing to.
 pub fn Round.hinted_flaw(self) -> Int? {
   claim if result is some(i) { @progress[i].is_hinted and not @progress[i].is_found }

@@ -1,6 +1,7 @@
 // Where things are on the canvas. Places are in spacings from the middle of the field.
 import ./dish { Dish }
 import ./mesh { Mesh }
+import ./round { Round }
 import ./vector { Vector }
 
 // The bowl is centered on the spikes' feet, which are below their tips.
@@ -27,6 +28,15 @@ pub fn spike_at(mesh: Mesh, place: Vector) -> Int? {
   aim = place - Vector { y: 0.24 }
   nearest = try mesh.spikes().min_by(spike => tip_of(mesh, spike).distance(aim))
   if tip_of(mesh, nearest).distance(aim) < 0.75 { nearest } else { none }
+}
+
+// A spike's count is written on a disc of this radius, round its tip.
+pub const number_radius = 0.27
+
+// The spike whose number is at a place. Its disc covers a part of the spike behind.
+pub fn number_at(round: Round, place: Vector) -> Int? {
+  round.numbered_spikes()
+    .first_where(spike => tip_of(round.field.mesh, spike).distance(place) <= number_radius)
 }
 
 // The corners of a spike's cell in the honeycomb, which has a side for each neighbor.
