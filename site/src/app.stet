@@ -7,6 +7,9 @@ import ./panel { Panel }
 import ./round { Round }
 import ./shelf { Shelf }
 import ./sound
+import ./speaker { Speaker, WebAudio }
+
+with Speaker = WebAudio {}
 
 // Only a tap scores, and `game.tap` is proved to save what it earns. Both of these are proved to
 // finish a search that they end.
@@ -17,7 +20,7 @@ claim never uses Round.give_up except [game.give_up]
 claim never uses Storage.set except [game.save, sound.toggle]
 
 // Every note goes by way of `ring`, which is proved to keep quiet while the sound is off.
-claim never uses sound.play_tone except [sound.ring]
+claim never uses Speaker.play except [sound.ring]
 
 view Page() {
   <main class="dark">

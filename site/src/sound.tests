@@ -1,0 +1,23 @@
+import test_tabs { wait }
+import ./playing { sit_down }
+
+type Listener {}
+
+Listener is Speaker {
+  fn play(self, _semitones: Int, _delay: F64, _length: F64) {}
+}
+
+with test_tabs, Speaker = Listener {}
+
+fn pitches() -> List<Int> { Speaker.play.calls.map(call => call.args.semitones) }
+
+test "a tap plays a note for each neighbor, and clearing the dish adds a chord" {
+  table = sit_down(:pair, 1)
+  for spike in [0, table.sixes()[0], table.field.flaws[0].five, table.field.flaws[1].seven] {
+    table.tap(spike)
+    wait(2s)
+  }
+
+  expect pitches()
+    == List.filled(6, -12) + [0, 2, 4, 7, 9] + [0, 2, 4, 7, 9, 12, 14] + [-12, 0, 7, 16]
+}
