@@ -21,3 +21,11 @@ test "a tap plays a note for each neighbor, and clearing the dish adds a chord" 
   expect pitches()
     == List.filled(6, -12) + [0, 2, 4, 7, 9] + [0, 2, 4, 7, 9, 12, 14] + [-12, 0, 7, 16]
 }
+
+test "muting just after a tap stops the notes that were still to come" {
+  table = sit_down(:first, 1)
+  table.tap(table.field.flaws[0].five)
+  table.tab.click("Mute")
+  wait(3s)
+  expect pitches() == [0]
+}
