@@ -24,5 +24,8 @@ pub fn play_cleared() {
 fn ring(semitones: Int, delay: F64, length: F64) {
   claim if old @is_muted.value { Speaker.play never called }
 
+  // A note starts as it's played, so there's no time between the check and the sound.
+  claim before Speaker.play(_, wait, _) { wait == 0.0 }
+
   if not @is_muted.value { Speaker.play(semitones, delay, length) }
 }
