@@ -12,20 +12,30 @@ pub fn toggle() { @is_muted.set(not @is_muted.value) }
 // A six only knocks, on one low note.
 pub fn play_count(neighbor_count: Int) {
   for i in 0..neighbor_count {
-    delay = 0.6 * F64(i) / F64(neighbor_count)
-    if neighbor_count == 6 { ring(-12, delay, 0.12) } else { ring(pentatonic[i], delay, 0.7) }
+    delay = 600ms * i / neighbor_count
+    if neighbor_count == 6 {
+      ring_after(delay, -12, 0.12)
+    } else {
+      ring_after(delay, pentatonic[i], 0.7)
+    }
   }
 }
 
 pub fn play_cleared() {
-  for i, semitones in [-12, 0, 7, 16] { ring(semitones, 0.8 + 0.05 * F64(i), 2.4) }
+  for i, semitones in [-12, 0, 7, 16] { ring_after(800ms + 50ms * i, semitones, 2.4) }
 }
 
-fn ring(semitones: Int, delay: F64, length: F64) {
+// A note waits here and not in the speaker, since the player may mute meanwhile. The first doesn't
+// wait at all, as a browser may only let sound begin during the tap itself.
+action ring_after(delay: Duration, semitones: Int, length: F64) {
+  overlap if running
+
+  if delay > 0s { await sleep(delay) }
+  ring(semitones, length)
+}
+
+fn ring(semitones: Int, length: F64) {
   claim if old @is_muted.value { Speaker.play never called }
 
-  // A note starts as it's played, so there's no time between the check and the sound.
-  claim before Speaker.play(_, wait, _) { wait == 0.0 }
-
-  if not @is_muted.value { Speaker.play(semitones, delay, length) }
+  if not @is_muted.value { Speaker.play(semitones, length) }
 }

@@ -4,7 +4,7 @@ import ./playing { sit_down }
 type Listener {}
 
 Listener is Speaker {
-  fn play(self, _semitones: Int, _delay: F64, _length: F64) {}
+  fn play(self, _semitones: Int, _length: F64) {}
 }
 
 with test_tabs, Speaker = Listener {}
@@ -28,4 +28,14 @@ test "muting just after a tap stops the notes that were still to come" {
   table.tab.click("Mute")
   wait(3s)
   expect pitches() == [0]
+}
+
+test "the notes come one by one, and stop if another tab mutes them" {
+  table = sit_down(:first, 1)
+  table.tap(table.field.flaws[0].five)
+  wait(300ms)
+  expect pitches() == [0, 2, 4]
+  table.tab.store(:local, "muted", "true")
+  wait(3s)
+  expect pitches() == [0, 2, 4]
 }

@@ -2,8 +2,8 @@
 import browser
 
 pub port Speaker {
-  // The pitch is counted from concert A, and the times are in seconds.
-  play(semitones: Int, delay: F64, length: F64)
+  // Starts a note at once. Its pitch is counted from concert A, and its length is in seconds.
+  play(semitones: Int, length: F64)
 }
 
 // A browser allows sound only after a click or a key press, so this is made for the first note.
@@ -12,10 +12,10 @@ var audio: AudioContext? = none
 pub data WebAudio {}
 
 pub WebAudio is Speaker {
-  fn play(self, semitones: Int, delay: F64, length: F64) {
+  fn play(self, semitones: Int, length: F64) {
     if speaker.audio is none and window.supports("AudioContext") { speaker.audio = AudioContext() }
     context = speaker.audio else return
-    start = context.current_time + delay
+    start = context.current_time
     tone = OscillatorNode(context, frequency: 440.0 * (F64(semitones) / 12.0).exp2(), type: :sine)
     volume = GainNode(context, gain: 0.0)
     volume.gain.set_value_at_time(0.0, start)
