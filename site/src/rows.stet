@@ -23,11 +23,20 @@ spec fn goes_straight(mesh: Mesh, from: Int, through: Int, to: Int) -> Bool {
   ring.size == 6 and any i in 0..6 { ring[i] == from and ring[(i + 3) % 6] == to }
 }
 
+// Five rows lead into a five, and the extra ones are the two on the far side from its seven.
+spec fn is_across_from_seven(mesh: Mesh, flaw: Flaw, neighbor: Int) -> Bool {
+  ring = mesh.rings[flaw.five]
+  ring.size != 5 or any i in 0..5 {
+    ring[i] == flaw.seven and (ring[(i + 2) % 5] == neighbor or ring[(i + 3) % 5] == neighbor)
+  }
+}
+
 // Two rows end at every five, 60° apart, and either can be called the extra one. This picks the one
 // that's easier to follow.
 pub fn extra_row(field: Field, flaw: Flaw) -> ExtraRow {
   claim result.spikes.last() == flaw.five and is_row(field.mesh, result.spikes)
   claim field.mesh.rings[flaw.five].has(result.spikes[result.spikes.size - 2])
+  claim is_across_from_seven(field.mesh, flaw, result.spikes[result.spikes.size - 2])
 
   (one, other) = (row_toward(field.mesh, flaw, 1), row_toward(field.mesh, flaw, -1))
   if merit(field.mesh, other) > merit(field.mesh, one) { other } else { one }
@@ -39,6 +48,9 @@ fn merit(mesh: Mesh, row: ExtraRow) -> (Bool, Int) { (mesh.is_rim(row.spikes[0])
 fn row_toward(mesh: Mesh, flaw: Flaw, way: Int) -> ExtraRow {
   claim result.spikes.last() == flaw.five and is_row(mesh, result.spikes)
   claim mesh.rings[flaw.five].has(result.spikes[result.spikes.size - 2])
+  claim if way is 1 | -1 {
+    is_across_from_seven(mesh, flaw, result.spikes[result.spikes.size - 2])
+  }
 
   around = List.filled_by(5, steps => step_around(mesh, flaw.five, flaw.seven, way * steps))
   past_seven = step_around(mesh, flaw.seven, flaw.five, way * 3)
