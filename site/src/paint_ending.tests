@@ -86,6 +86,16 @@ test "each flaw's row is followed in turn, until one is picked by its button or 
   expect table.tab.texts(followed) == ["2 · missed"]
 }
 
+test "a long row is gold right up to the number on its five" {
+  table = sit_down(:first, 3)
+  row = extra_row(table.field, table.field.flaws[0]).spikes
+  expect row.size >= 7
+  table.tab.click("Give up and reveal")
+  wait(5s)
+  five = table.tip(row[row.size - 1])
+  expect table.color_at(five + (table.tip(row[row.size - 2]) - five).limited_to(0.31)) == gold
+}
+
 // How many of 60 places on the circle round a flaw are a neutral, light gray.
 fn dashes_round(table: Table, flaw: Int) -> Int {
   pair = table.field.flaws[flaw]

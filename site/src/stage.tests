@@ -11,6 +11,15 @@ test "a spike is chosen by its tip or its body, and nothing is chosen off the li
   expect spike_at(mesh, Vector { x: 9.5 }) is none
 }
 
+test "the outermost spike can be tapped from 0.7 of a spacing away, but not from 0.8" {
+  mesh = grow(each(Dish.first, Dish.night), 2).mesh
+  outward = Vector { x: each(-1.0, 1.0) }
+  spike = mesh.spikes().max_by(spike => tip_of(mesh, spike).dot(outward)) else panic("no spikes")
+  body = tip_of(mesh, spike) + Vector { y: 0.24 }
+  expect spike_at(mesh, body + outward * 0.7) == spike
+  expect spike_at(mesh, body + outward * 0.8) is none
+}
+
 test "the arrow keys reach every spike inside the rim" {
   mesh = grow(Dish.all[each(0..8)], each(0..4)).mesh
   var reached: List<Int> = [middle_spike(mesh) else panic("no spikes")], next = 0
