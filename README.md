@@ -11,6 +11,14 @@ Move the light with the pointer, a finger or the arrow keys, and tap either spik
 
 It's written in Stet, whose pages are experimental. It has only been tried in Chromium.
 
+## Open questions for the owner
+
+- **Should a search that's under way survive a reload?** Its points are kept, but its field, finds and misses aren't, and choosing another dish drops them without asking. The alternative is to save the search and resume it.
+- **Should a field whose answers have been seen still earn stars?** A player can copy its link, give up, and open the link for a perfect search. The alternative is that links don't count toward the records.
+- **Should a finger have to confirm a tap on a crowded dish?** On a phone, the last dish's spikes are about 20 pixels apart. A tap is shared fairly between tips and bodies, so for about a quarter of the targets, one that's 4 pixels above the tip goes to the spike behind and costs a miss. The alternative is that a first tap rings a spike, and a second takes it.
+- **May a hint start at another flaw?** Up to 4% of a dish's extra rows do, so the gold row's first dot may be on a flaw that's still worth 100. The alternative is to leave out that first step.
+- **Should a damaged link say so?** One whose seed isn't a whole number, as with a full stop after it, quietly opens a new field.
+
 ## The rules, and what's proved
 
 **Neighbor counts come from triangulating the final positions.** Those are whole numbers, 200 to a spacing. In any field that can be played, the count of each spike inside the rim is the number of spikes that share a Delaunay triangle with it, with none added and none overlooked (mesh.stet, neighbors.stet). That the spikes are drawn at those positions is only tested.
@@ -21,17 +29,18 @@ It's written in Stet, whose pages are experimental. It has only been tried in Ch
 
 **Each flaw scores once, whichever of its spikes is tapped.** During a search, a tap on either spike adds 100 points, or 50 if a hint pointed to that flaw, and nothing if the flaw had been found. No other tap scores. A hint lowers the worth of just one flaw. A search ends when every flaw is found, on the third miss or by giving up, and not before. Nothing takes back a find or a point, and a search that's over stays as it ended. The stars follow the rule below (round.stet). Which spike a click or a key taps is only tested.
 
-**A search's result is saved however it ends.** A tap that ends a search, or giving up, adds its score and stars to that dish's records (game.stet). Every tap and every giving up goes through those two functions, and only muting writes anything else to storage (app.stet). Adding a result keeps the higher score and the more stars, and leaves the other dishes alone. A returning player starts at the first dish without stars, or else the last (records.stet). That the browser stores the records and reads them back is only tested.
+**Points are saved as they're earned,** so they outlast a search that's left unfinished. A tap that scores adds the search's score and stars to that dish's records, and so does ending the search by a tap or by giving up (game.stet). Every tap and every giving up goes through those two functions, and only muting writes anything else to storage (app.stet). Adding a result keeps the higher score and the more stars, and leaves the other dishes alone. A returning player starts at the first dish without stars, or else the last (records.stet). That the browser stores the records and reads them back is only tested.
 
-**The extra row ends at its five,** and runs straight through sixes to get there (rows.stet). Where it starts, and the rows beside it, are only tested.
+**The extra row ends at its five,** and runs straight through sixes to get there, from the side that's away from the seven (rows.stet). Where it starts, and the rows beside it, are only tested.
 
-It's also proved that no note starts while the sound is off (sound.stet, app.stet).
+It's also proved that no note starts while the sound is off (sound.stet, app.stet). One that has already started fades out.
 
 ### Where the proofs stop
 
 - The rules about fields are checked on every field as it's grown, and one that fails is thrown away. What's proved is that the checks let no bad field through, and not that any field passes.
 - The proofs say nothing about a call that panics.
-- The claims in game.stet, sound.stet and app.stet rely on Stet's experimental model of a page. Those in app.stet name the two ways that a search can end today, so a third would need a claim of its own.
+- The claims in game.stet, sound.stet and app.stet rely on Stet's experimental model of a page. Those in app.stet name `Round.tap` and `Round.give_up`, so a new way to score or to end a round would need a claim of its own.
+- The claims about notes stop at the speaker. That speaker.stet starts each one at once isn't proved or tested.
 
 ## What's only tested
 
@@ -40,19 +49,21 @@ It's also proved that no note starts while the sound is off (sound.stet, app.ste
 - The counts agree with a slow search for Voronoi neighbors, which shares no code with the triangulation.
 - The rim's width. Relaxing evens out the spacing, and later dishes have jitter and turned patches.
 - The rows beside the extra one close the gap, and the reveal follows every flaw's row in turn.
-- A tap reaches the spike that it was aimed at. A drag, a pinch or a resting finger isn't a tap, and nor is a click while the spikes are rising.
+- A tap counts for the spike that it came down on, and a tap on a number for that number's spike. A drag, a pinch or a resting finger isn't a tap, and nor is a click while the spikes are rising.
+- However a search ends, the dish stays in sight and keeps its reveal.
 - Results outlast a reload, add up across two tabs, and are still read from the text that's saved today.
 - The figures, messages and stars that are shown, the keyboard, and the fit in small windows.
 - The drawing. Tests read back pixels of the tips, marks, lines, rows, rings and tints, and see that no flaw is marked before it's found or revealed.
 
-No test listens to the sound. The puzzle is visual, so it can't be solved with a screen reader.
+The tests check which notes are played and when, but nobody has listened to them. The puzzle is visual, so it can't be solved with a screen reader.
 
 ## Choices that the brief left open
 
 - The rim is the outer 1.25 spacings of the dish. Its spikes are drawn smaller, and still count as neighbors.
 - Two rows end at every five, 60° apart. The page follows one that comes from the rim if it can, and the longer if both do.
 - Clearing a dish earns three stars, less one for any misses and one for any hints.
-- Every dish is open from the start. A search that's under way isn't saved, and choosing another dish drops it.
+- Every dish is open from the start.
+- When a search ends, the focus is on the dish, and Tab leads to the buttons that pour another field.
 
 ## The code
 
@@ -65,6 +76,6 @@ It's all in site/src.
 | Playing | round, rows, ending, records, and game, which has the state |
 | Input | board, press, stage, lamp |
 | Drawing | scene, gloss, pen and the paint_ files |
-| The rest of the page | app, panel, legend, shelf, words, sound |
+| The rest of the page | app, panel, legend, shelf, words, sound, speaker |
 
 The page uses Stet's look, icons, tooltips and toasts. It leaves out extra/zoomable, whose drag and arrow keys are needed for the light, so a phone uses the browser's own pinch zoom. It leaves out widgets/shortcuts too, since its few keys belong to the canvas and not to the whole page.
