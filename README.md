@@ -15,7 +15,7 @@ It's written in Stet, whose pages are experimental. It has only been tried in Ch
 
 - **Should a search that's under way survive a reload?** Its points are kept, but its field, finds and misses aren't, and choosing another dish drops them without asking. The alternative is to save the search and resume it.
 - **Should a field whose answers have been seen still earn stars?** A player can copy its link, give up, and open the link for a perfect search. The alternative is that links don't count toward the records.
-- **Should a finger have to confirm a tap on a crowded dish?** On a phone, the last dish's spikes are about 20 pixels apart. A tap is shared fairly between tips and bodies, so for about a quarter of the targets, one that's 4 pixels above the tip goes to the spike behind and costs a miss. The alternative is that a first tap rings a spike, and a second takes it.
+- **Should a finger have to confirm a tap on a crowded dish?** On a phone, the last dish's spikes are about 20 pixels apart. A tap is shared fairly between tips and bodies, so for about one target in seven, one that's 4 pixels above the tip goes to the spike behind and costs a miss. The alternative is that a first tap rings a spike, and a second takes it.
 - **May a hint start at another flaw?** Up to 4% of a dish's extra rows do, so the gold row's first dot may be on a flaw that's still worth 100. The alternative is to leave out that first step.
 - **Should a damaged link say so?** One whose seed isn't a whole number, as with a full stop after it, quietly opens a new field.
 

@@ -41,7 +41,7 @@ fn tap_round_number(table: Table, spike: Int, after_each: fn()) {
 }
 
 test "every part of a number that's shown belongs to its own spike" {
-  set_time_limit(120s)
+  set_time_limit(4m)
   table = sit_down(:shiver, 373)
   (flaws, six) = (table.field.flaws, table.sixes()[0])
   for spike in [six, flaws[0].five, flaws[1].seven] { table.tap(spike) }

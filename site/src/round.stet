@@ -198,6 +198,7 @@ pub proof fn a_flaw_scores_once(round: Round, flaw: Int, first: Int, second: Int
   claim tapped(round, first).score() == tapped(round, second).score()
 }
 
+// What a tap would make of a round, for claims to speak of.
 pub fn tapped(round: Round, spike: Int) -> Round {
   var after = round
   _ = after.tap(spike)
