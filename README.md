@@ -11,13 +11,13 @@ Move the light with the pointer, a finger or the arrow keys, and tap either spik
 
 It's written in Stet, whose pages are experimental. It has only been tried in Chromium.
 
-## Open questions for the owner
+## Fingers, hints and links
 
-- **Should a search that's under way survive a reload?** Its points are kept, but its field, finds and misses aren't, and choosing another dish drops them without asking. The alternative is to save the search and resume it.
-- **Should a field whose answers have been seen still earn stars?** A player can copy its link, give up, and open the link for a perfect search. The alternative is that links don't count toward the records.
-- **Should a finger have to confirm a tap on a crowded dish?** On a phone, the last dish's spikes are about 20 pixels apart. A tap is shared fairly between tips and bodies, so for about one target in seven, one that's 4 pixels above the tip goes to the spike behind and costs a miss. The alternative is that a first tap rings a spike, and a second takes it.
-- **May a hint start at another flaw?** Up to 4% of a dish's extra rows do, so the gold row's first dot may be on a flaw that's still worth 100. The alternative is to leave out that first step.
-- **Should a damaged link say so?** One whose seed isn't a whole number, as with a full stop after it, quietly opens a new field.
+- **A finger confirms its tap.** During a search, its tap on an inner spike that shows no number only rings that spike, with no score, miss or note. A tap on the ringed spike takes it, however much later, and a tap on another such spike moves the ring. A drag, a pinch, a resting finger or a hint leaves the ring where it is. It goes when any tap is taken, when the search ends and when a field is poured, and nothing is ringed while the spikes are rising. The ring and its message are the same for a five, a six and a seven.
+- Every other tap acts at once: one on the rim or on a numbered spike, one during the reveal, and any by a mouse, a pen or a key.
+- **A hint marks no spike of another flaw,** found or not. If the extra row starts at one, the hint begins at the row's next spike. The reveal shows the whole row.
+- **A damaged link says so.** An address is damaged if it has a dish or a seed, but not both a dish from 1 to 8 and a seed that's a whole number. It opens a newly drawn field, of the dish that it names if there is one, and otherwise of the dish where the player would start without a link. The rest of the address is ignored.
+- An unfinished search keeps only its points. A linked field earns stars even if its answers have been seen, since a player's records are her own.
 
 ## The rules, and what's proved
 
