@@ -96,9 +96,11 @@ test "a six costs one miss however often it's tapped, and the rim costs none" {
 }
 
 test "a finger's tap counts, but not its drag, rest or pinch, or a touch that's interrupted" {
+  is_ringed = each(false, true)
   table = sit_down(:first, 1)
-  tab = table.tab
-  at = table.pixel(table.tip(table.sixes()[0]))
+  (tab, six) = (table.tab, table.sixes()[0])
+  if is_ringed { table.touch(six) }
+  at = table.pixel(table.tip(six))
   tab.finger_down(canvas(), at.x, at.y)
   tab.finger_move(canvas(), at.x + 80.0, at.y)
   tab.finger_move(canvas(), at.x, at.y)
@@ -115,10 +117,9 @@ test "a finger's tap counts, but not its drag, rest or pinch, or a touch that's 
 
   tab.finger_down(canvas(), at.x, at.y)
   tab.cancel_touch()
-  expect table.tally() == "0 of 1, 0 of 3, 0"
+  expect table.tally() == "0 of 1, 0 of 3, 0" and table.is_ringed(six) == is_ringed
 
-  tab.finger_down(canvas(), at.x, at.y)
-  tab.finger_up()
+  if is_ringed { table.touch(six) } else { table.touch_twice(six) }
   expect table.tally() == "0 of 1, 1 of 3, 0"
 }
 

@@ -64,7 +64,8 @@ fn follow(event: PointerEvent) {
 
 fn end_press(event: PointerEvent) {
   started = @press.take() else return
-  if started.is_tap(event) { game.tap(started.spike) }
+  if not started.is_tap(event) { return }
+  if event.touch { game.touch(started.spike) } else { game.tap(started.spike) }
 }
 
 // The light stays where a finger left it, so that what was under the finger can be seen.

@@ -27,6 +27,10 @@ pub var age = 0.0
 pub data Tap { spike: Int, age: F64 }
 
 pub var last_tap: Tap? = none
+
+// The spike that a finger has tapped once, and that its next tap there will take.
+pub var ringed: Int? = none
+
 pub var hinted_at = 0.0
 pub var ending: Ending? = none
 pub var message: Text = words.introduction(@dish)
@@ -48,6 +52,7 @@ pub fn pour(next: Dish) {
   @round = Round(grow(next, @seed))
   @age = 0.0
   @last_tap = none
+  @ringed = none
   @ending = none
   @message = words.introduction(next)
   Window.focus("dish")
@@ -59,6 +64,17 @@ pub fn pour(next: Dish) {
 // A stray click on the dish that's being searched doesn't throw the search away.
 pub fn choose(chosen: Dish) {
   if chosen != @dish or @round.is_over() { pour(chosen) }
+}
+
+// A finger often lands on the wrong spike, so a tap that could score or miss has to be confirmed.
+pub fn touch(spike: Int) {
+  if @age < rise_time { return }
+  if @round.is_at_stake(spike) and @ringed != spike {
+    @ringed = spike
+    @message = words.ringed
+  } else {
+    tap(spike)
+  }
 }
 
 pub fn tap(spike: Int) {
@@ -77,6 +93,7 @@ pub fn tap(spike: Int) {
     return
   }
 
+  @ringed = none
   verdict = @round.tap(spike)
   if verdict is :found(_) { save(@dish, Best.of(@round)) }
   @last_tap = Tap { spike, age: @age }
@@ -108,6 +125,7 @@ fn finish() {
   claim save(old @dish, Best.of(old @round)) called
 
   save(@dish, Best.of(@round))
+  @ringed = none
   @ending = Ending(max(@age, rise_time))
   @message = words.outcome(@round)
   if @round.is_cleared() { sound.play_cleared() }

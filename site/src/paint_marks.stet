@@ -6,6 +6,7 @@ import ./mesh { Mesh }
 import ./pen { Pen, color_of, fill_disc, night, stroke_circle, stroke_path, trace_path, write }
 import ./round { Round }
 import ./stage { cell_of, number_radius, tip_of }
+import ./vector { Vector }
 
 // A new mark takes this many seconds to count its way round the neighbors.
 const counting_time = 0.6
@@ -91,4 +92,15 @@ pub fn paint_aim(pen: Pen, mesh: Mesh, spike: Int) {
   pen.stroke_style = if mesh.is_rim(spike) { "rgb(255 255 255 / 0.3)" } else { "#fff" }
   pen.line_width = 0.04
   stroke_circle(pen, tip_of(mesh, spike), 0.32)
+}
+
+// The ring that a finger's first tap leaves. It's given only a place, so it can't betray a count.
+// Its dark edge sets it off from the lamp's glow and a hint's gold, and stops short of the nearest
+// tips, which may be under 0.6 of a spacing away.
+pub fn paint_ring(pen: Pen, tip: Vector) {
+  for (color, width) in [(night, 0.24), ("#fff", 0.14)] {
+    pen.stroke_style = color
+    pen.line_width = width
+    stroke_circle(pen, tip, 0.34)
+  }
 }

@@ -7,7 +7,7 @@ test "the touch that ends a search on a small phone doesn't pour the next field 
   set_time_limit(120s)
   table = sit_down(:night, 1)
   table.tab.resize(375, 553)
-  for flaw in table.field.flaws { table.touch(flaw.five) }
+  for flaw in table.field.flaws { table.touch_twice(flaw.five) }
   wait(1s)
   expect table.tally() == "7 of 7, 0 of 3, 700"
 }
@@ -29,8 +29,8 @@ fn end_search(table: Table, way: Way) {
   (tab, five) = (table.tab, table.field.flaws[0].five)
   table.point_at(table.tip(five))
   match way {
-    :touch => table.touch(five)
-    :third_miss => for six in table.sixes()[..3] { table.touch(six) }
+    :touch => table.touch_twice(five)
+    :third_miss => for six in table.sixes()[..3] { table.touch_twice(six) }
     :double_click => tab.double_click(canvas())
     :enter_twice => for _ in 0..2 { tab.press("enter") }
     :held_space => {

@@ -1,4 +1,5 @@
 // Helpers for the page tests, which play fields that they've also grown for themselves.
+import math { tau }
 import test_tabs { BrowserTab, TestColor, css, open_blank_tab, wait }
 import ./dish { Dish }
 import ./field { Field }
@@ -15,6 +16,14 @@ pub fn sit_down(dish: Dish, seed: Int) -> Table {
   tab.visit("/?dish={dish.number()}&seed={seed}")
   wait(2500ms)
   Table { tab, dish, field: grow(dish, seed) }
+}
+
+// The same on a phone, where dish 8's spikes are about 20 pixels apart.
+pub fn sit_down_at_phone(dish: Dish, seed: Int) -> Table {
+  table = sit_down(dish, seed)
+  table.tab.resize(390, 800)
+  wait(500ms)
+  table
 }
 
 pub fn canvas() -> Text { css("canvas") }
@@ -52,10 +61,24 @@ pub fn Table.tap_at(self, place: Vector) {
   @tab.pointer_up()
 }
 
-pub fn Table.touch(self, spike: Int) {
-  pixel = @pixel(@tip(spike))
+pub fn Table.touch(self, spike: Int) { @touch_pixel(@pixel(@tip(spike))) }
+
+pub fn Table.touch_pixel(self, pixel: Vector) {
   @tab.finger_down(canvas(), pixel.x, pixel.y)
   @tab.finger_up()
+}
+
+// A finger rings a spike, and then takes it.
+pub fn Table.touch_twice(self, spike: Int) {
+  for _ in 0..2 { @touch(spike) }
+}
+
+// Whether the next frame has a finger's ring round a spike.
+pub fn Table.is_ringed(self, spike: Int) -> Bool {
+  wait(250ms)
+  List
+    .filled_by(4, i => @tip(spike) + Vector.at_angle(F64(i) * tau / 4.0) * 0.34)
+    .all(place => @brightness_at(place) > 640)
 }
 
 // The inner spikes that have six neighbors, starting from the middle.
@@ -70,6 +93,8 @@ pub fn Table.sixes(self) -> List<Int> {
 pub fn Table.tally(self) -> Text { @tab.texts(css(".tally dd")).join(", ") }
 
 pub fn Table.status(self) -> Text { @tab.texts(css(".panel [role=status]")).join(" ") }
+
+pub const confirm_message = "Tap the ringed spike again to choose it."
 
 pub const pink = TestColor { r: 255, g: 125, b: 156, a: 255 }
 pub const cyan = TestColor { r: 95, g: 224, b: 230, a: 255 }

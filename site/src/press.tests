@@ -30,16 +30,20 @@ test "a click may wobble or linger, but a mouse that's dragged only moves the li
 test "a finger may wobble, and take most of half a second" {
   table = sit_down(:first, 1)
   at = table.pixel(table.tip(table.sixes()[0]))
-  table.tab.finger_down(canvas(), at.x, at.y)
-  table.tab.finger_move(canvas(), at.x + 6.0, at.y + 6.0)
-  wait(400ms)
-  table.tab.finger_up()
+  for _ in 0..2 {
+    table.tab.finger_down(canvas(), at.x, at.y)
+    table.tab.finger_move(canvas(), at.x + 6.0, at.y + 6.0)
+    wait(400ms)
+    table.tab.finger_up()
+  }
+
   expect table.tally() == one_miss
 }
 
 test "a pinch isn't a tap, whichever finger lifts first" {
   (first, second) = each((1, 2), (2, 1))
   table = sit_down(:first, 1)
+  table.touch(table.sixes()[1])
   for finger in [1, 2] {
     at = table.pixel(table.tip(table.sixes()[finger]))
     table.tab.finger_down(canvas(), at.x, at.y, finger: finger)
@@ -47,7 +51,7 @@ test "a pinch isn't a tap, whichever finger lifts first" {
 
   table.tab.finger_up(finger: first)
   table.tab.finger_up(finger: second)
-  expect table.tally() == untouched
+  expect table.tally() == untouched and table.is_ringed(table.sixes()[1])
 }
 
 test "a press that begins beside the dish isn't a tap, even after one that left it" {
@@ -81,9 +85,12 @@ test "a finger that comes down on a five finds it, though it rolls as it lifts" 
   table = sit_down(:night, 1)
   table.tab.resize(390, 760)
   at = table.pixel(table.tip(table.field.flaws[0].five))
-  table.tab.finger_down(canvas(), at.x, at.y)
-  table.tab.finger_move(canvas(), at.x + 2.0, at.y - 8.0)
-  table.tab.finger_up()
+  for _ in 0..2 {
+    table.tab.finger_down(canvas(), at.x, at.y)
+    table.tab.finger_move(canvas(), at.x + 2.0, at.y - 8.0)
+    table.tab.finger_up()
+  }
+
   expect table.tally() == "1 of 7, 0 of 3, 100"
 }
 
@@ -97,9 +104,11 @@ test "a tap counts for the spike that it came down on, whichever way it wobbles"
     from = table.pixel(table.tip(if on_five { flaw.five } else { flaw.seven }))
     to = from + Vector.at_angle(F64(i) * 0.9) * 11.0
     if is_finger {
-      tab.finger_down(canvas(), from.x, from.y)
-      tab.finger_move(canvas(), to.x, to.y)
-      tab.finger_up()
+      for _ in 0..2 {
+        tab.finger_down(canvas(), from.x, from.y)
+        tab.finger_move(canvas(), to.x, to.y)
+        tab.finger_up()
+      }
     } else {
       tab.point_at(canvas(), from.x, from.y)
       tab.pointer_down()

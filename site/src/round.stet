@@ -140,6 +140,12 @@ pub fn Round.numbered_spikes(self) -> List<Int> {
   spikes
 }
 
+// Whether a tap on a spike would find a flaw or cost a miss. This goes only by what the player can
+// see, so the answer gives nothing away.
+pub fn Round.is_at_stake(self, spike: Int) -> Bool {
+  not @is_over() and not @field.mesh.is_rim(spike) and not @numbered_spikes().has(spike)
+}
+
 // The flaw that a hint is pointing to.
 pub fn Round.hinted_flaw(self) -> Int? {
   claim if result is some(i) { @progress[i].is_hinted and not @progress[i].is_found }

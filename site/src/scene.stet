@@ -8,6 +8,7 @@ import ./paint_marks
 import ./paint_rows
 import ./pen { Pen }
 import ./rows { extra_row }
+import ./stage { tip_of }
 import ./vector { Vector }
 
 pub fn paint(pen: Pen, sprites: OffscreenCanvas, lamp: Vector, aimed: Int?) {
@@ -40,4 +41,6 @@ pub fn paint(pen: Pen, sprites: OffscreenCanvas, lamp: Vector, aimed: Int?) {
   if game.last_tap is some(tap) {
     paint_marks.paint_ripple(pen, mesh, tap.spike, game.age - tap.age)
   }
+
+  if game.ringed is some(spike) { paint_marks.paint_ring(pen, tip_of(mesh, spike)) }
 }

@@ -15,6 +15,8 @@ pub table introduction(dish: Dish) -> Str {
 
 pub const hint = "The gold row is an extra one. Follow it on, and tap the spike where it ends. That flaw is now worth {hinted_flaw_points} points."
 
+pub const ringed = "Tap the ringed spike again to choose it."
+
 pub fn after_tap(round: Round, spike: Int, verdict: Verdict) -> Text {
   match verdict {
     :found(flaw) => "{pair_at(round, spike)} That's {round.progress[flaw].points()} points."

@@ -1,0 +1,133 @@
+// A finger's taps. In dish 8's field 11, spike 48 is a five, and 47 is the six behind it.
+import test_tabs { css, wait }
+import ./playing { Table, canvas, confirm_message, sit_down, sit_down_at_phone }
+import ./vector { Vector }
+
+with test_tabs
+
+const untouched = "0 of 7, 0 of 3, 0"
+
+test "a finger that lands on the spike behind a five only rings it, and can try again" {
+  table = sit_down_at_phone(:night, 11)
+  expect table.tip(48) == Vector { x: 3.91, y: -3.565 }
+  table.touch_pixel(table.pixel(table.tip(48)) - Vector { y: 4.0 })
+  expect table.is_ringed(47) and not table.is_ringed(48)
+  expect table.tally() == untouched and table.status() == confirm_message
+
+  table.touch(48)
+  expect table.is_ringed(48) and not table.is_ringed(47)
+  expect table.tally() == untouched and table.status() == confirm_message
+
+  table.touch(48)
+  expect table.tally() == "1 of 7, 0 of 3, 100" and not table.is_ringed(48)
+}
+
+test "a tap on the rim or a pour takes the ring away, and a mouse needs none" {
+  set_time_limit(120s)
+  table = sit_down_at_phone(:night, 11)
+  table.touch(48)
+  table.touch(0)
+  expect table.status().starts_with("The small spikes at the rim") and not table.is_ringed(48)
+  table.touch(48)
+  expect table.tally() == untouched and table.is_ringed(48)
+
+  table.tab.click("Dish 7, Tremor, 0 stars")
+  table.tab.click("Copy a link to this field")
+  drawn = table.tab.copied()?.cut_last('=').1?.to_int() else panic("no link was copied")
+  poured = Table { tab: table.tab, dish: :tremor, field: grow(:tremor, drawn) }
+  wait(2s)
+  expect not poured.is_ringed(48)
+
+  table.tab.visit("/?dish=8&seed=11")
+  wait(2500ms)
+  table.tap(48)
+  expect table.tally() == "1 of 7, 0 of 3, 100"
+}
+
+test "a finger's tap on either number of a found flaw acts at once, and takes the ring away" {
+  table = sit_down(:pair, 1)
+  (flaw, six) = (table.field.flaws[0], table.sixes()[0])
+  table.touch_twice(flaw.five)
+  for spike in [flaw.five, flaw.seven] {
+    table.touch(six)
+    expect table.is_ringed(six)
+    table.touch(spike)
+    expect table.status().starts_with("You've found that flaw already.")
+    expect table.tally() == "1 of 2, 0 of 3, 100" and not table.is_ringed(six)
+  }
+}
+
+test "a click or a key acts at once on another spike, and takes the ring away" {
+  is_key = each(false, true)
+  table = sit_down(:pair, 1)
+  (five, six) = (table.field.flaws[0].five, table.sixes()[0])
+  table.touch(six)
+  table.point_at(table.tip(five))
+  expect table.is_ringed(six)
+  if is_key { table.tab.press_in(canvas(), "enter") } else { table.tap(five) }
+  expect table.tally() == "1 of 2, 0 of 3, 100" and not table.is_ringed(six)
+}
+
+test "a hint leaves the ring, and its second tap scores what the flaw is worth by then" {
+  table = sit_down(:pair, 1)
+  seven = table.field.flaws[0].seven
+  table.touch(seven)
+  table.tab.tap("Hint")
+  wait(2s)
+  expect table.is_ringed(seven)
+  table.touch(seven)
+  expect table.tally() == "1 of 2, 0 of 3, 50"
+}
+
+test "giving up takes the ring away, and in the reveal a finger acts at once" {
+  table = sit_down(:pair, 1)
+  six = table.sixes()[0]
+  table.touch(six)
+  table.tab.tap("Give up and reveal")
+  expect not table.is_ringed(six)
+  table.touch(table.field.flaws[1].seven)
+  expect table.tab.texts(css(".flaws [aria-pressed=true]")) == ["2 · missed"]
+  table.touch(six)
+  expect table.status().starts_with("Here's what was hiding.") and not table.is_ringed(six)
+}
+
+test "nothing is ringed while the spikes are rising" {
+  table = sit_down(:pair, 1)
+  five = table.field.flaws[0].five
+  table.tab.reload()
+  wait(500ms)
+  table.touch_twice(five)
+  expect table.status().starts_with("Look along the rows.")
+  wait(2s)
+  expect not table.is_ringed(five)
+  table.touch(five)
+  expect table.tally() == "0 of 2, 0 of 3, 0" and table.is_ringed(five)
+}
+
+test "a five, a six and a seven get the same ring and message, and nothing else is drawn" {
+  set_time_limit(120s)
+  table = sit_down(:first, 1)
+  flaw = table.field.flaws[0]
+  spike = each(flaw.five, flaw.seven, table.sixes()[0])
+  tip = table.tip(spike)
+
+  // The light is held on the spike throughout, so only the tap can change the picture.
+  at = table.pixel(tip)
+  table.tab.finger_down(canvas(), at.x, at.y)
+  wait(2s)
+  table.tab.finger_up()
+  var places: List<Vector> = [tip]
+  for neighbor in table.field.mesh.rings[spike] {
+    toward = table.tip(neighbor) - tip
+    places.extend([tip + toward.limited_to(0.15), tip + toward.limited_to(0.5), tip + toward])
+  }
+
+  // A ripple would spread along these.
+  places.extend(List.filled_by(30, i => tip + Vector { x: 0.5 + 0.05 * F64(i) }))
+  before = places.map(place => table.color_at(place))
+
+  table.touch(spike)
+  expect table.is_ringed(spike) and table.status() == confirm_message
+  expect places.map(place => table.color_at(place)) == before
+  for x in [-0.38, -0.3, 0.3, 0.38] { expect table.brightness_at(tip + Vector { x }) == 765 }
+}
