@@ -29,6 +29,8 @@ It's written in Stet, whose pages are experimental. It has only been tried in Ch
 
 **Each flaw scores once, whichever of its spikes is tapped.** During a search, a tap on either spike adds 100 points, or 50 if a hint pointed to that flaw, and nothing if the flaw had been found. No other tap scores. A hint lowers the worth of just one flaw. A search ends when every flaw is found, on the third miss or by giving up, and not before. Nothing takes back a find or a point, and a search that's over stays as it ended. The stars follow the rule below (round.stet). Which spike a click or a key taps is only tested.
 
+**A finger never finds a flaw or loses a miss on a spike that wasn't already ringed** (board.stet, game.stet). The taps that need a ring are just those that would score or miss (round.stet). A first one rings its spike and gives the one message, whatever the count, and no tap rings anything while the spikes are rising. Any other tap is passed on to the usual rules (game.stet). How the ring is drawn, that it plays no note, and when it stays and goes are only tested.
+
 **Points are saved as they're earned,** so they outlast a search that's left unfinished. A tap that scores adds the search's score and stars to that dish's records, and so does ending the search by a tap or by giving up (game.stet). Every tap and every giving up goes through those two functions, and only muting writes anything else to storage (app.stet). Adding a result keeps the higher score and the more stars, and leaves the other dishes alone. A returning player starts at the first dish without stars, or else the last (records.stet). That the browser stores the records and reads them back is only tested.
 
 **The extra row ends at its five,** and runs straight through sixes to get there, from the side that's away from the seven (rows.stet). Where it starts, and the rows beside it, are only tested.
@@ -39,7 +41,7 @@ It's also proved that no note starts while the sound is off (sound.stet, app.ste
 
 - The rules about fields are checked on every field as it's grown, and one that fails is thrown away. What's proved is that the checks let no bad field through, and not that any field passes.
 - The proofs say nothing about a call that panics.
-- The claims in game.stet, sound.stet and app.stet rely on Stet's experimental model of a page. Those in app.stet name `Round.tap` and `Round.give_up`, so a new way to score or to end a round would need a claim of its own.
+- The claims in board.stet, game.stet, sound.stet and app.stet rely on Stet's experimental model of a page. Those in app.stet name `Round.tap` and `Round.give_up`, so a new way to score or to end a round would need a claim of its own.
 - The claims about notes stop at the speaker. That speaker.stet starts each one at once isn't proved or tested.
 
 ## What's only tested
@@ -50,6 +52,7 @@ It's also proved that no note starts while the sound is off (sound.stet, app.ste
 - The rim's width. Relaxing evens out the spacing, and later dishes have jitter and turned patches.
 - The rows beside the extra one close the gap, and the reveal follows every flaw's row in turn.
 - A tap counts for the spike that it came down on, and a tap on a number for that number's spike. A drag, a pinch or a resting finger isn't a tap, and nor is a click while the spikes are rising.
+- A mouse and the keys act at once. So should a pen, which the tests can't imitate.
 - However a search ends, the dish stays in sight and keeps its reveal.
 - Results outlast a reload, add up across two tabs, and are still read from the text that's saved today.
 - The figures, messages and stars that are shown, the keyboard, and the fit in small windows.

@@ -63,6 +63,12 @@ fn follow(event: PointerEvent) {
 }
 
 fn end_press(event: PointerEvent) {
+  // A finger never finds a flaw or loses a miss on a spike that wasn't already ringed.
+  claim if event.touch {
+    game.round == old game.round
+      or (old game.ringed is not none and old game.ringed == old @press?.spike)
+  }
+
   started = @press.take() else return
   if not started.is_tap(event) { return }
   if event.touch { game.touch(started.spike) } else { game.tap(started.spike) }

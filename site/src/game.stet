@@ -68,6 +68,19 @@ pub fn choose(chosen: Dish) {
 
 // A finger often lands on the wrong spike, so a tap that could score or miss has to be confirmed.
 pub fn touch(spike: Int) {
+  claim old @ringed == spike or @round == old @round
+
+  // A first tap only rings the spike, and does just the same whatever its count is.
+  spec is_first = old @round.is_at_stake(spike) and old @ringed != spike
+  claim if is_first and old @age >= rise_time {
+    @ringed == spike and @message == words.ringed and identical(@last_tap, old @last_tap)
+  }
+
+  claim if old @age < rise_time { @ringed == old @ringed }
+
+  // Any other tap is taken.
+  claim tap(spike) called or is_first or old @age < rise_time
+
   if @age < rise_time { return }
   if @round.is_at_stake(spike) and @ringed != spike {
     @ringed = spike
@@ -85,6 +98,9 @@ pub fn tap(spike: Int) {
   claim if played.score() != old @round.score() {
     save(old @dish, Best.of(played)) called or @round == old @round
   }
+
+  // `touch` relies on this, for the taps that it takes without a ring.
+  claim if played == old @round { @round == old @round }
 
   // A spike can't be tapped until it has reached the place where it's counted.
   if @age < rise_time { return }

@@ -132,6 +132,13 @@ pub fn Round.tap(edit self, spike: Int) -> Verdict {
 
 // The spikes whose counts the player has been shown.
 pub fn Round.numbered_spikes(self) -> List<Int> {
+  claim every spike: Int {
+    result.has(spike)
+      == (@misses.has(spike) or any i, flaw in @field.flaws {
+        flaw.has(spike) and (@progress[i].is_found or @is_over())
+      })
+  }
+
   var spikes = copy @misses
   for i, flaw in @field.flaws {
     if @progress[i].is_found or @is_over() { spikes.extend([flaw.five, flaw.seven]) }
@@ -143,6 +150,8 @@ pub fn Round.numbered_spikes(self) -> List<Int> {
 // Whether a tap on a spike would find a flaw or cost a miss. This goes only by what the player can
 // see, so the answer gives nothing away.
 pub fn Round.is_at_stake(self, spike: Int) -> Bool {
+  claim if 0 <= spike < @field.mesh.points.size { result == (tapped(self, spike) != self) }
+
   not @is_over() and not @field.mesh.is_rim(spike) and not @numbered_spikes().has(spike)
 }
 
