@@ -33,7 +33,7 @@ It's written in Stet, whose pages are experimental. It has only been tried in Ch
 
 **Points are saved as they're earned,** so they outlast a search that's left unfinished. A tap that scores adds the search's score and stars to that dish's records, and so does ending the search by a tap or by giving up (game.stet). Every tap and every giving up goes through those two functions, and only muting writes anything else to storage (app.stet). Adding a result keeps the higher score and the more stars, and leaves the other dishes alone. A returning player starts at the first dish without stars, or else the last (records.stet). That the browser stores the records and reads them back is only tested.
 
-**The extra row ends at its five,** and runs straight through sixes to get there, from the side that's away from the seven (rows.stet). Where it starts, and the rows beside it, are only tested.
+**The extra row ends at its five,** and runs straight through sixes to get there, from the side that's away from the seven (rows.stet). The row that a hint is given has no spike of another flaw (rows.stet). Where either starts, the rows beside it, and that a hint draws nothing but that row are only tested.
 
 It's also proved that no note starts while the sound is off (sound.stet, app.stet). One that has already started fades out.
 

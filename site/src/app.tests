@@ -205,6 +205,28 @@ test "a hint still shows when its row is only one step long, and doesn't reach t
   expect table.color_at(table.tip(row[1])) != gold
 }
 
+test "a hint doesn't start on another flaw, though the reveal shows its row from there" {
+  set_time_limit(120s)
+  table = sit_down(:wide, 29)
+  expect rows.extra_row(table.field, table.field.flaws[0]).spikes == [144, 132, 119, 104, 83, 67, 58]
+  expect table.field.mesh.neighbor_count(144) == 7
+  is_found = each(false, true)
+  if is_found { table.tap(144) }
+  first_step = [0.0, 0.4, 0.6].map(share => table.tip(144) * (1.0 - share) + table.tip(132) * share)
+
+  table.tab.click("Hint")
+  wait(2s)
+  expect table.status()
+    == "The gold row is an extra one, and it goes on past the arrow. Follow it, and count before you tap. That flaw is now worth 50 points."
+  expect [132, 119, 104].all(spike => table.color_at(table.tip(spike)) == gold)
+  expect first_step.all(place => table.color_at(place) != gold)
+  expect table.color_at(table.tip(67)) != gold
+
+  table.tab.click("Give up and reveal")
+  wait(5s)
+  expect first_step[1..].all(place => table.color_at(place) == gold)
+}
+
 test "the whole dish fits the window, and a tap still lands on its spike after a resize" {
   set_time_limit(120s)
   (width, height) = each((320, 640), (390, 760), (740, 360), (700, 640), (820, 1100), (1366, 650))

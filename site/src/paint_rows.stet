@@ -20,9 +20,9 @@ pub fn paint_row(pen: Pen, mesh: Mesh, row: ExtraRow, traced: F64) {
 }
 
 // A hint stops short of the flaw, and points the way with an arrow.
-pub fn paint_hint(pen: Pen, mesh: Mesh, row: ExtraRow, seconds: F64) {
+pub fn paint_hint(pen: Pen, mesh: Mesh, row: [Int], seconds: F64) {
   if seconds <= 0.0 { return }
-  places = row.spikes.map(spike => tip_of(mesh, spike))
+  places = row.map(spike => tip_of(mesh, spike))
   steps = F64(places.size - 1)
   shown = first_part(places, max(steps - 2.4, 0.6) / steps * smoothstep(-0.1, 1.0, seconds))
   paint_thread(pen, shown)

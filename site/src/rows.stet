@@ -42,6 +42,19 @@ pub fn extra_row(field: Field, flaw: Flaw) -> ExtraRow {
   if merit(field.mesh, other) > merit(field.mesh, one) { other } else { one }
 }
 
+// The row that a hint is drawn along. It leaves out a first spike that would give away another
+// flaw.
+pub fn hinted_row(field: Field, flaw: Flaw) -> List<Int> {
+  require field.flaws.has(flaw)
+  claim result.last() == flaw.five and is_row(field.mesh, result)
+  claim every other in field.flaws {
+    other == flaw or every spike in result { not other.has(spike) }
+  }
+
+  row = extra_row(field, flaw).spikes
+  if field.flaws.any(other => other != flaw and other.has(row[0])) { row[1..] } else { row }
+}
+
 fn merit(mesh: Mesh, row: ExtraRow) -> (Bool, Int) { (mesh.is_rim(row.spikes[0]), row.spikes.size) }
 
 // `way` is 1 or -1, for the two ways round the five from its seven.

@@ -49,6 +49,21 @@ test "past a lone flaw, the rows on either side of the extra one are neighbors" 
   }
 }
 
+test "a hint's row is the extra row, less a first spike that's another flaw's five or seven" {
+  var counts = Set<Int>()
+  for (dish, seed) in [(Dish.wide, 29), (:wide, 56), (:shiver, 192), (:tremor, 11), (:night, 0)] {
+    field = grow(dish, seed)
+    for flaw in field.flaws {
+      row = extra_row(field, flaw).spikes
+      count = field.mesh.neighbor_count(row[0])
+      counts.add(count)
+      expect hinted_row(field, flaw) == row[(if count == 0 { 0 } else { 1 })..]
+    }
+  }
+
+  expect counts.has(0) and counts.has(5) and counts.has(7)
+}
+
 // The average alignment of the spikes that are between two distances from the middle.
 fn alignment_between(mesh: Mesh, from: F64, to: F64) -> Vector {
   var sum = Vector {}

@@ -7,7 +7,7 @@ import ./paint_liquid
 import ./paint_marks
 import ./paint_rows
 import ./pen { Pen }
-import ./rows { extra_row }
+import ./rows { extra_row, hinted_row }
 import ./stage { tip_of }
 import ./vector { Vector }
 
@@ -34,7 +34,7 @@ pub fn paint(pen: Pen, sprites: OffscreenCanvas, lamp: Vector, aimed: Int?) {
   }
 
   if game.ending is none and game.round.hinted_flaw() is some(flaw) {
-    paint_rows.paint_hint(pen, mesh, extra_row(field, field.flaws[flaw]), game.age - game.hinted_at)
+    paint_rows.paint_hint(pen, mesh, hinted_row(field, field.flaws[flaw]), game.age - game.hinted_at)
   }
 
   paint_marks.paint_numbers(pen, mesh, marks)

@@ -13,7 +13,7 @@ pub table introduction(dish: Dish) -> Str {
   :night  => "Three patches, two seams and one stray flaw, by the last of the light."
 }
 
-pub const hint = "The gold row is an extra one. Follow it on, and tap the spike where it ends. That flaw is now worth {hinted_flaw_points} points."
+pub const hint = "The gold row is an extra one, and it goes on past the arrow. Follow it, and count before you tap. That flaw is now worth {hinted_flaw_points} points."
 
 pub const ringed = "Tap the ringed spike again to choose it."
 
