@@ -35,6 +35,8 @@ It's written in Stet, whose pages are experimental. It has only been tried in Ch
 
 **The extra row ends at its five,** and runs straight through sixes to get there, from the side that's away from the seven (rows.stet). The row that a hint is given has no spike of another flaw (rows.stet). Where either starts, the rows beside it, and that a hint draws nothing but that row are only tested.
 
+**An address is read as damaged by exactly the rule above,** and gives a seed only if it's whole. Any dish and seed that are written out as numbers are read back the same (links.stet). That the page writes them so, opens what was read and shows the message is only tested.
+
 It's also proved that no note starts while the sound is off (sound.stet, app.stet). One that has already started fades out.
 
 ### Where the proofs stop
@@ -76,7 +78,7 @@ It's all in site/src.
 |-|-|
 | Neighbors and nudges | point, triangulation, estimate, bounds, nudge, mesh, and neighbors, which is all proof |
 | Growing a field | dish, lattice, growth, field |
-| Playing | round, rows, ending, records, and game, which has the state |
+| Playing | round, rows, ending, records, links, and game, which has the state |
 | Input | board, press, stage, lamp |
 | Drawing | scene, gloss, pen and the paint_ files |
 | The rest of the page | app, panel, legend, shelf, words, sound, speaker |

@@ -4,6 +4,7 @@ import storage
 import ./dish { Dish }
 import ./ending { Ending }
 import ./growth { grow }
+import ./links { Link }
 import ./records { Best, Records }
 import ./round { Round, tapped }
 import ./sound
@@ -16,9 +17,8 @@ pub const rise_time = 1.5
 
 pub live records = storage.slot("records", Records {})
 
-// A link can name a dish and a seed, so that two people can search the same field.
-pub var dish = linked_dish() else @records.value.next_dish()
-pub var seed = router.query("seed")?.to_int() else Random.below(seed_count)
+pub var dish = link().dish else @records.value.next_dish()
+pub var seed = link().seed else Random.below(seed_count)
 pub var round = Round(grow(@dish, @seed))
 
 // The seconds since this field was poured, by which everything is animated.
@@ -33,12 +33,12 @@ pub var ringed: Int? = none
 
 pub var hinted_at = 0.0
 pub var ending: Ending? = none
-pub var message: Text = words.introduction(@dish)
+pub var message: Text = if link().is_damaged { words.damaged_link } else { words.introduction(@dish) }
 
 // Views read this and not `ending`, which is touched in every frame.
 pub live followed_flaw = @ending?.flaw
 
-fn linked_dish() -> Dish? { Dish.numbered(try (try router.query("dish")).to_int()) }
+fn link() -> Link { Link.read(router.query("dish"), router.query("seed")) }
 
 pub fn tick(seconds: F64) {
   @age += seconds

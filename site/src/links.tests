@@ -8,6 +8,7 @@ import ./dish { Dish }
 import ./growth { grow }
 import ./playing { Table, sit_down }
 import ./vector { Vector }
+import ./words { introduction }
 
 // It takes many seeds to notice a change in which fields are only just accepted.
 const seeds = List.filled_by(30, i => i * 34_482) + [1, 999_999]
@@ -81,4 +82,60 @@ test "every pour and every visit has a new field, but a link's outlasts a reload
 
   // With only a few seeds to draw from, a player would soon meet a field again.
   expect links.any(link => (link.cut_last('=').1?.to_int() else 0) > 100_000)
+}
+
+const damaged = "That link is damaged, so this is a new field, and not the one that was sent."
+
+fn status(tab: BrowserTab) -> Text { tab.texts(css(".panel [role=status]")).join(" ") }
+
+fn open_slowly(address: Str, records: Str = "") -> BrowserTab {
+  tab = open_blank_tab()
+  tab.set_frame_rate(4)
+  if not records.is_empty() { tab.store(:local, "records", records) }
+  tab.visit(address)
+  tab
+}
+
+test "a damaged link says so, and opens a new field each time" with test_tabs {
+  set_time_limit(120s)
+  (query, number) = each(
+    ("dish=3&seed=29.", 3),
+    ("dish=3&seed=", 3),
+    ("dish=3", 3),
+    ("dish=3&seed=9223372036854775808", 3),
+    ("dish=9&seed=29", 1),
+    ("seed=29", 1),
+    ("dish", 1),
+  )
+  tab = open_slowly("/?{query}")
+  expect status(tab) == damaged
+  first = copy_link(tab)
+  expect first.starts_with("dish={number}&seed=") and not first.ends_with("=29")
+  tab.reload()
+  expect status(tab) == damaged and copy_link(tab) != first
+}
+
+test "a damaged link with no dish opens the one that she's up to, and only it says so"
+    with test_tabs {
+  tab = open_slowly("/?dish=0&seed=29", records: `{"best":{"first":{"score":100,"stars":3}}}`)
+  expect tab.texts(css("h2")) == ["Dish 2 of 8 Still Water"] and status(tab) == damaged
+  tab.click("Dish 3, Deep Field, 0 stars")
+  expect status(tab) == introduction(:wide)
+  tab.reload()
+  expect status(tab) == introduction(:pair)
+}
+
+test "a whole link opens its field, whatever its seed and the rest of its address" with test_tabs {
+  set_time_limit(120s)
+  (seed, rest) = each((29, "&utm_source=chat"), (-4, ""), (1_000_000, ""), (0, "#top"))
+  tab = open_slowly("/?dish=3&seed={seed}{rest}")
+  expect status(tab) == introduction(:wide)
+  wait(2500ms)
+  table = Table { tab, dish: :wide, field: grow(:wide, seed) }
+  for flaw in table.field.flaws { table.tap(flaw.five) }
+  expect table.tally() == "4 of 4, 0 of 3, 400"
+}
+
+test "an address with no dish and no seed isn't a damaged link" with test_tabs {
+  expect status(open_slowly(each("/", "/?utm_source=chat"))) == introduction(:first)
 }
