@@ -44,7 +44,7 @@ It's also proved that no note starts while the sound is off (sound.stet, app.ste
 - The rules about fields are checked on every field as it's grown, and one that fails is thrown away. What's proved is that the checks let no bad field through, and not that any field passes.
 - The proofs say nothing about a call that panics.
 - The claims in board.stet, game.stet, sound.stet and app.stet rely on Stet's experimental model of a page. Those in app.stet name `Round.tap` and `Round.give_up`, so a new way to score or to end a round would need a claim of its own.
-- The claims about notes stop at the speaker. That speaker.stet starts each one at once isn't proved or tested.
+- The claims about notes stop at the speaker, since a claim can't name the browser's audio calls. That a note's start isn't ahead of the audio clock is checked on every call, and speaker.tests plays through that check. No test hears the browser's output, so a delay that's added after the check, or in a note's volume, would get past.
 
 ## What's only tested
 

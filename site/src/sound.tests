@@ -48,6 +48,16 @@ test "muting just after a tap stops the notes that were still to come" {
   expect pitches() == [0]
 }
 
+test "muting 50 ms after a click leaves the first note, which has started, and no other" {
+  table = sit_down(:first, 1)
+  table.tap(table.field.flaws[0].five)
+  wait(50ms)
+  expect pitches() == [0]
+  table.tab.click("Mute")
+  wait(10s)
+  expect pitches() == [0]
+}
+
 test "the notes come one by one, and stop if another tab mutes them" {
   table = sit_down(:first, 1)
   table.tap(table.field.flaws[0].five)

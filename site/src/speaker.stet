@@ -23,6 +23,10 @@ pub WebAudio is Speaker {
     volume.gain.exponential_ramp_to_value_at_time(0.0005, start + length)
     tone.connect(volume)
     volume.connect(context.destination)
+
+    // Muting can't stop a note that's waiting in the browser. No claim can name the audio clock,
+    // and no test can read it, so this is checked for every note.
+    if start > context.current_time { panic("a note was put off, and could start after muting") }
     tone.start(start)
     tone.stop(start + length)
   }
