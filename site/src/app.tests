@@ -208,7 +208,8 @@ test "a hint still shows when its row is only one step long, and doesn't reach t
 test "a hint doesn't start on another flaw, though the reveal shows its row from there" {
   set_time_limit(120s)
   table = sit_down(:wide, 29)
-  expect rows.extra_row(table.field, table.field.flaws[0]).spikes == [144, 132, 119, 104, 83, 67, 58]
+  expect rows.extra_row(table.field, table.field.flaws[0]).spikes
+    == [144, 132, 119, 104, 83, 67, 58]
   expect table.field.mesh.neighbor_count(144) == 7
   is_found = each(false, true)
   if is_found { table.tap(144) }

@@ -33,7 +33,12 @@ pub var ringed: Int? = none
 
 pub var hinted_at = 0.0
 pub var ending: Ending? = none
-pub var message: Text = if link().is_damaged { words.damaged_link } else { words.introduction(@dish) }
+
+pub var message: Text = if link().is_damaged {
+  words.damaged_link
+} else {
+  words.introduction(@dish)
+}
 
 // Views read this and not `ending`, which is touched in every frame.
 pub live followed_flaw = @ending?.flaw

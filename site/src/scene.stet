@@ -34,7 +34,12 @@ pub fn paint(pen: Pen, sprites: OffscreenCanvas, lamp: Vector, aimed: Int?) {
   }
 
   if game.ending is none and game.round.hinted_flaw() is some(flaw) {
-    paint_rows.paint_hint(pen, mesh, hinted_row(field, field.flaws[flaw]), game.age - game.hinted_at)
+    paint_rows.paint_hint(
+      pen,
+      mesh,
+      hinted_row(field, field.flaws[flaw]),
+      game.age - game.hinted_at,
+    )
   }
 
   paint_marks.paint_numbers(pen, mesh, marks)

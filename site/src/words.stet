@@ -13,7 +13,8 @@ pub table introduction(dish: Dish) -> Str {
   :night  => "Three patches, two seams and one stray flaw, by the last of the light."
 }
 
-pub const damaged_link = "That link is damaged, so this is a new field, and not the one that was sent."
+pub const damaged_link =
+  "That link is damaged, so this is a new field, and not the one that was sent."
 
 pub const hint = "The gold row is an extra one, and it goes on past the arrow. Follow it, and count before you tap. That flaw is now worth {hinted_flaw_points} points."
 
