@@ -2,7 +2,7 @@
 
 A puzzle on a 2D canvas. Magnetic liquid has risen into a honeycomb of spikes, and nearly all of them have six neighbors. Here and there a row quietly ends, and leaves a *flaw*: a spike with five neighbors beside one with seven.
 
-Move the light with the pointer, a finger or the arrow keys, and tap either spike of a flaw (Enter taps too). A flaw is worth 100 points, or 50 after a hint, and the third miss ends the search. The reveal then joins the neighbors with lines, and follows each extra row to its end. There are eight dishes, and the later ones add jitter and patches with different alignments. Every pour is a new field, which you can send to a friend as a link. Your best stars and scores stay in your browser.
+Move the light with the pointer, a finger or the arrow keys, and tap either spike of a flaw (Enter taps too). A finger taps twice: once to ring a spike, and again to choose it. A flaw is worth 100 points, or 50 after a hint, and the third miss ends the search. The reveal then joins the neighbors with lines, and follows each extra row to its end. There are eight dishes, and the later ones add jitter and patches with different alignments. Every pour is a new field, which you can send to a friend as a link. Your best stars and scores stay in your browser.
 
     stet run --watch    # serves it at http://127.0.0.1:8080
     stet test           # the page tests need Chromium
@@ -16,7 +16,7 @@ It's written in Stet, whose pages are experimental. It has only been tried in Ch
 - **A finger confirms its tap.** During a search, its tap on an inner spike that shows no number only rings that spike, with no score, miss or note. A tap on the ringed spike takes it, however much later, and a tap on another such spike moves the ring. A drag, a pinch, a resting finger or a hint leaves the ring where it is. It goes when any tap is taken, when the search ends and when a field is poured, and nothing is ringed while the spikes are rising. The ring and its message are the same for a five, a six and a seven.
 - Every other tap acts at once: one on the rim or on a numbered spike, one during the reveal, and any by a mouse, a pen or a key.
 - **A hint marks no spike of another flaw,** found or not. If the extra row starts at one, the hint begins at the row's next spike. The reveal shows the whole row.
-- **A damaged link says so.** An address is damaged if it has a dish or a seed, but not both a dish from 1 to 8 and a seed that's a whole number. It opens a newly drawn field, of the dish that it names if there is one, and otherwise of the dish where the player would start without a link. The rest of the address is ignored.
+- **A damaged link says so.** An address is damaged if it has a dish or a seed, but not both a dish from 1 to 8 and a seed that's a whole number. It opens a newly drawn field, of the dish that it names if that's from 1 to 8, and otherwise of the dish where the player would start without a link. The rest of the address is ignored.
 - An unfinished search keeps only its points. A linked field earns stars even if its answers have been seen, since a player's records are her own.
 
 ## The rules, and what's proved
@@ -29,11 +29,11 @@ It's written in Stet, whose pages are experimental. It has only been tried in Ch
 
 **Each flaw scores once, whichever of its spikes is tapped.** During a search, a tap on either spike adds 100 points, or 50 if a hint pointed to that flaw, and nothing if the flaw had been found. No other tap scores. A hint lowers the worth of just one flaw. A search ends when every flaw is found, on the third miss or by giving up, and not before. Nothing takes back a find or a point, and a search that's over stays as it ended. The stars follow the rule below (round.stet). Which spike a click or a key taps is only tested.
 
-**A finger never finds a flaw or loses a miss on a spike that wasn't already ringed** (board.stet, game.stet). The taps that need a ring are just those that would score or miss (round.stet). A first one rings its spike and gives the one message, whatever the count, and no tap rings anything while the spikes are rising. Any other tap is passed on to the usual rules (game.stet). How the ring is drawn, that it plays no note, and when it stays and goes are only tested.
+**A finger never finds a flaw or loses a miss on a spike that wasn't already ringed** (board.stet, game.stet, app.stet). The taps that need a ring are just those that would score or miss (round.stet). A first one rings its spike and gives the one message, whatever the count, and no tap rings anything while the spikes are rising. Any other tap of a finger, and every tap of a mouse or a pen, is passed straight to the usual rules (game.stet, board.stet). What counts as a tap, how the ring is drawn, that it plays no note, and when it stays and goes are only tested.
 
 **Points are saved as they're earned,** so they outlast a search that's left unfinished. A tap that scores adds the search's score and stars to that dish's records, and so does ending the search by a tap or by giving up (game.stet). Every tap and every giving up goes through those two functions, and only muting writes anything else to storage (app.stet). Adding a result keeps the higher score and the more stars, and leaves the other dishes alone. A returning player starts at the first dish without stars, or else the last (records.stet). That the browser stores the records and reads them back is only tested.
 
-**The extra row ends at its five,** and runs straight through sixes to get there, from the side that's away from the seven (rows.stet). The row that a hint is given has no spike of another flaw (rows.stet). Where either starts, the rows beside it, and that a hint draws nothing but that row are only tested.
+**The extra row ends at its five,** and runs straight through sixes to get there, from the side that's away from the seven (rows.stet). The row that a hint is given has no spike of another flaw (rows.stet). Where each row starts, the rows beside it, and how a hint is drawn along its row are only tested.
 
 **An address is read as damaged by exactly the rule above,** and gives a seed only if it's whole. Any dish and seed that are written out as numbers are read back the same (links.stet). That the page writes them so, opens what was read and shows the message is only tested.
 
@@ -54,7 +54,7 @@ It's also proved that no note starts while the sound is off (sound.stet, app.ste
 - The rim's width. Relaxing evens out the spacing, and later dishes have jitter and turned patches.
 - The rows beside the extra one close the gap, and the reveal follows every flaw's row in turn.
 - A tap counts for the spike that it came down on, and a tap on a number for that number's spike. A drag, a pinch or a resting finger isn't a tap, and nor is a click while the spikes are rising.
-- A mouse and the keys act at once. So should a pen, which the tests can't imitate.
+- The ring is white, is the same for a five, a six and a seven, and leaves their neighbors' tips as they were. The keys need no ring. The tests can imitate a finger and a mouse, but not a pen.
 - However a search ends, the dish stays in sight and keeps its reveal.
 - Results outlast a reload, add up across two tabs, and are still read from the text that's saved today.
 - The figures, messages and stars that are shown, the keyboard, and the fit in small windows.

@@ -16,6 +16,9 @@ with Speaker = WebAudio {}
 claim never uses Round.tap except [game.tap]
 claim never uses Round.give_up except [game.give_up]
 
+// A finger's tap can't go round `end_press`, which is proved to have it confirmed.
+claim never uses game.tap except [board.end_press, board.handle_key]
+
 // Nothing else writes to storage, so no other handler can overwrite the best results.
 claim never uses Storage.set except [game.save, sound.toggle]
 

@@ -69,6 +69,11 @@ fn end_press(event: PointerEvent) {
       or (old game.ringed is not none and old game.ringed == old @press?.spike)
   }
 
+  // No tap is dropped, and that of a mouse or a pen needs no ring.
+  claim if old @press is some(press) and press.is_tap(event) {
+    if event.touch { game.touch(press.spike) called } else { game.tap(press.spike) called }
+  }
+
   started = @press.take() else return
   if not started.is_tap(event) { return }
   if event.touch { game.touch(started.spike) } else { game.tap(started.spike) }
