@@ -127,7 +127,8 @@ test "a damaged link with no dish opens the one that she's up to, and only it sa
 
 test "a whole link opens its field, whatever its seed and the rest of its address" with test_tabs {
   set_time_limit(120s)
-  (seed, rest) = each((29, "&utm_source=chat"), (-4, ""), (1_000_000, ""), (0, "#top"))
+  (seed, rest) =
+    each((29, "&utm_source=chat"), (-4, ""), (0, ""), (1_000_000, ""), (Int.min_value(), "#top"))
   tab = open_slowly("/?dish=3&seed={seed}{rest}")
   expect status(tab) == introduction(:wide)
   wait(2500ms)
