@@ -17,7 +17,27 @@ It's written in Stet, whose pages are experimental. It has only been tried in Ch
 - Every other tap acts at once: one on the rim or on a numbered spike, one during the reveal, and any by a mouse, a pen or a key.
 - **A hint marks no spike of another flaw,** found or not. If the extra row starts at one, the hint begins at the row's next spike. The reveal shows the whole row.
 - **A damaged link says so.** An address is damaged if it has a dish or a seed, but not both a dish from 1 to 8 and a seed that's a whole number. It opens a newly drawn field, of the dish that it names if that's from 1 to 8, and otherwise of the dish where the player would start without a link. The rest of the address is ignored.
-- An unfinished search keeps only its points. A linked field earns stars even if its answers have been seen, since a player's records are her own.
+- A link that's cut off inside its seed, such as `seed=2` for `seed=29`, is still whole, and opens another field without a word.
+- A linked field earns stars even if its answers have been seen, since a player's records are her own.
+
+## Chalk
+
+During a search, the Chalk button, or C on the dish, turns chalk on and off. It's off whenever a field opens, and turning it on removes a finger's ring.
+
+- **While it's on,** a tap on an inner spike that shows no number changes its mark at once, from none to a tick, to a question mark, to none. Other taps do nothing. A drag from any spike to another joins their tips with a line, and so does L on one and then the other. Joining them again rubs it out. A pinch, or a drag that starts or ends off the spikes, draws nothing.
+- A right click changes a mark with chalk on or off. Nothing is chalked while the spikes are rising.
+- **Wipe** removes all the chalk. **Undo,** or Z, takes back one change at a time, Wipe included, as far as when the field last opened. A spike that gets a number loses its mark, and Undo skips that spike's marks. When the search ends, the chalk goes.
+- Chalk never scores, costs anything or plays a note, and it looks and acts the same on a five, a six and a seven.
+
+## Kept searches
+
+From its first find, miss, hint or chalk until it ends, a search is saved in the browser at every change. The 20 most recently changed are kept, one for each field.
+
+- A plain address resumes the most recently changed. Choosing a dish, or Next dish, resumes that dish's most recently changed, or else pours. A dish with a kept search shows a dot.
+- A whole link resumes its field's search, or else opens it fresh. A damaged link, and Pour this dish again, always give a new field. Opening a field discards no kept search, and a copied link carries no chalk or progress.
+- **A resumed search plays on exactly as if she had never left it,** so leaving neither clears a miss or a hint nor scores a flaw twice.
+- Tabs on different fields keep both searches. On one field, the search of the tab that changed last is kept, whole.
+- A saved search that's unreadable, or impossible for its field, is dropped, sparing the others and the records. If the browser refuses to save, she plays on.
 
 ## The rules, and what's proved
 
