@@ -1,0 +1,118 @@
+// What the player has written on a field: marks on its spikes, and lines between them.
+import extra/undo { History }
+import ./round { Round }
+
+pub type Sign = tick | question
+
+// A line has no direction, so it's always written from its lower spike.
+pub data Line { low: Int, high: Int } where 0 <= low < high
+
+pub data Chalk { marks: Map<Int, Sign> = Map(), lines: Set<Line> = Set() }
+
+pub type Change = mark(Int) | join(Int, Int) | wipe | undo
+
+// A mark goes when its spike gets a number, and everything goes when the search ends.
+fn Chalk.left_in(self, round: Round) -> Chalk {
+  claim every spike: Int {
+    result.marks.get(spike) == if is_markable(round, spike) { @marks.get(spike) } else { none }
+  }
+
+  if round.is_over() { return Chalk {} }
+  Chalk { marks: @marks.filter((spike, _) => can_mark(round, spike)), lines: @lines }
+}
+
+fn can_mark(round: Round, spike: Int) -> Bool {
+  claim result == is_markable(round, spike)
+
+  0 <= spike < round.field.mesh.points.size and round.is_at_stake(spike)
+}
+
+fn Chalk.mark(edit self, spike: Int) {
+  match @marks.get(spike) {
+    none => @marks[spike] = :tick
+    some(:tick) => @marks[spike] = :question
+    some(:question) => @marks.swap_remove(spike)
+  }
+}
+
+fn Chalk.join(edit self, one: Int, other: Int) {
+  if one == other { return }
+  line = Line { low: min(one, other), high: max(one, other) }
+  if not @lines.swap_remove(line) { @lines.add(line) }
+}
+
+// The chalk of one field, and the changes that Undo can take back. It may hold marks on spikes that
+// have since got a number, so it can only be read through `shown`.
+pub type Slate { written: Chalk, history: History<Chalk> }
+
+pub fn Slate.new(take written: Chalk) -> Slate {
+  // Undo goes all the way back, so this is more steps than anyone can take.
+  Slate { written, history: History<Chalk>.new(max_steps: 1 << 50) }
+}
+
+pub fn Slate.shown(self, round: Round) -> Chalk {
+  claim every spike, _ in result.marks { is_markable(round, spike) }
+  claim if round.is_over() { result.marks.is_empty() and result.lines.is_empty() }
+
+  @written.left_in(round)
+}
+
+// This goes only by what the player can see, and not by a spike's count.
+spec fn is_markable(round: Round, spike: Int) -> Bool {
+  0 <= spike < round.field.mesh.points.size
+    and not round.is_over()
+    and not round.field.mesh.is_rim(spike)
+    and not round.numbered_spikes().has(spike)
+}
+
+spec fn sign_after(sign: Sign?) -> Sign? {
+  if sign is none { :tick } else if sign == :tick { :question } else { none }
+}
+
+// Returns whether the change shows. One that doesn't is no step for Undo.
+pub fn Slate.apply(edit self, round: Round, change: Change) -> Bool {
+  spec was = old @shown(round)
+  claim result == (@shown(round) != was)
+  claim match change {
+    :mark(tapped) => @shown(round).lines == was.lines and every spike: Int {
+      spec sign = was.marks.get(spike)
+      @shown(round).marks.get(spike)
+        == if spike == tapped and is_markable(round, spike) { sign_after(sign) } else { sign }
+    }
+    :join(one, other) => @shown(round).marks == was.marks and every line: Line {
+      spec is_joined =
+        (line.low, line.high) == (one, other) or (line.low, line.high) == (other, one)
+      (@shown(round).lines.has(line) != was.lines.has(line)) == (is_joined and not round.is_over())
+    }
+    :wipe => @shown(round).marks.is_empty() and @shown(round).lines.is_empty()
+    :undo => true
+  }
+
+  before = @shown(round)
+  var after = before
+  match change {
+    :mark(spike) => after.mark(spike)
+    :join(one, other) => after.join(one, other)
+    :wipe => after = Chalk {}
+    :undo => return @undo(round)
+  }
+
+  if after.left_in(round) == before { return false }
+  @history.record(before)
+  @written = after
+  true
+}
+
+// It passes over the steps that only touched spikes which now have a number.
+fn Slate.undo(edit self, round: Round) -> Bool {
+  claim result == (@shown(round) != old @shown(round))
+
+  before = @shown(round)
+  while @history.undo(edit @written) {
+    invariant @shown(round) == before
+
+    if @shown(round) != before { return true }
+  }
+
+  false
+}
