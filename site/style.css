@@ -9,6 +9,7 @@
   --gold: #ffd98a;
   --five: #ff7d9c;
   --seven: #5fe0e6;
+  --chalk: #8cf07a;
 }
 
 html, body, main { background: var(--night) }
@@ -71,6 +72,7 @@ main > header { position: relative }
 .actions button { flex: auto; min-height: 2.75rem }
 .actions button:not(.primary) { border: 1px solid #2d3142; background: #131626 }
 .actions button:not(.primary):hover { background: #1d2138 }
+.panel .actions button[aria-pressed=true] { border-color: var(--chalk); background: var(--chalk); color: var(--night) }
 
 .aside { display: grid; gap: 0.7rem; margin-top: 0.6rem }
 .aside h3 { font-size: 1.15rem }
@@ -83,13 +85,16 @@ main > header { position: relative }
 .legend circle { fill: currentColor }
 .legend text { fill: var(--night); font-size: 15px; font-weight: 700; text-anchor: middle }
 
-.keys { display: none }
-main:has(canvas:focus-visible) .keys { display: block }
+/* Beside a mouse, this stays, since its going would move the dishes from under a click. */
+@media (pointer: coarse) {
+  main:not(:has(canvas:focus-visible)) .keys { display: none }
+}
 
 .six { color: #aab2c5 }
 .gold { color: var(--gold) }
 .five { color: var(--five) }
 .seven { color: var(--seven) }
+.chalk { color: var(--chalk) }
 
 .flaws { display: flex; flex-wrap: wrap; gap: 0.35rem }
 .flaws button { padding-inline: 0.45rem; font-size: 0.82rem; border: 1px solid var(--border); background: none }
@@ -131,6 +136,8 @@ canvas {
   -webkit-tap-highlight-color: transparent;
 }
 
+canvas.chalking { box-shadow: 0 0 3rem rgb(140 240 122 / 0.2); cursor: crosshair }
+
 /* On a wide screen, the dish fills the height, and the rest is beside it. */
 @media (min-aspect-ratio: 6/5) and (min-width: 36rem) {
   main {
@@ -146,8 +153,8 @@ canvas {
     padding: 1rem;
   }
 
-  main > header { padding-top: max(0rem, 50dvh - 24.5rem) }
-  main > nav { padding-bottom: max(0rem, 50dvh - 24.5rem) }
+  main > header { padding-top: max(0rem, 50dvh - 28.5rem) }
+  main > nav { padding-bottom: max(0rem, 50dvh - 28.5rem) }
 
   canvas {
     position: sticky;
@@ -158,7 +165,7 @@ canvas {
   }
 }
 
-@media (min-aspect-ratio: 6/5) and (min-height: 48rem) {
+@media (min-aspect-ratio: 6/5) and (min-height: 56rem) {
   h1 { font-size: 2.2rem }
   h2 { margin-top: 1.4rem; font-size: 1.5rem }
   h2 small { display: block }

@@ -27,12 +27,20 @@ task forget_aim {
   @lamp.goal = none
 }
 
+// A press that began as chalk mustn't end as a guess.
+task forget_press {
+  restart on game.is_chalking
+
+  @press = none
+}
+
 pub view Board() {
   <canvas
     id="dish"
     tabindex="0"
     role="application"
-    aria-label="The dish. The arrow keys move the light from spike to spike, and Enter taps one."
+    class.chalking={game.is_chalking}
+    aria-label="The dish. The arrow keys move the light from spike to spike, and Enter taps one. C turns chalk on and off."
     on.keydown={handle_key(event)}
     on.mount={await animate(element)}
     on.pointerdown={start_press(event)}
@@ -40,6 +48,7 @@ pub view Board() {
     on.pointerup={end_press(event)}
     on.pointercancel={@press = none}
     on.pointerleave={leave(event)}
+    on.contextmenu={right_click(event)}
   ></canvas>
 }
 
@@ -71,12 +80,26 @@ fn end_press(event: PointerEvent) {
 
   // No tap is dropped, and that of a mouse or a pen needs no ring.
   claim if old @press is some(press) and press.is_tap(event) {
-    if event.touch { game.touch(press.spike) called } else { game.tap(press.spike) called }
+    if old game.is_chalking {
+      game.change_chalk(:mark(press.spike)) called
+    } else if event.touch { game.touch(press.spike) called } else { game.tap(press.spike) called }
   }
 
   started = @press.take() else return
   if not started.is_tap(event) { return }
-  if event.touch { game.touch(started.spike) } else { game.tap(started.spike) }
+  if game.is_chalking {
+    game.change_chalk(:mark(started.spike))
+  } else if event.touch { game.touch(started.spike) } else { game.tap(started.spike) }
+}
+
+// A resting finger and the menu key ask for the menu too, but they aren't clicks. On a Mac, a click
+// with Ctrl is a right click, and has already started a press.
+fn right_click(event: PointerEvent) {
+  if event.touch or not (event.button == 2 or event.ctrl) or game.round.is_over() { return }
+  spike = spike_under(event) else return
+  event.prevent_default()
+  @press = none
+  game.change_chalk(:mark(spike))
 }
 
 // The light stays where a finger left it, so that what was under the finger can be seen.
@@ -92,7 +115,21 @@ fn handle_key(event: KeyEvent) {
     "ArrowRight" => step(Vector { x: 1.0 })
     "ArrowUp" => step(Vector { y: -1.0 })
     "ArrowDown" => step(Vector { y: 1.0 })
-    "Enter" | " " => if @aimed is some(spike) and not event.repeat { game.tap(spike) }
+    "Enter" | " " => if @aimed is some(spike) and not event.repeat {
+      if game.is_chalking { game.change_chalk(:mark(spike)) } else { game.tap(spike) }
+    }
+    else => return handle_chalk_key(event)
+  }
+
+  event.prevent_default()
+}
+
+// The chalk's buttons take these keys too, since a click on one moves the focus there.
+pub fn handle_chalk_key(event: KeyEvent) {
+  if event.ctrl or event.alt or event.meta or event.repeat { return }
+  match event.key {
+    "c" | "C" => game.toggle_chalk()
+    "z" | "Z" => game.change_chalk(:undo)
     else => return
   }
 

@@ -1,6 +1,7 @@
 // The state of the game, and everything that can change it.
 import router
 import storage
+import ./chalk { Chalk, Change, Slate }
 import ./dish { Dish }
 import ./ending { Ending }
 import ./growth { grow }
@@ -31,6 +32,11 @@ pub var last_tap: Tap? = none
 // The spike that a finger has tapped once, and that its next tap there will take.
 pub var ringed: Int? = none
 
+// While this is on, the board turns taps and drags into chalk.
+pub var is_chalking = false
+var slate = Slate(Chalk {})
+pub live chalk = @slate.shown(@round)
+
 pub var hinted_at = 0.0
 pub var ending: Ending? = none
 
@@ -58,6 +64,8 @@ pub fn pour(next: Dish) {
   @age = 0.0
   @last_tap = none
   @ringed = none
+  @is_chalking = false
+  @slate = Slate(Chalk {})
   @ending = none
   @message = words.introduction(next)
   Window.focus("dish")
@@ -73,6 +81,7 @@ pub fn choose(chosen: Dish) {
 
 // A finger often lands on the wrong spike, so a tap that could score or miss has to be confirmed.
 pub fn touch(spike: Int) {
+  proved require not @is_chalking
   claim old @ringed == spike or @round == old @round
 
   // A first tap only rings the spike, and does just the same whatever its count is.
@@ -96,6 +105,8 @@ pub fn touch(spike: Int) {
 }
 
 pub fn tap(spike: Int) {
+  // While chalk is on, nothing that the player does on the dish scores or misses.
+  proved require not @is_chalking
   claim if @round.is_over() and not old @round.is_over() { finish called }
 
   // The player may leave at any moment, so the records never fall behind the search.
@@ -123,6 +134,30 @@ pub fn tap(spike: Int) {
   if @round.is_over() { finish() }
 }
 
+pub fn toggle_chalk() {
+  claim @round == old @round
+  claim if @is_chalking and not old @is_chalking { @ringed is none }
+  claim never uses sound.ring
+  claim never uses save
+
+  if @round.is_over() { return }
+  @is_chalking = not @is_chalking
+  @ringed = none
+  @message = if @is_chalking { words.chalk_on } else { words.chalk_off }
+}
+
+pub fn change_chalk(change: Change) {
+  // Chalk never scores, costs anything or plays a note.
+  claim @round == old @round
+  claim never uses sound.ring
+  claim never uses save
+
+  claim if old @age < rise_time { identical(@slate, old @slate) }
+
+  if @age < rise_time { return }
+  _ = @slate.apply(@round, change)
+}
+
 // Asking again draws the same hint again, at no more cost.
 pub fn take_hint() {
   if @round.is_over() { return }
@@ -147,6 +182,7 @@ fn finish() {
 
   save(@dish, Best.of(@round))
   @ringed = none
+  @is_chalking = false
   @ending = Ending(max(@age, rise_time))
   @message = words.outcome(@round)
   if @round.is_cleared() { sound.play_cleared() }

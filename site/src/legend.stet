@@ -13,7 +13,12 @@ pub view Legend() {
       "Count the bright tips round a spike. Each flaw is a five beside a seven, and either will do. "
       "The small spikes at the rim count as neighbors, but are never flaws."
     </p>
-    <p class="keys">"The arrow keys move the light, and Enter taps."</p>
+    <p>
+      <b class="chalk">"Chalk"</b>
+      " is for notes. While it's on, a tap marks a spike and a drag joins two. A right click always marks. "
+      <b>"Undo"</b> " takes back a change, and " <b>"Wipe"</b> " clears it all."
+    </p>
+    <p class="keys">"The arrow keys move the light, and Enter taps. C is Chalk, Z is Undo, and L on two spikes joins them."</p>
   </div>
 }
 

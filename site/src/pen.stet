@@ -8,6 +8,7 @@ pub type Pen = CanvasRenderingContext2D
 // style.css has the same colors.
 pub const night = "#07080f"
 pub const gold = "#ffd98a"
+pub const chalk_green = "#8cf07a"
 
 pub table color_of(neighbor_count: Int) -> Str {
   5    => "#ff7d9c"

@@ -4,6 +4,7 @@ import test_tabs { BrowserTab, TestColor, css, open_blank_tab, wait }
 import ./dish { Dish }
 import ./field { Field }
 import ./growth { grow }
+import ./speaker { Speaker }
 import ./stage
 import ./vector { Vector }
 
@@ -103,3 +104,44 @@ pub const gray = TestColor { r: 170, g: 178, b: 197, a: 255 }
 
 // The color of the disc that a spike's number is written on.
 pub fn Table.badge(self, spike: Int) -> TestColor { @color_at(@tip(spike) + Vector { x: 0.2 }) }
+
+pub const green = TestColor { r: 140, g: 240, b: 122, a: 255 }
+
+// Chalk is thin, so a pixel of it may be blended with its dark edge.
+pub fn Table.is_chalk_at(self, place: Vector) -> Bool {
+  color = @color_at(place)
+  color.g > 110 and color.g * 10 > color.r * 14 and color.g * 10 > color.b * 14
+}
+
+// The marks that the next frame has on some spikes, with a dash for none.
+pub fn Table.marks(self, spikes: [Int]) -> Text {
+  wait(250ms)
+  signs = spikes.map(spike => {
+    is_tick = @is_chalk_at(@tip(spike) + Vector { x: -0.14, y: 0.465 })
+    is_question = @is_chalk_at(@tip(spike) + Vector { x: -0.08, y: 0.23 })
+    if is_tick { "✓" } else if is_question { "?" } else { "-" }
+  })
+
+  signs.join("")
+}
+
+// Whether the button and the dish both show that chalk is on.
+pub fn Table.is_chalking(self) -> Bool {
+  wait(250ms)
+  radius = stage.bowl_radius(@dish) * 0.98
+  is_banded = @color_at(stage.bowl_center + Vector.at_angle(0.06) * radius) == green
+  expect @tab.count(css(".actions [aria-pressed=true]")) == Int(is_banded)
+  is_banded
+}
+
+pub fn Table.right_click(self, spike: Int) {
+  @point_at(@tip(spike))
+  @tab.right_click(canvas())
+}
+
+// A test that has `Speaker = Listener {}` can read back the notes that were played.
+pub data Listener {}
+
+pub Listener is Speaker {
+  fn play(self, _semitones: Int, _length: F64) {}
+}

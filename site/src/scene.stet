@@ -2,6 +2,7 @@
 import browser
 import ./easing { progress }
 import ./game
+import ./paint_chalk
 import ./paint_ending
 import ./paint_liquid
 import ./paint_marks
@@ -15,6 +16,7 @@ pub fn paint(pen: Pen, sprites: OffscreenCanvas, lamp: Vector, aimed: Int?) {
   (field, mesh) = (game.round.field, game.round.field.mesh)
   rise = progress(0.0, game.rise_time, game.age)
   paint_liquid.paint_bowl(pen, game.dish, lamp)
+  if game.is_chalking { paint_chalk.paint_band(pen, game.dish) }
   paint_liquid.paint_spikes(pen, sprites, game.dish, mesh, lamp, rise)
 
   spread = game.ending?.spread(game.age) else 0.0
@@ -48,4 +50,6 @@ pub fn paint(pen: Pen, sprites: OffscreenCanvas, lamp: Vector, aimed: Int?) {
   }
 
   if game.ringed is some(spike) { paint_marks.paint_ring(pen, tip_of(mesh, spike)) }
+  tips = mesh.spikes().map(spike => tip_of(mesh, spike))
+  paint_chalk.paint_chalk(pen, game.chalk, tips, game.round.numbered_spikes())
 }

@@ -1,11 +1,5 @@
 import test_tabs { wait }
-import ./playing { canvas, sit_down, sit_down_at_phone }
-
-type Listener {}
-
-Listener is Speaker {
-  fn play(self, _semitones: Int, _length: F64) {}
-}
+import ./playing { Listener, canvas, sit_down, sit_down_at_phone }
 
 with test_tabs, Speaker = Listener {}
 

@@ -20,6 +20,10 @@ pub const hint = "The gold row is an extra one, and it goes on past the arrow. F
 
 pub const ringed = "Tap the ringed spike again to choose it."
 
+pub const chalk_on = "Chalk is on. Tap a spike for a tick, and again for a question mark. Drag between two spikes to draw a line, and again to rub it out."
+
+pub const chalk_off = "Chalk is off, so you can choose a spike again."
+
 pub fn after_tap(round: Round, spike: Int, verdict: Verdict) -> Text {
   match verdict {
     :found(flaw) => "{pair_at(round, spike)} That's {round.progress[flaw].points()} points."

@@ -1,0 +1,147 @@
+// Chalk on the page. In dish 3's field 29, 58 and 43 are a five and its seven, 67, 100, 119 and 132
+// are inner sixes, and 0 is on the rim. In dish 8's field 11, 48 is a five and 47 a six.
+import test_tabs { css, wait }
+import ./playing {
+  Listener, Table, canvas, confirm_message, cyan, gray, sit_down, sit_down_at_phone,
+}
+import ./speaker { Speaker }
+
+with test_tabs, Speaker = Listener {}
+
+const untouched = "0 of 4, 0 of 3, 0"
+
+fn chalk_up() -> Table {
+  table = sit_down(:wide, 29)
+  table.tab.click("Chalk")
+  table
+}
+
+test "clicks mark spikes for free, and Undo skips the marks of a spike that has got its number" {
+  set_time_limit(120s)
+  table = chalk_up()
+  for spike in [58, 43, 100] { table.tap(spike) }
+  expect table.is_chalking() and table.marks([58, 43, 100]) == "✓✓✓"
+  table.tap(58)
+  expect table.marks([58, 43, 100]) == "?✓✓"
+  table.tap(58)
+  table.tap(0)
+  expect table.marks([58, 43, 100, 0]) == "-✓✓-" and table.status().starts_with("Chalk is on")
+  expect table.tally() == untouched and Speaker.play.calls.is_empty()
+
+  table.tab.click("Chalk")
+  table.tap(43)
+  wait(1s)
+  expect table.tally() == "1 of 4, 0 of 3, 100" and table.badge(43) == cyan
+  expect not table.is_chalking() and table.marks([58, 43, 100]) == "--✓"
+  for _ in 0..2 {
+    table.tab.click("Undo")
+    expect table.marks([58, 43, 100]) == "---" and table.tally() == "1 of 4, 0 of 3, 100"
+  }
+}
+
+test "chalk takes a finger's ring away and needs none, and a marked spike plays as any other" {
+  set_time_limit(120s)
+  table = sit_down_at_phone(:night, 11)
+  table.tab.resize(390, 800, pixel_ratio: 3.0)
+  table.touch(47)
+  expect table.is_ringed(47)
+  table.tab.tap("Chalk")
+  expect not table.is_ringed(47) and table.status() != confirm_message
+  table.touch(47)
+  expect table.marks([47]) == "✓"
+
+  table.tab.tap("Chalk")
+  table.touch(47)
+  expect table.marks([47]) == "✓" and table.brightness_at(table.tip(47) - Vector { y: 0.34 }) == 765
+  expect table.tally() == "0 of 7, 0 of 3, 0" and table.status() == confirm_message
+  table.touch(47)
+  wait(1s)
+  expect table.tally() == "0 of 7, 1 of 3, 0" and table.badge(47) == gray
+  expect table.marks([47]) == "-"
+}
+
+test "a right click changes a mark with chalk on or off, but not on the rim or a number" {
+  set_time_limit(120s)
+  table = sit_down(:wide, 29)
+  table.tap(100)
+  if each(false, true) { table.tab.click("Chalk") }
+  for spike in [58, 119, 119, 100, 0] { table.right_click(spike) }
+  expect table.marks([58, 119, 100, 0]) == "✓?--" and table.tally() == "0 of 4, 1 of 3, 0"
+
+  // Z works where Wipe has left the focus.
+  table.tab.click("Wipe")
+  expect table.marks([58, 119]) == "--"
+  table.tab.press("z")
+  expect table.marks([58, 119]) == "✓?"
+}
+
+test "nothing is chalked while the spikes are rising" {
+  table = sit_down(:wide, 29)
+  table.tab.reload()
+  table.tab.click("Chalk")
+  table.tap(100)
+  table.right_click(119)
+  wait(2s)
+  expect table.is_chalking() and table.marks([100, 119]) == "--"
+}
+
+test "a press that began as chalk doesn't end as a guess" {
+  table = chalk_up()
+  table.point_at(table.tip(100))
+  table.tab.pointer_down()
+  table.tab.press("c")
+  table.tab.pointer_up()
+  expect not table.is_chalking() and table.tally() == untouched
+}
+
+test "the chalk goes when the search ends, and is off in the reveal and in the next field" {
+  set_time_limit(120s)
+  table = chalk_up()
+  table.tap(100)
+  table.tab.click("Give up and reveal")
+  table.tab.press("c")
+  table.right_click(119)
+  expect table.marks([100, 119]) == "--" and not table.is_chalking()
+  table.tap(93)
+  expect table.tab.texts(css(".flaws [aria-pressed=true]")) == ["3 · missed"]
+
+  table.tab.click("Pour this dish again")
+  table.tab.press("c")
+  expect table.is_chalking()
+  table.tab.click("Dish 1, First Drop, 0 stars")
+  expect table.tab.attribute("Chalk", "aria-pressed") == "false"
+}
+
+test "a mark is the same on a five, a seven and a six, near the light or far, and spares the tips" {
+  set_time_limit(120s)
+  table = chalk_up()
+  (taps, inked) = each((1, Vector { x: -0.05, y: 0.55 }), (2, Vector { y: 0.2 }))
+  spikes = [58, 43, 100]
+  tips =
+    spikes.flat_map(spike => table.field.mesh.rings[spike] + [spike]).map(spike => table.tip(spike))
+  for spike in spikes { table.tap(spike) }
+  table.tab.click("Wipe")
+  table.point_at(table.tip(0))
+  wait(2s)
+  before = tips.map(tip => table.color_at(tip))
+
+  for spike in spikes {
+    for _ in 0..taps { table.tap(spike) }
+  }
+
+  table.point_at(table.tip(0))
+  wait(2s)
+  expect spikes.all(spike => table.color_at(table.tip(spike) + inked) == playing.green)
+  expect tips.map(tip => table.color_at(tip)) == before
+}
+
+test "on a phone, the three buttons are in sight with the whole dish, even under a long message" {
+  table = sit_down_at_phone(:night, 11)
+  table.tab.tap("Hint")
+  for target in [canvas(), "Chalk", "Undo", "Wipe"] {
+    box = table.tab.bounding_box(target)
+    expect box.y >= 0.0 and box.y + box.height <= 800.0 and box.x + box.width <= 390.0
+  }
+
+  expect table.tab.texts(css(".aside b")) == ["Chalk", "Undo", "Wipe"]
+}
