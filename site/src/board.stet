@@ -2,6 +2,7 @@
 import browser
 import ./game
 import ./lamp { Lamp }
+import ./paint_chalk { Sketch }
 import ./paint_liquid
 import ./pen { Pen }
 import ./press { Press }
@@ -15,6 +16,12 @@ const most_pixels = 1600
 var lamp = Lamp {}
 var press: Press? = none
 
+// A press that has been dragged while chalk is on.
+var drag: Press? = none
+
+// The spike where L has started a line.
+var anchor: Int? = none
+
 // The spike that a tap would choose.
 var aimed: Int? = none
 
@@ -27,11 +34,13 @@ task forget_aim {
   @lamp.goal = none
 }
 
-// A press that began as chalk mustn't end as a guess.
-task forget_press {
+// A press that began as chalk mustn't end as a guess. Chalk also goes off when a search ends or a
+// field opens, so no unfinished line outlasts those.
+task forget_gestures {
   restart on game.is_chalking
 
-  @press = none
+  drop_press()
+  @anchor = none
 }
 
 pub view Board() {
@@ -46,14 +55,19 @@ pub view Board() {
     on.pointerdown={start_press(event)}
     on.pointermove={follow(event)}
     on.pointerup={end_press(event)}
-    on.pointercancel={@press = none}
+    on.pointercancel={drop_press()}
     on.pointerleave={leave(event)}
     on.contextmenu={right_click(event)}
   ></canvas>
 }
 
-fn start_press(event: PointerEvent) {
+fn drop_press() {
   @press = none
+  @drag = none
+}
+
+fn start_press(event: PointerEvent) {
+  drop_press()
   follow(event)
 
   // A second finger makes it a pinch.
@@ -65,9 +79,13 @@ fn start_press(event: PointerEvent) {
 
 fn follow(event: PointerEvent) {
   @lamp.goal = place_of(event)
-  if @press is some(press) and press.is_dragged_to(event) { @press = none }
+  if @press is some(press) and press.is_dragged_to(event) {
+    if game.can_chalk() { @drag = press }
+    @press = none
+  }
+
   if @press is none {
-    @aimed = if event.touch { none } else { spike_under(event) }
+    @aimed = if event.touch and @drag is none { none } else { spike_under(event) }
   }
 }
 
@@ -82,14 +100,29 @@ fn end_press(event: PointerEvent) {
   claim if old @press is some(press) and press.is_tap(event) {
     if old game.is_chalking {
       game.change_chalk(:mark(press.spike)) called
-    } else if event.touch { game.touch(press.spike) called } else { game.tap(press.spike) called }
+    } else if event.touch {
+      game.touch(press.spike) called
+    } else {
+      game.tap(press.spike) called
+    }
   }
 
-  started = @press.take() else return
+  started = @press.take() else return end_drag(event)
   if not started.is_tap(event) { return }
   if game.is_chalking {
     game.change_chalk(:mark(started.spike))
-  } else if event.touch { game.touch(started.spike) } else { game.tap(started.spike) }
+  } else if event.touch {
+    game.touch(started.spike)
+  } else {
+    game.tap(started.spike)
+  }
+}
+
+fn end_drag(event: PointerEvent) {
+  dragged = @drag.take() else return
+  if dragged.is_by(event) and spike_under(event) is some(spike) {
+    game.change_chalk(:join(dragged.spike, spike))
+  }
 }
 
 // A resting finger and the menu key ask for the menu too, but they aren't clicks. On a Mac, a click
@@ -98,7 +131,7 @@ fn right_click(event: PointerEvent) {
   if event.touch or not (event.button == 2 or event.ctrl) or game.round.is_over() { return }
   spike = spike_under(event) else return
   event.prevent_default()
-  @press = none
+  drop_press()
   game.change_chalk(:mark(spike))
 }
 
@@ -118,6 +151,7 @@ fn handle_key(event: KeyEvent) {
     "Enter" | " " => if @aimed is some(spike) and not event.repeat {
       if game.is_chalking { game.change_chalk(:mark(spike)) } else { game.tap(spike) }
     }
+    "l" | "L" => if not event.repeat { join_by_key() }
     else => return handle_chalk_key(event)
   }
 
@@ -134,6 +168,18 @@ pub fn handle_chalk_key(event: KeyEvent) {
   }
 
   event.prevent_default()
+}
+
+fn join_by_key() {
+  if not game.can_chalk() { return }
+  spike = @aimed else return
+  if @anchor.take() is some(from) { game.change_chalk(:join(from, spike)) } else { @anchor = spike }
+}
+
+// An unfinished line runs to wherever she's leading the light.
+fn sketch() -> Sketch? {
+  from = stage.tip_of(game.round.field.mesh, try (@drag?.spike else @anchor))
+  Sketch { from, to: @lamp.goal else from }
 }
 
 // The first step lands in the middle.
@@ -169,7 +215,7 @@ fn animate(canvas: HTMLCanvasElement) {
     }
 
     prepare(canvas, pen)
-    scene.paint(pen, sprites, @lamp.place, @aimed)
+    scene.paint(pen, sprites, @lamp.place, @aimed, sketch())
   }
 }
 

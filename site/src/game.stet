@@ -146,6 +146,9 @@ pub fn toggle_chalk() {
   @message = if @is_chalking { words.chalk_on } else { words.chalk_off }
 }
 
+// Whether a line can be started.
+pub fn can_chalk() -> Bool { @is_chalking and @age >= rise_time }
+
 pub fn change_chalk(change: Change) {
   // Chalk never scores, costs anything or plays a note.
   claim @round == old @round

@@ -18,7 +18,9 @@ pub view Legend() {
       " is for notes. While it's on, a tap marks a spike and a drag joins two. A right click always marks. "
       <b>"Undo"</b> " takes back a change, and " <b>"Wipe"</b> " clears it all."
     </p>
-    <p class="keys">"The arrow keys move the light, and Enter taps. C is Chalk, Z is Undo, and L on two spikes joins them."</p>
+    <p class="keys">
+      "The arrow keys move the light, and Enter taps. C is Chalk, Z is Undo, and L on two spikes joins them."
+    </p>
   </div>
 }
 

@@ -27,11 +27,23 @@ pub fn paint_band(pen: Pen, dish: Dish) {
   pen.restore()
 }
 
+// A line that's still being drawn.
+pub data Sketch { from: Vector, to: Vector }
+
 // `tips` has the place of every spike.
-pub fn paint_chalk(pen: Pen, chalk: Chalk, tips: [Vector], numbered: [Int]) {
-  if chalk.marks.is_empty() { return }
+pub fn paint_chalk(pen: Pen, chalk: Chalk, sketch: Sketch?, tips: [Vector], numbered: [Int]) {
+  if chalk == Chalk {} and sketch is none { return }
   pen.save()
   spare_tips(pen, tips, numbered)
+  pen.begin_path()
+  for line in chalk.lines { trace_line(pen, tips[line.low], tips[line.high]) }
+  if sketch is some(drawn) {
+    // The box shows where it starts, even before it has any length.
+    pen.rect(drawn.from.x - 0.19, drawn.from.y - 0.19, 0.38, 0.38)
+    trace_line(pen, drawn.from, drawn.to)
+  }
+
+  stroke_in_chalk(pen, 0.055)
   pen.begin_path()
   for spike, sign in chalk.marks { trace_sign(pen, tips[spike], sign) }
   stroke_in_chalk(pen, 0.075)
@@ -49,6 +61,11 @@ fn spare_tips(pen: Pen, tips: [Vector], numbered: [Int]) {
   }
 
   pen.clip(:evenodd)
+}
+
+fn trace_line(pen: Pen, from: Vector, to: Vector) {
+  pen.move_to(from.x, from.y)
+  pen.line_to(to.x, to.y)
 }
 
 // A mark is written on the spike's body, below its tip.

@@ -5,6 +5,7 @@ import ./playing {
   Listener, Table, canvas, confirm_message, cyan, gray, sit_down, sit_down_at_phone,
 }
 import ./speaker { Speaker }
+import ./stage
 
 with test_tabs, Speaker = Listener {}
 
@@ -79,10 +80,16 @@ test "nothing is chalked while the spikes are rising" {
   table = sit_down(:wide, 29)
   table.tab.reload()
   table.tab.click("Chalk")
+  expect table.is_chalking()
   table.tap(100)
   table.right_click(119)
+  table.drag(132, 67)
+  table.tab.press("l")
   wait(2s)
-  expect table.is_chalking() and table.marks([100, 119]) == "--"
+  table.point_at(table.tip(132))
+  table.tab.press("l")
+  table.tab.press("c")
+  expect table.marks([100, 119]) == "--" and not table.is_joined(132, 67)
 }
 
 test "a press that began as chalk doesn't end as a guess" {
@@ -144,4 +151,96 @@ test "on a phone, the three buttons are in sight with the whole dish, even under
   }
 
   expect table.tab.texts(css(".aside b")) == ["Chalk", "Undo", "Wipe"]
+}
+
+test "a drag joins two spikes or rubs their line out, and Undo brings back what was rubbed or wiped" {
+  set_time_limit(120s)
+  table = chalk_up()
+  table.drag(132, 67)
+  expect table.is_joined(132, 67) and table.marks([132, 67]) == "--"
+  table.drag(0, 100)
+  table.drag(67, 132)
+  expect table.is_joined(0, 100) and not table.is_joined(132, 67)
+  table.tab.click("Undo")
+  expect table.is_joined(0, 100) and table.is_joined(132, 67)
+  table.tab.click("Wipe")
+  expect not table.is_joined(0, 100) and not table.is_joined(132, 67)
+  table.tab.click("Undo")
+  expect table.is_joined(0, 100) and table.is_joined(132, 67)
+
+  // None of these is a change, so the next Undo takes back the line from 0.
+  table.point_at(table.tip(100))
+  table.tab.pointer_down()
+  table.tab.point_at(canvas(), 1.0, 1.0)
+  table.tab.pointer_up()
+  table.point_at(stage.bowl_center + Vector { x: stage.bowl_radius(:wide) })
+  table.tab.pointer_down()
+  table.point_at(table.tip(100))
+  table.tab.pointer_up()
+  table.tab.click("Chalk")
+  table.drag(100, 119)
+  expect not table.is_joined(100, 119)
+  table.tab.click("Undo")
+  expect not table.is_joined(0, 100) and table.is_joined(132, 67)
+  expect table.tally() == untouched and Speaker.play.calls.is_empty()
+
+  table.tab.click("Give up and reveal")
+  expect not table.is_joined(132, 67)
+}
+
+test "a finger's line shows as it's dragged, with the light, but not after a pinch or a phone call" {
+  set_time_limit(120s)
+  table = chalk_up()
+  (tab, from, to) = (table.tab, table.pixel(table.tip(132)), table.pixel(table.tip(67)))
+  tab.finger_down(canvas(), from.x, from.y)
+  wait(1s)
+  unlit = table.color_at(table.tip(67)).r
+  tab.finger_move(canvas(), to.x, to.y)
+  wait(1s)
+  expect table.is_joined(132, 67) and table.color_at(table.tip(67)).r > unlit + 20
+
+  ending = each("lift", "pinch", "call")
+  if ending == "pinch" {
+    tab.finger_down(canvas(), from.x, from.y, finger: 2)
+    tab.finger_up(finger: 2)
+  }
+
+  if ending == "call" { tab.cancel_touch() } else { tab.finger_up() }
+  expect table.is_joined(132, 67) == (ending == "lift") and table.marks([132, 67]) == "--"
+}
+
+test "a line leaves the tips that it passes as they were" {
+  table = chalk_up()
+  row = [144, 132, 119, 104]
+  table.drag(144, 104)
+  wait(2s)
+  expect table.is_joined(144, 104)
+  lined = row.map(spike => table.color_at(table.tip(spike)))
+  table.tab.press("z")
+  expect not table.is_joined(144, 104)
+  expect row.map(spike => table.color_at(table.tip(spike))) == lined
+}
+
+test "the keys turn chalk on, tick a spike, join it to the next and take that back" {
+  set_time_limit(120s)
+  table = sit_down(:wide, 29)
+  middle = stage.middle_spike(table.field.mesh) else panic("no spikes")
+  next = stage.spike_toward(table.field.mesh, middle, Vector { x: 1.0 })
+  table.tab.focus(canvas())
+  for key in ["c", "down", "enter", "l", "right", "l", "up"] { table.tab.press(key) }
+  expect table.marks([middle, next]) == "✓-" and table.is_joined(middle, next)
+  table.tab.press("z")
+  expect table.marks([middle, next]) == "✓-" and not table.is_joined(middle, next)
+  expect table.tally() == untouched
+}
+
+test "L draws nothing with chalk off, and turning chalk off forgets where it started a line" {
+  table = sit_down(:wide, 29)
+  table.tab.focus(canvas())
+  for (spike, keys) in [(132, "l"), (67, "l c l c c"), (132, "l l")] {
+    table.point_at(table.tip(spike))
+    for key in keys.words() { table.tab.press(key) }
+  }
+
+  expect not table.is_joined(132, 67)
 }

@@ -38,7 +38,9 @@ view Searching() {
     <button on.click={game.give_up()}><Icon name={icons.eye}/>"Give up and reveal"</button>
   </div>
   <div class="actions" role="group" aria-label="Chalk tools" on.keydown={handle_chalk_key(event)}>
-    <button aria-pressed={game.is_chalking} on.click={game.toggle_chalk()}><Icon name={icons.pencil}/>"Chalk"</button>
+    <button aria-pressed={game.is_chalking} on.click={game.toggle_chalk()}>
+      <Icon name={icons.pencil}/>"Chalk"
+    </button>
     <button on.click={game.change_chalk(:undo)}><Icon name={icons.undo_2}/>"Undo"</button>
     <button on.click={game.change_chalk(:wipe)}><Icon name={icons.eraser}/>"Wipe"</button>
   </div>

@@ -145,3 +145,19 @@ pub data Listener {}
 pub Listener is Speaker {
   fn play(self, _semitones: Int, _length: F64) {}
 }
+
+pub fn Table.drag(self, from: Int, to: Int) {
+  @point_at(@tip(from))
+  @tab.pointer_down()
+  @point_at(@tip(to))
+  @tab.pointer_up()
+}
+
+// Whether the next frame has a straight line of chalk between two tips. It breaks at other tips.
+pub fn Table.is_joined(self, one: Int, other: Int) -> Bool {
+  wait(250ms)
+  places = [0.2, 0.35, 0.5, 0.65, 0.8]
+    .map(share => @tip(one) * (1.0 - share) + @tip(other) * share)
+    .filter(place => @field.mesh.spikes().all(spike => @tip(spike).distance(place) > 0.2))
+  not places.is_empty() and places.all(place => @is_chalk_at(place))
+}

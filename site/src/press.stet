@@ -16,7 +16,9 @@ pub fn Press.is_dragged_to(self, event: PointerEvent) -> Bool {
   (event.client_x - @x).hypot(event.client_y - @y) > most_pixels
 }
 
+pub fn Press.is_by(self, event: PointerEvent) -> Bool { event.id == @pointer }
+
 pub fn Press.is_tap(self, up: PointerEvent) -> Bool {
   is_resting = up.touch and up.time_stamp - @time > most_milliseconds
-  up.id == @pointer and not @is_dragged_to(up) and not is_resting
+  @is_by(up) and not @is_dragged_to(up) and not is_resting
 }

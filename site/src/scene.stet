@@ -2,7 +2,7 @@
 import browser
 import ./easing { progress }
 import ./game
-import ./paint_chalk
+import ./paint_chalk { Sketch }
 import ./paint_ending
 import ./paint_liquid
 import ./paint_marks
@@ -12,7 +12,7 @@ import ./rows { extra_row, hinted_row }
 import ./stage { tip_of }
 import ./vector { Vector }
 
-pub fn paint(pen: Pen, sprites: OffscreenCanvas, lamp: Vector, aimed: Int?) {
+pub fn paint(pen: Pen, sprites: OffscreenCanvas, lamp: Vector, aimed: Int?, sketch: Sketch?) {
   (field, mesh) = (game.round.field, game.round.field.mesh)
   rise = progress(0.0, game.rise_time, game.age)
   paint_liquid.paint_bowl(pen, game.dish, lamp)
@@ -51,5 +51,5 @@ pub fn paint(pen: Pen, sprites: OffscreenCanvas, lamp: Vector, aimed: Int?) {
 
   if game.ringed is some(spike) { paint_marks.paint_ring(pen, tip_of(mesh, spike)) }
   tips = mesh.spikes().map(spike => tip_of(mesh, spike))
-  paint_chalk.paint_chalk(pen, game.chalk, tips, game.round.numbered_spikes())
+  paint_chalk.paint_chalk(pen, game.chalk, sketch, tips, game.round.numbered_spikes())
 }

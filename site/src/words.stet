@@ -20,7 +20,8 @@ pub const hint = "The gold row is an extra one, and it goes on past the arrow. F
 
 pub const ringed = "Tap the ringed spike again to choose it."
 
-pub const chalk_on = "Chalk is on. Tap a spike for a tick, and again for a question mark. Drag between two spikes to draw a line, and again to rub it out."
+pub const chalk_on =
+  "Chalk is on. Tap a spike to mark it, or drag between two to draw or rub out a line."
 
 pub const chalk_off = "Chalk is off, so you can choose a spike again."
 
