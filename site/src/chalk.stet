@@ -1,4 +1,5 @@
 // What the player has written on a field: marks on its spikes, and lines between them.
+import json { Json }
 import extra/undo { History }
 import ./round { Round }
 
@@ -8,6 +9,7 @@ pub type Sign = tick | question
 pub data Line { low: Int, high: Int } where 0 <= low < high
 
 pub data Chalk { marks: Map<Int, Sign> = Map(), lines: Set<Line> = Set() }
+pub Chalk is Json
 
 pub type Change = mark(Int) | join(Int, Int) | wipe | undo
 
@@ -19,6 +21,13 @@ fn Chalk.left_in(self, round: Round) -> Chalk {
 
   if round.is_over() { return Chalk {} }
   Chalk { marks: @marks.filter((spike, _) => can_mark(round, spike)), lines: @lines }
+}
+
+// Whether she could have left this chalk on the round's field.
+pub fn Chalk.fits(self, round: Round) -> Bool {
+  claim result == (every spike, _ in @marks { is_markable(round, spike) } and every line in @lines { line.high < round.field.mesh.points.size })
+
+  @marks.all((spike, _) => can_mark(round, spike)) and @lines.all(line => line.high < round.field.mesh.points.size)
 }
 
 fn can_mark(round: Round, spike: Int) -> Bool {

@@ -1,4 +1,5 @@
 // One search of one field: what has been found, what has been missed, and the score.
+import json { Json }
 import ./field { Field }
 
 // The claims spell these numbers out, so that they can't drift from README.md unnoticed.
@@ -10,6 +11,7 @@ pub const most_misses = 3
 pub type Verdict = found(Int) | found_before(Int) | miss | missed_before | rim | too_late
 
 pub data Progress { is_found: Bool = false, is_hinted: Bool = false }
+pub Progress is Json
 
 pub fn Progress.points(self) -> Int {
   if not @is_found { 0 } else if @is_hinted { hinted_flaw_points } else { flaw_points }
@@ -28,6 +30,9 @@ pub type Round {
   claim every spike in @misses {
     0 <= spike < @field.mesh.points.size and @field.mesh.rings[spike].size == 6
   }
+  // No spike is missed twice, and a hint is always for the first flaw that's left.
+  claim every i in 0..@misses.size { not @misses[..i].has(@misses[i]) }
+  claim every i in 0..@progress.size { every j in 0..i { @progress[j].is_found or not @progress[i].is_hinted } }
   claim every method { is_later(self, old self) }
 
 // Nothing takes back a find, a hint, a miss or a point, and a search that's over stays as it ended.
@@ -52,6 +57,34 @@ pub fn Round.new(take field: Field) -> Round {
 
   progress = List.filled(field.flaws.size, Progress {})
   Round { field, progress, misses: [], has_given_up: false }
+}
+
+// Takes up a search where it was left. It's none if play can't lead there, or would have ended.
+pub fn Round.resume(take field: Field, progress: [Progress], misses: [Int]) -> Round? {
+  claim (result is not none) == is_unfinished(field, progress, misses)
+  claim if result is some(round) {
+    round.field == field and round.progress == progress and round.misses == misses and not round.is_over()
+  }
+
+  if progress.size != field.flaws.size or misses.size >= most_misses { return none }
+  first_left = try progress.find_where(flaw => not flaw.is_found)
+  for i, flaw in progress {
+    if i > first_left and flaw.is_hinted { return none }
+  }
+
+  for i, spike in misses {
+    if field.mesh.rings.get(spike)?.size != 6 or misses[..i].has(spike) { return none }
+  }
+
+  Round { field, progress, misses, has_given_up: false }
+}
+
+pub spec fn is_unfinished(field: Field, progress: [Progress], misses: [Int]) -> Bool {
+  progress.size == field.flaws.size
+    and misses.size < 3
+    and any flaw in progress { not flaw.is_found }
+    and every i in 0..progress.size { every j in 0..i { progress[j].is_found or not progress[i].is_hinted } }
+    and every i, spike in misses { 0 <= spike < field.mesh.points.size and field.mesh.rings[spike].size == 6 and not misses[..i].has(spike) }
 }
 
 pub fn Round.score(self) -> Int {
