@@ -3,6 +3,7 @@ import widgets/tooltips { Tooltips }
 import ./board { Board }
 import ./dish { Dish }
 import ./game
+import ./kept
 import ./panel { Panel }
 import ./round { Round }
 import ./shelf { Shelf }
@@ -19,8 +20,9 @@ claim never uses Round.give_up except [game.give_up]
 // A finger's tap can't go round `end_press`, which is proved to have it confirmed.
 claim never uses game.tap except [board.end_press, board.handle_key]
 
-// Nothing else writes to storage, so no other handler can overwrite the best results.
-claim never uses Storage.set except [game.save, sound.toggle]
+// Nothing else writes to storage, so no other handler can overwrite the best results. `kept.write`
+// is proved to stay among the keys of searches.
+claim never uses Storage.set except [game.save, sound.toggle, kept.write]
 
 // Every note goes by way of `ring`, which is proved to keep quiet while the sound is off.
 claim never uses Speaker.play except [sound.ring]

@@ -25,9 +25,12 @@ fn Chalk.left_in(self, round: Round) -> Chalk {
 
 // Whether she could have left this chalk on the round's field.
 pub fn Chalk.fits(self, round: Round) -> Bool {
-  claim result == (every spike, _ in @marks { is_markable(round, spike) } and every line in @lines { line.high < round.field.mesh.points.size })
+  claim result
+    == (every spike, _ in @marks { is_markable(round, spike) }
+      and every line in @lines { line.high < round.field.mesh.points.size })
 
-  @marks.all((spike, _) => can_mark(round, spike)) and @lines.all(line => line.high < round.field.mesh.points.size)
+  @marks.all((spike, _) => can_mark(round, spike))
+    and @lines.all(line => line.high < round.field.mesh.points.size)
 }
 
 fn can_mark(round: Round, spike: Int) -> Bool {

@@ -1,13 +1,14 @@
 // The state of the game, and everything that can change it.
 import router
 import storage
-import ./chalk { Chalk, Change, Slate }
+import ./chalk { Change, Slate }
 import ./dish { Dish }
 import ./ending { Ending }
-import ./growth { grow }
+import ./kept
 import ./links { Link }
 import ./records { Best, Records }
 import ./round { Round, tapped }
+import ./search { Search }
 import ./sound
 import ./words
 
@@ -18,11 +19,16 @@ pub const rise_time = 1.5
 
 pub live records = storage.slot("records", Records {})
 
-pub var dish = link().dish else @records.value.next_dish()
-pub var seed = link().seed else Random.below(seed_count)
-pub var round = Round(grow(@dish, @seed))
+// A search to put in the dish, and what to say about it.
+data Opening { search: Search, message: Text }
 
-// The seconds since this field was poured, by which everything is animated.
+var first = open_address()
+
+pub var dish = @first.search.dish
+pub var seed = @first.search.seed
+pub var round = @first.search.round
+
+// The seconds since this field was opened, by which everything is animated.
 pub var age = 0.0
 
 pub data Tap { spike: Int, age: F64 }
@@ -34,22 +40,44 @@ pub var ringed: Int? = none
 
 // While this is on, the board turns taps and drags into chalk.
 pub var is_chalking = false
-var slate = Slate(Chalk {})
+var slate = Slate(@first.search.chalk)
 pub live chalk = @slate.shown(@round)
 
-pub var hinted_at = 0.0
+pub var hinted_at = rise_time
 pub var ending: Ending? = none
 
-pub var message: Text = if link().is_damaged {
-  words.damaged_link
-} else {
-  words.introduction(@dish)
-}
+pub var message = @first.message
 
 // Views read this and not `ending`, which is touched in every frame.
 pub live followed_flaw = @ending?.flaw
 
-fn link() -> Link { Link.read(router.query("dish"), router.query("seed")) }
+fn open_address() -> Opening {
+  link = Link.read(router.query("dish"), router.query("seed"))
+  if link.is_damaged {
+    wanted = link.dish else kept.latest(none, none)?.dish else @records.value.next_dish()
+    return Opening { ..fresh(wanted, none), message: words.damaged_link }
+  }
+
+  resumed(link.dish, link.seed) else fresh(link.dish else @records.value.next_dish(), link.seed)
+}
+
+fn resumed(dish: Dish?, seed: Int?) -> Opening? {
+  Opening { search: try kept.latest(dish, seed), message: words.resumed }
+}
+
+fn fresh(dish: Dish, seed: Int?) -> Opening {
+  Opening {
+    search: Search.fresh(dish, seed else draw_seed(dish)),
+    message: words.introduction(dish),
+  }
+}
+
+// A field that has a kept search isn't new, and playing it afresh would replace that search.
+fn draw_seed(dish: Dish) -> Int {
+  var drawn = Random.below(seed_count)
+  while kept.has(dish, drawn) { drawn += 1 }
+  drawn
+}
 
 pub fn tick(seconds: F64) {
   @age += seconds
@@ -57,26 +85,29 @@ pub fn tick(seconds: F64) {
 }
 
 // Starts over, with a new field of the given dish.
-pub fn pour(next: Dish) {
-  @dish = next
-  @seed = Random.below(seed_count)
-  @round = Round(grow(next, @seed))
+pub fn pour(next: Dish) { open(fresh(next, none)) }
+
+fn open(opening: Opening) {
+  @dish = opening.search.dish
+  @seed = opening.search.seed
+  @round = opening.search.round
+  @slate = Slate(opening.search.chalk)
   @age = 0.0
+  @hinted_at = rise_time
   @last_tap = none
   @ringed = none
   @is_chalking = false
-  @slate = Slate(Chalk {})
   @ending = none
-  @message = words.introduction(next)
+  @message = opening.message
   Window.focus("dish")
 
   // Otherwise a reload would go back to the link's field.
   if router.query("dish") is not none or router.query("seed") is not none { router.replace("?") }
 }
 
-// A stray click on the dish that's being searched doesn't throw the search away.
+// A stray click on the dish that's being searched doesn't leave the search.
 pub fn choose(chosen: Dish) {
-  if chosen != @dish or @round.is_over() { pour(chosen) }
+  if chosen != @dish or @round.is_over() { open(resumed(chosen, none) else fresh(chosen, none)) }
 }
 
 // A finger often lands on the wrong spike, so a tap that could score or miss has to be confirmed.
@@ -115,6 +146,8 @@ pub fn tap(spike: Int) {
     save(old @dish, Best.of(played)) called or @round == old @round
   }
 
+  claim if played != old @round and not played.is_over() { keep called or @round == old @round }
+
   // `touch` relies on this, for the taps that it takes without a ring.
   claim if played == old @round { @round == old @round }
 
@@ -127,7 +160,9 @@ pub fn tap(spike: Int) {
 
   @ringed = none
   verdict = @round.tap(spike)
+  is_unfinished = not @round.is_over()
   if verdict is :found(_) { save(@dish, Best.of(@round)) }
+  if is_unfinished and verdict is :found(_) | :miss { keep() }
   @last_tap = Tap { spike, age: @age }
   @message = words.after_tap(@round, spike, verdict)
   if verdict is :found(_) | :miss { sound.play_count(@round.field.mesh.neighbor_count(spike)) }
@@ -156,15 +191,22 @@ pub fn change_chalk(change: Change) {
   claim never uses save
 
   claim if old @age < rise_time { identical(@slate, old @slate) }
+  claim after Slate.apply(_, _, _) returned true { keep called }
 
   if @age < rise_time { return }
-  _ = @slate.apply(@round, change)
+  if @slate.apply(@round, change) { keep() }
 }
 
 // Asking again draws the same hint again, at no more cost.
 pub fn take_hint() {
+  claim if @round != old @round { keep called }
+
   if @round.is_over() { return }
-  @round.take_hint()
+  if @round.hinted_flaw() is none {
+    @round.take_hint()
+    keep()
+  }
+
   @hinted_at = max(@age, rise_time)
   @message = words.hint
 }
@@ -182,7 +224,9 @@ pub fn give_up() {
 
 fn finish() {
   claim save(old @dish, Best.of(old @round)) called
+  claim kept.forget(old @dish, old @seed) called
 
+  kept.forget(@dish, @seed)
   save(@dish, Best.of(@round))
   @ringed = none
   @is_chalking = false
@@ -195,6 +239,10 @@ fn save(played: Dish, outcome: Best) {
   claim Records.add(_, played, outcome) called
 
   @records.change(it => it.add(played, outcome))
+}
+
+fn keep() {
+  kept.keep(Search { dish: @dish, seed: @seed, round: @round, chalk: @chalk })
 }
 
 pub fn follow_row(flaw: Int) {

@@ -1,5 +1,6 @@
 // A finger's taps. In dish 8's field 11, spike 48 is a five, and 47 is the six behind it.
 import test_tabs { css, wait }
+import ./growth { grow }
 import ./playing { Table, canvas, confirm_message, sit_down, sit_down_at_phone }
 import ./vector { Vector }
 

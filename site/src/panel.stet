@@ -54,7 +54,7 @@ view Afterward(followed: Int) {
   // and the rest of the touch or key press that ended the search could pour the next field.
   <div class="actions">
     if next is some(dish) {
-      <button class="primary" on.click={game.pour(dish)}>"Next dish"</button>
+      <button class="primary" on.click={game.choose(dish)}>"Next dish"</button>
     }
     <button class.primary={next is none} on.click={game.pour(game.dish)}>
       "Pour this dish again"

@@ -161,3 +161,21 @@ pub fn Table.is_joined(self, one: Int, other: Int) -> Bool {
     .filter(place => @field.mesh.spikes().all(spike => @tip(spike).distance(place) > 0.2))
   not places.is_empty() and places.all(place => @is_chalk_at(place))
 }
+
+// Goes to another field's link in the same tab, and waits for its spikes to rise.
+pub fn Table.visit(self, dish: Dish, seed: Int) -> Table {
+  @tab.visit("/?dish={dish.number()}&seed={seed}")
+  wait(2500ms)
+  Table { tab: @tab, dish, field: grow(dish, seed) }
+}
+
+pub fn Table.reload(self) {
+  @tab.reload()
+  wait(2500ms)
+}
+
+// The dish and the seed of the link that the page copies.
+pub fn Table.link(self) -> Text {
+  @tab.click("Copy a link to this field")
+  @tab.copied()?.cut('?').1 else panic("no link was copied")
+}

@@ -32,7 +32,9 @@ pub type Round {
   }
   // No spike is missed twice, and a hint is always for the first flaw that's left.
   claim every i in 0..@misses.size { not @misses[..i].has(@misses[i]) }
-  claim every i in 0..@progress.size { every j in 0..i { @progress[j].is_found or not @progress[i].is_hinted } }
+  claim every i in 0..@progress.size {
+    every j in 0..i { @progress[j].is_found or not @progress[i].is_hinted }
+  }
   claim every method { is_later(self, old self) }
 
 // Nothing takes back a find, a hint, a miss or a point, and a search that's over stays as it ended.
@@ -63,7 +65,10 @@ pub fn Round.new(take field: Field) -> Round {
 pub fn Round.resume(take field: Field, progress: [Progress], misses: [Int]) -> Round? {
   claim (result is not none) == is_unfinished(field, progress, misses)
   claim if result is some(round) {
-    round.field == field and round.progress == progress and round.misses == misses and not round.is_over()
+    round.field == field
+      and round.progress == progress
+      and round.misses == misses
+      and not round.is_over()
   }
 
   if progress.size != field.flaws.size or misses.size >= most_misses { return none }
@@ -83,8 +88,14 @@ pub spec fn is_unfinished(field: Field, progress: [Progress], misses: [Int]) -> 
   progress.size == field.flaws.size
     and misses.size < 3
     and any flaw in progress { not flaw.is_found }
-    and every i in 0..progress.size { every j in 0..i { progress[j].is_found or not progress[i].is_hinted } }
-    and every i, spike in misses { 0 <= spike < field.mesh.points.size and field.mesh.rings[spike].size == 6 and not misses[..i].has(spike) }
+    and every i in 0..progress.size {
+      every j in 0..i { progress[j].is_found or not progress[i].is_hinted }
+    }
+    and every i, spike in misses {
+      0 <= spike < field.mesh.points.size
+        and field.mesh.rings[spike].size == 6
+        and not misses[..i].has(spike)
+    }
 }
 
 pub fn Round.score(self) -> Int {

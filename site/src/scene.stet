@@ -19,6 +19,8 @@ pub fn paint(pen: Pen, sprites: OffscreenCanvas, lamp: Vector, aimed: Int?, sket
   if game.is_chalking { paint_chalk.paint_band(pen, game.dish) }
   paint_liquid.paint_spikes(pen, sprites, game.dish, mesh, lamp, rise)
 
+  // The numbers and the chalk of a resumed search wait for their spikes.
+  if rise < 1.0 { return }
   spread = game.ending?.spread(game.age) else 0.0
   marks = paint_marks.marks_of(game.round, game.last_tap, game.age, spread)
   if spread > 0.0 { paint_ending.paint_lines(pen, game.dish, mesh, spread) }
@@ -31,7 +33,7 @@ pub fn paint(pen: Pen, sprites: OffscreenCanvas, lamp: Vector, aimed: Int?, sket
       extra_row(field, field.flaws[ending.flaw]),
       ending.traced(game.age),
     )
-  } else if aimed is some(spike) and rise == 1.0 {
+  } else if aimed is some(spike) {
     paint_marks.paint_aim(pen, mesh, spike)
   }
 

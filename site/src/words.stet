@@ -16,6 +16,8 @@ pub table introduction(dish: Dish) -> Str {
 pub const damaged_link =
   "That link is damaged, so this is a new field, and not the one that was sent."
 
+pub const resumed = "You're back where you left off."
+
 pub const hint = "The gold row is an extra one, and it goes on past the arrow. Follow it, and count before you tap. That flaw is now worth {hinted_flaw_points} points."
 
 pub const ringed = "Tap the ringed spike again to choose it."

@@ -1,0 +1,66 @@
+// The unfinished searches in the browser's storage. Each has a key of its own, so a damaged one
+// spares the rest, and tabs on different fields never write over each other.
+import json
+import ./dish { Dish }
+import ./growth { grow }
+import ./search { Saved, Search }
+
+const prefix = "search/"
+const most_kept = 20
+
+fn name_of(dish: Dish, seed: Int) -> Text { "{dish.number()}/{seed}" }
+
+// Returns false if the browser refuses.
+fn write(name: Str, text: Str?) -> Bool {
+  // It can't touch the records.
+  claim before Storage.set(_, key, _) { key.starts_with("search/") }
+
+  Storage.set(:local, prefix + name, text)
+}
+
+// The most recently changed comes first. Any that can't be read are dropped.
+fn read_all() -> List<Saved> {
+  var all = List<Saved>()
+  for key in Storage.keys(:local) {
+    name = key.strip_prefix(prefix) else continue
+    text = Storage.get(:local, key) else continue
+    if json.try_decode<Saved>(text) is some(saved) and name_of(saved.dish, saved.seed) == name {
+      all.push(saved)
+    } else {
+      _ = write(name, none)
+    }
+  }
+
+  all.sorted_by(saved => -saved.order)
+}
+
+// The most recently changed search, of a dish or a seed if those are given. Growing a field is
+// slow, so it's only here that a search is found to be impossible, and dropped.
+pub fn latest(dish: Dish?, seed: Int?) -> Search? {
+  for saved in read_all() {
+    if (dish else saved.dish) != saved.dish or (seed else saved.seed) != saved.seed { continue }
+    if saved.resume(grow(saved.dish, saved.seed)) is some(search) { return search }
+    forget(saved.dish, saved.seed)
+  }
+
+  none
+}
+
+pub fn has(dish: Dish, seed: Int) -> Bool {
+  Storage.get(:local, prefix + name_of(dish, seed)) is not none
+}
+
+// Saves a search as the most recently changed, over any other of its field.
+pub fn keep(search: Search) {
+  others = read_all().filter(saved => saved.dish != search.dish or saved.seed != search.seed)
+  newest = others.first()?.order else 0
+
+  // Only a count that was written by hand can be too high to go on from. The two then tie.
+  saved = Saved.of(search, Size.of(newest + 1) else newest)
+  if not write(name_of(search.dish, search.seed), json.encode(saved)) { return }
+  for i, other in others {
+    if i + 1 >= most_kept { forget(other.dish, other.seed) }
+  }
+}
+
+pub fn forget(dish: Dish, seed: Int) { _ = write(name_of(dish, seed), none) }

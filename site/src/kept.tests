@@ -1,0 +1,173 @@
+// Field A is dish 3's field 29. Its flaws are 58 and 43, 79 and 84, 93 and 101, and 154 and 144,
+// and 67, 100, 119 and 132 are inner sixes. Field B is dish 8's field 11, where 48 is a five.
+import test_tabs { css, wait }
+import ./playing { Listener, Table, gold, gray, pink, sit_down }
+import ./speaker { Speaker }
+import ./words { damaged_link, introduction }
+
+with test_tabs, Speaker = Listener {}
+
+const back = "You're back where you left off."
+
+fn Table.kept_keys(self) -> List<Text> {
+  @tab.stored_keys(:local).filter(key => key.starts_with("search/"))
+}
+
+test "a reload brings back finds, misses, hints and chalk, and the search plays on to its end" {
+  set_time_limit(120s)
+  table = sit_down(:wide, 29)
+  for spike in [79, 100] { table.tap(spike) }
+  table.tab.click("Hint")
+  table.right_click(119)
+  table.tab.click("Chalk")
+  table.drag(0, 100)
+  wait(1s)
+  notes = Speaker.play.calls.size
+  table.reload()
+  expect table.status() == back and table.tally() == "1 of 4, 1 of 3, 100"
+  expect table.badge(79) == pink and table.badge(100) == gray
+  expect table.color_at(table.tip(132)) == gold and table.color_at(table.tip(144)) != gold
+  expect not table.is_chalking() and Speaker.play.calls.size == notes
+  table.tab.click("Undo")
+  expect table.marks([119]) == "✓" and table.is_joined(0, 100)
+
+  for spike in [84, 100] { table.tap(spike) }
+  expect table.tally() == "1 of 4, 1 of 3, 100"
+  table.tap(58)
+  expect table.tally() == "2 of 4, 1 of 3, 150"
+  for spike in [93, 154] { table.tap(spike) }
+  expect table.tally() == "4 of 4, 1 of 3, 350"
+    and table.tab.is_visible("Dish 3, Deep Field, 1 star")
+  table.reload()
+  expect table.status() == introduction(:wide) and table.tally() == "0 of 4, 0 of 3, 0"
+}
+
+test "a search is kept from its first chalk, even if that's undone, until its third miss" {
+  set_time_limit(120s)
+  table = sit_down(:wide, 29)
+  table.tap(0)
+  for button in ["Chalk", "Wipe", "Undo", "Chalk"] { table.tab.click(button) }
+  expect table.kept_keys().is_empty()
+  table.right_click(119)
+  table.tab.click("Undo")
+  table.reload()
+  expect table.status() == back and table.marks([119]) == "-"
+
+  // The miss takes the mark away, in what's saved too.
+  table.right_click(100)
+  for spike in [100, 67] { table.tap(spike) }
+  table.reload()
+  expect table.tally() == "0 of 4, 2 of 3, 0"
+  table.tap(132)
+  expect table.tab.is_visible("Pour this dish again") and table.kept_keys().is_empty()
+}
+
+test "only the 20 most recently changed are kept, and opening a field discards none" {
+  set_time_limit(4m)
+  table = sit_down(:first, 1)
+  for seed in 1..=21 {
+    table.tab.visit("/?dish=1&seed={seed}")
+    table.tab.click("Hint")
+  }
+
+  _ = table.visit(:first, 22)
+  expect table.kept_keys().size == 20
+  expect table.visit(:first, 1).status() == introduction(:first)
+  second = table.visit(:first, 2)
+  expect second.status() == back
+
+  // This change puts seed 2 ahead of seed 3, which is the next to go.
+  second.tap(second.sixes()[0])
+  table.visit(:first, 22).tab.click("Hint")
+  expect table.visit(:first, 3).status() == introduction(:first)
+  expect table.visit(:first, 2).status() == back
+  second.tap(second.field.flaws[0].five)
+  expect second.tally() == "1 of 1, 1 of 3, 50"
+}
+
+test "what changes nothing doesn't make a search the most recent" {
+  set_time_limit(120s)
+  a = sit_down(:wide, 29)
+  for spike in [79, 100] { a.tap(spike) }
+  a.tab.click("Hint")
+  a.visit(:first, 1).tab.click("Hint")
+  _ = a.visit(:wide, 29)
+  for spike in [0, 84, 100] { a.tap(spike) }
+  a.right_click(100)
+  for button in ["Hint", "Chalk", "Undo", "Wipe"] { a.tab.click(button) }
+  a.tab.visit("/")
+  expect a.status() == back and a.link() == "dish=1&seed=1"
+}
+
+test "tabs on different fields keep both searches, and on one field the last to change is kept" {
+  set_time_limit(4m)
+  (a, b) = (sit_down(:wide, 29), sit_down(:night, 11))
+  a.tap(58)
+  b.tap(48)
+  a.tap(79)
+  for table in [a, b] { table.reload() }
+  expect a.tally() == "2 of 4, 0 of 3, 200" and b.tally() == "1 of 7, 0 of 3, 100"
+
+  second = b.visit(:wide, 29)
+  second.tap(100)
+  second.right_click(119)
+  a.tap(93)
+  expect second.tally() == "2 of 4, 1 of 3, 200"
+  second.reload()
+  expect second.tally() == "3 of 4, 0 of 3, 300" and second.marks([119]) == "-"
+}
+
+test "a search that's impossible or unreadable is dropped, and the others and the records stay" {
+  set_time_limit(120s)
+  a = sit_down(:wide, 29)
+  a.tab.store(:local, "records", `{"best":{"first":{"score":100,"stars":3}}}`)
+  a.tab.visit("/")
+  expect a.tab.texts(css("h2")) == ["Dish 2 of 8 Still Water"] and a.status() == introduction(:pair)
+  a.visit(:wide, 29).tap(100)
+  a.visit(:night, 11).tap(48)
+
+  text = a.tab.stored(:local, "search/3/29") else panic("it wasn't saved")
+  (part, altered) = each(("[100]", "[58]"), ("[100]", "[9999]"), ("[100]", "[100"), (":29", ":30"))
+  a.tab.store(:local, "search/3/29", text.replace(part, altered))
+  expect a.visit(:wide, 29).status() == introduction(:wide) and a.tally() == "0 of 4, 0 of 3, 0"
+  expect a.kept_keys() == ["search/8/11"]
+  expect a.visit(:night, 11).status() == back and a.tally() == "1 of 7, 0 of 3, 100"
+  expect a.tab.is_visible("Dish 1, First Drop, 3 stars")
+}
+
+test "a plain address passes over an impossible search to the one before it" {
+  set_time_limit(120s)
+  table = sit_down(:first, 1)
+  table.tab.click("Hint")
+  table.visit(:wide, 29).tap(100)
+  table.tab.store(
+    :local,
+    "search/3/29",
+    table.tab.stored(:local, "search/3/29")?.replace("[100]", "[58]"),
+  )
+  table.tab.visit("/")
+  expect table.status() == back and table.link() == "dish=1&seed=1"
+}
+
+test "a damaged link with no dish pours the dish that she'd resume, and keeps its search" {
+  table = sit_down(:wide, 29)
+  table.tap(100)
+  table.tab.visit("/?seed=29")
+  expect table.status() == damaged_link and table.tally() == "0 of 4, 0 of 3, 0"
+  expect table.link().starts_with("dish=3&") and table.kept_keys() == ["search/3/29"]
+}
+
+test "she plays on when the browser refuses to save, and the next save that works has it all" {
+  set_time_limit(120s)
+  table = sit_down(:wide, 29)
+  table.tab.set_storage_full(true)
+  for spike in [79, 100] { table.tap(spike) }
+  table.right_click(119)
+  expect table.tally() == "1 of 4, 1 of 3, 100" and table.marks([119]) == "✓"
+  expect table.kept_keys().is_empty()
+
+  table.tab.set_storage_full(false)
+  table.right_click(67)
+  table.reload()
+  expect table.tally() == "1 of 4, 1 of 3, 100" and table.marks([119, 67]) == "✓✓"
+}
