@@ -107,6 +107,7 @@ main > header { position: relative }
 .shelf .unearned { color: #2d3142 }
 
 .shelf b {
+  position: relative;
   display: grid;
   place-items: center;
   width: 2rem;
@@ -114,6 +115,16 @@ main > header { position: relative }
   border: 1px solid #3b3f52;
   border-radius: 50%;
   font: 1rem var(--font-heading);
+}
+
+.shelf .dot {
+  position: absolute;
+  inset: -0.2rem -0.2rem auto auto;
+  width: 0.8rem;
+  height: 0.8rem;
+  border: 2px solid var(--night);
+  border-radius: 50%;
+  background: var(--chalk);
 }
 
 .shelf button:hover b { border-color: var(--gold) }

@@ -51,6 +51,13 @@ pub var message = @first.message
 // Views read this and not `ending`, which is touched in every frame.
 pub live followed_flaw = @ending?.flaw
 
+// Opening a field may have dropped an impossible search.
+task list_kept {
+  restart on @dish, @seed
+
+  kept.look_again()
+}
+
 fn open_address() -> Opening {
   link = Link.read(router.query("dish"), router.query("seed"))
   if link.is_damaged {

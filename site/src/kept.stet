@@ -1,12 +1,20 @@
 // The unfinished searches in the browser's storage. Each has a key of its own, so a damaged one
 // spares the rest, and tabs on different fields never write over each other.
 import json
+import storage
 import ./dish { Dish }
 import ./growth { grow }
 import ./search { Saved, Search }
 
 const prefix = "search/"
 const most_kept = 20
+
+// The dish of each kept search.
+pub var dishes = List<Dish>()
+
+live other_tabs = storage.watch(prefix, on.outside_change: look_again())
+
+pub fn look_again() { @dishes = read_all().map(saved => saved.dish) }
 
 fn name_of(dish: Dish, seed: Int) -> Text { "{dish.number()}/{seed}" }
 
@@ -40,7 +48,7 @@ pub fn latest(dish: Dish?, seed: Int?) -> Search? {
   for saved in read_all() {
     if (dish else saved.dish) != saved.dish or (seed else saved.seed) != saved.seed { continue }
     if saved.resume(grow(saved.dish, saved.seed)) is some(search) { return search }
-    forget(saved.dish, saved.seed)
+    drop(saved)
   }
 
   none
@@ -59,8 +67,15 @@ pub fn keep(search: Search) {
   saved = Saved.of(search, Size.of(newest + 1) else newest)
   if not write(name_of(search.dish, search.seed), json.encode(saved)) { return }
   for i, other in others {
-    if i + 1 >= most_kept { forget(other.dish, other.seed) }
+    if i + 1 >= most_kept { drop(other) }
   }
+
+  look_again()
 }
 
-pub fn forget(dish: Dish, seed: Int) { _ = write(name_of(dish, seed), none) }
+fn drop(saved: Saved) { _ = write(name_of(saved.dish, saved.seed), none) }
+
+pub fn forget(dish: Dish, seed: Int) {
+  _ = write(name_of(dish, seed), none)
+  look_again()
+}

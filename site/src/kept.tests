@@ -13,6 +13,9 @@ fn Table.kept_keys(self) -> List<Text> {
   @tab.stored_keys(:local).filter(key => key.starts_with("search/"))
 }
 
+// The numbers of the dishes that have a dot.
+fn Table.dots(self) -> List<Text> { @tab.texts(css(".shelf b:has(.dot)")) }
+
 test "a reload brings back finds, misses, hints and chalk, and the search plays on to its end" {
   set_time_limit(120s)
   table = sit_down(:wide, 29)
@@ -38,6 +41,7 @@ test "a reload brings back finds, misses, hints and chalk, and the search plays 
   for spike in [93, 154] { table.tap(spike) }
   expect table.tally() == "4 of 4, 1 of 3, 350"
     and table.tab.is_visible("Dish 3, Deep Field, 1 star")
+  expect table.dots().is_empty()
   table.reload()
   expect table.status() == introduction(:wide) and table.tally() == "0 of 4, 0 of 3, 0"
 }
@@ -60,6 +64,68 @@ test "a search is kept from its first chalk, even if that's undone, until its th
   expect table.tally() == "0 of 4, 2 of 3, 0"
   table.tap(132)
   expect table.tab.is_visible("Pour this dish again") and table.kept_keys().is_empty()
+}
+
+test "a plain address, a dish and a link each resume their own search, and a damaged link none" {
+  set_time_limit(4m)
+  table = sit_down(:wide, 29)
+  table.tap(100)
+  table.visit(:night, 11).tap(48)
+  table.visit(:wide, 1).tab.click("Hint")
+  expect table.dots() == ["3", "8"]
+
+  table.tab.visit("/")
+  expect table.status() == back and table.link() == "dish=3&seed=1"
+  table.tab.click("Dish 8, Night Tide, 0 stars, unfinished")
+  expect table.status() == back and table.tally() == "1 of 7, 0 of 3, 100"
+  table.tab.click("Dish 3, Deep Field, 0 stars, unfinished")
+  expect table.link() == "dish=3&seed=1"
+  table.tab.click("Give up and reveal")
+  table.tab.click("Dish 3, Deep Field, 0 stars, unfinished")
+  expect table.link() == "dish=3&seed=29" and table.tally() == "0 of 4, 1 of 3, 0"
+
+  table.tab.visit("/?dish=3&seed=29.")
+  expect table.status() == damaged_link and table.tally() == "0 of 4, 0 of 3, 0"
+  expect table.link() != "dish=3&seed=29"
+  expect table.visit(:wide, 29).status() == back and table.tally() == "0 of 4, 1 of 3, 0"
+}
+
+test "Next dish resumes that dish's search, but pouring again doesn't resume this one's" {
+  set_time_limit(120s)
+  next = sit_down(:pair, 1)
+  next.tap(next.sixes()[0])
+  next.right_click(next.sixes()[1])
+  next.visit(:first, 2).tab.click("Hint")
+  table = next.visit(:first, 1)
+  table.tap(table.field.flaws[0].five)
+  if each(false, true) {
+    table.tab.click("Pour this dish again")
+    expect table.status() == introduction(:first) and table.dots() == ["1", "2"]
+    return
+  }
+
+  table.tab.click("Next dish")
+  expect next.status() == back and next.tally() == "0 of 2, 1 of 3, 0"
+
+  // Its chalk waits for the spikes to rise, and can't be wiped meanwhile.
+  expect next.marks([next.sixes()[1]]) == "-"
+  wait(500ms)
+  next.tab.click("Wipe")
+  wait(2s)
+  expect next.marks([next.sixes()[1]]) == "✓"
+}
+
+test "Undo goes back only as far as when the field last opened" {
+  set_time_limit(120s)
+  table = sit_down(:wide, 29)
+  table.right_click(119)
+  table.tab.click("Dish 1, First Drop, 0 stars")
+  table.tab.click("Dish 3, Deep Field, 0 stars, unfinished")
+  wait(2s)
+  table.right_click(67)
+  table.tab.click("Dish 3, Deep Field, 0 stars, unfinished")
+  for _ in 0..2 { table.tab.click("Undo") }
+  expect table.marks([119, 67]) == "✓-"
 }
 
 test "only the 20 most recently changed are kept, and opening a field discards none" {
@@ -104,6 +170,7 @@ test "tabs on different fields keep both searches, and on one field the last to 
   (a, b) = (sit_down(:wide, 29), sit_down(:night, 11))
   a.tap(58)
   b.tap(48)
+  expect a.dots() == ["3", "8"] and b.dots() == ["3", "8"]
   a.tap(79)
   for table in [a, b] { table.reload() }
   expect a.tally() == "2 of 4, 0 of 3, 200" and b.tally() == "1 of 7, 0 of 3, 100"
@@ -130,7 +197,7 @@ test "a search that's impossible or unreadable is dropped, and the others and th
   (part, altered) = each(("[100]", "[58]"), ("[100]", "[9999]"), ("[100]", "[100"), (":29", ":30"))
   a.tab.store(:local, "search/3/29", text.replace(part, altered))
   expect a.visit(:wide, 29).status() == introduction(:wide) and a.tally() == "0 of 4, 0 of 3, 0"
-  expect a.kept_keys() == ["search/8/11"]
+  expect a.kept_keys() == ["search/8/11"] and a.dots() == ["8"]
   expect a.visit(:night, 11).status() == back and a.tally() == "1 of 7, 0 of 3, 100"
   expect a.tab.is_visible("Dish 1, First Drop, 3 stars")
 }

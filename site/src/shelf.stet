@@ -4,6 +4,7 @@ import icons { Icon }
 import widgets/toasts
 import ./dish { Dish }
 import ./game
+import ./kept
 import ./sound
 
 pub view Shelf() {
@@ -11,14 +12,18 @@ pub view Shelf() {
     <div class="shelf">
       for dish in Dish.all {
         stars = game.records.value.of(dish).stars
+        is_kept = kept.dishes.has(dish)
+        unfinished = if is_kept { ", unfinished" } else { "" }
         <button
           class="plain"
-          aria-label="Dish {dish.number()}, {dish.title}, {stars.with_noun("star", "stars")}"
+          aria-label="Dish {dish.number()}, {dish.title}, {stars.with_noun("star", "stars")}{unfinished}"
           aria-current={if dish == game.dish { "true" } else { "false" }}
           data-tip={dish.title}
           on.click={game.choose(dish)}
         >
-          <b>"{dish.number()}"</b>
+          <b>
+            "{dish.number()}" if is_kept { <i class="dot"></i> }
+          </b>
           <span class="gold">
             {"★".repeat(stars)}<span class="unearned">{"★".repeat(3 - stars)}</span>
           </span>

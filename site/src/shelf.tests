@@ -39,7 +39,7 @@ test "a worse try keeps the best, and two open tabs both add to it" {
 test "choosing the dish that's being searched keeps it, and choosing another leaves the link" {
   table = sit_down(:pair, 1)
   table.tap(table.field.flaws[0].five)
-  table.tab.click("Dish 2, Still Water, 0 stars")
+  table.tab.click("Dish 2, Still Water, 0 stars, unfinished")
   expect table.tally() == "1 of 2, 0 of 3, 100"
   table.tab.click("Dish 6, The Island, 0 stars")
   expect table.tally() == "0 of 6, 0 of 3, 0"
