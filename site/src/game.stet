@@ -81,6 +81,8 @@ fn fresh(dish: Dish, seed: Int?) -> Opening {
 
 // A field that has a kept search isn't new, and playing it afresh would replace that search.
 fn draw_seed(dish: Dish) -> Int {
+  claim kept.has(dish, result) returned false
+
   var drawn = Random.below(seed_count)
   while kept.has(dish, drawn) { drawn += 1 }
   drawn

@@ -244,3 +244,16 @@ test "L draws nothing with chalk off, and turning chalk off forgets where it sta
 
   expect not table.is_joined(132, 67)
 }
+
+test "a resting finger marks nothing, and nor does the keyboard's call for the menu" {
+  table = sit_down(:wide, 29)
+  if each(false, true) { table.tab.click("Chalk") }
+  at = table.pixel(table.tip(100))
+  table.tab.finger_down(canvas(), at.x, at.y)
+  wait(1s)
+  table.tab.finger_up()
+  table.tab.press_in(canvas(), "shift+f10")
+  expect table.tab.stored_keys(:local).is_empty()
+  table.right_click(100)
+  expect table.tab.stored_keys(:local) == ["search/3/29"]
+}
