@@ -2,7 +2,7 @@
 
 A puzzle on a 2D canvas. Magnetic liquid has risen into a honeycomb of spikes, and nearly all of them have six neighbors. Here and there a row quietly ends, and leaves a *flaw*: a spike with five neighbors beside one with seven.
 
-Move the light with the pointer, a finger or the arrow keys, and tap either spike of a flaw (Enter taps too). A finger taps twice: once to ring a spike, and again to choose it. A flaw is worth 100 points, or 50 after a hint, and the third miss ends the search. The reveal then joins the neighbors with lines, and follows each extra row to its end. There are eight dishes, and the later ones add jitter and patches with different alignments. Every pour is a new field, which you can send to a friend as a link. Your best stars and scores stay in your browser.
+Move the light with the pointer, a finger or the arrow keys, and tap either spike of a flaw (Enter taps too). A finger taps twice: once to ring a spike, and again to choose it. A flaw is worth 100 points, or 50 after a hint, and the third miss ends the search. The reveal then joins the neighbors with lines, and follows each extra row to its end. There are eight dishes, and the later ones add jitter and patches with different alignments. Every pour is a new field, which you can send to a friend as a link. You can chalk notes on a field, and your best stars and scores stay in your browser, with the searches that you haven't finished.
 
     stet run --watch    # serves it at http://127.0.0.1:8080
     stet test           # the page tests need Chromium
@@ -13,7 +13,7 @@ It's written in Stet, whose pages are experimental. It has only been tried in Ch
 
 ## Fingers, hints and links
 
-- **A finger confirms its tap.** During a search, its tap on an inner spike that shows no number only rings that spike, with no score, miss or note. A tap on the ringed spike takes it, however much later, and a tap on another such spike moves the ring. A drag, a pinch, a resting finger or a hint leaves the ring where it is. It goes when any tap is taken, when the search ends and when a field is poured, and nothing is ringed while the spikes are rising. The ring and its message are the same for a five, a six and a seven.
+- **A finger confirms its tap.** During a search with chalk off, its tap on an inner spike that shows no number only rings that spike, with no score, miss or note. A tap on the ringed spike takes it, however much later, and a tap on another such spike moves the ring. A drag, a pinch, a resting finger or a hint leaves the ring where it is. It goes when any tap is taken, when chalk is turned on, when the search ends and when a field opens, and nothing is ringed while the spikes are rising. The ring and its message are the same for a five, a six and a seven.
 - Every other tap acts at once: one on the rim or on a numbered spike, one during the reveal, and any by a mouse, a pen or a key.
 - **A hint marks no spike of another flaw,** found or not. If the extra row starts at one, the hint begins at the row's next spike. The reveal shows the whole row.
 - **A damaged link says so.** An address is damaged if it has a dish or a seed, but not both a dish from 1 to 8 and a seed that's a whole number. It opens a newly drawn field, of the dish that it names if that's from 1 to 8, and otherwise of the dish where the player would start without a link. The rest of the address is ignored.
@@ -37,7 +37,7 @@ From its first find, miss, hint or chalk until it ends, a search is saved in the
 - A whole link resumes its field's search, or else opens it fresh. A damaged link, and Pour this dish again, always give a new field. Opening a field discards no kept search, and a copied link carries no chalk or progress.
 - **A resumed search plays on exactly as if she had never left it,** so leaving neither clears a miss or a hint nor scores a flaw twice.
 - Tabs on different fields keep both searches. On one field, the search of the tab that changed last is kept, whole.
-- A saved search that's unreadable, or impossible for its field, is dropped, sparing the others and the records. If the browser refuses to save, she plays on.
+- A saved search that's unreadable, or impossible for its field, is dropped, sparing the others and the records. If the browser refuses to save, she plays on, and a later visit resumes the last save that worked.
 
 ## The rules, and what's proved
 
@@ -49,9 +49,15 @@ From its first find, miss, hint or chalk until it ends, a search is saved in the
 
 **Each flaw scores once, whichever of its spikes is tapped.** During a search, a tap on either spike adds 100 points, or 50 if a hint pointed to that flaw, and nothing if the flaw had been found. No other tap scores. A hint lowers the worth of just one flaw. A search ends when every flaw is found, on the third miss or by giving up, and not before. Nothing takes back a find or a point, and a search that's over stays as it ended. The stars follow the rule below (round.stet). Which spike a click or a key taps is only tested.
 
-**A finger never finds a flaw or loses a miss on a spike that wasn't already ringed** (board.stet, game.stet, app.stet). The taps that need a ring are just those that would score or miss (round.stet). A first one rings its spike and gives the one message, whatever the count, and no tap rings anything while the spikes are rising. Any other tap of a finger, and every tap of a mouse or a pen, is passed straight to the usual rules (game.stet, board.stet). What counts as a tap, how the ring is drawn, that it plays no note, and when it stays and goes are only tested.
+**A finger never finds a flaw or loses a miss on a spike that wasn't already ringed** (board.stet, game.stet, app.stet). The taps that need a ring are just those that would score or miss (round.stet). A first one rings its spike and gives the one message, whatever the count, and no tap rings anything while the spikes are rising. With chalk off, any other tap of a finger, and every tap of a mouse or a pen, is passed straight to the usual rules (game.stet, board.stet). What counts as a tap, how the ring is drawn, that it plays no note, and when it stays and goes are only tested.
 
-**Points are saved as they're earned,** so they outlast a search that's left unfinished. A tap that scores adds the search's score and stars to that dish's records, and so does ending the search by a tap or by giving up (game.stet). Every tap and every giving up goes through those two functions, and only muting writes anything else to storage (app.stet). Adding a result keeps the higher score and the more stars, and leaves the other dishes alone. A returning player starts at the first dish without stars, or else the last (records.stet). That the browser stores the records and reads them back is only tested.
+**Points are saved as they're earned,** so they outlast a search that's left unfinished. A tap that scores adds the search's score and stars to that dish's records, and so does ending the search by a tap or by giving up (game.stet). Every tap and every giving up goes through those two functions, and only muting and kept searches write anything else to storage (app.stet). Adding a result keeps the higher score and the more stars, and leaves the other dishes alone. The dish for a player with no link and no kept search is the first without stars, or else the last (records.stet). That the browser stores the records and reads them back is only tested.
+
+**Chalk never scores, costs anything or plays a note.** Turning it on or off and changing it leave the finds, misses, hints and records alone, and start no note. While it's on, no tap reaches the rules that score or miss. No chalk changes while the spikes are rising (game.stet, board.stet).
+
+**Chalk acts the same whatever a spike's count.** A tap moves the mark of an inner spike that shows no number on by one, and changes nothing else. Joining two spikes draws or rubs out just their line, and Wipe leaves nothing. No mark shows on the rim or on a numbered spike, and no chalk once the search is over (chalk.stet). What Undo brings back, which spikes a drag or L joins, and how chalk is drawn are only tested.
+
+**An unfinished search comes back from its saved form just as it was,** with the same finds, misses, hints and chalk, given the same field and chalk that fits it (search.stet). Saved finds, misses and hints are accepted only if they match the field's flaws, leave the search unfinished, miss no spike twice and none but inner sixes, and have no hint past the first flaw that's left (round.stet). Saved chalk is accepted only if its lines are between the field's spikes and its marks are on spikes that can have one (chalk.stet). Every find, miss, hint or change of chalk that doesn't end the search asks for it to be kept, and ending it asks for it to be forgotten (game.stet). Keeping and forgetting can't touch the records (kept.stet). Writing a search as text and reading it back, which 20 are kept, and which one an address or a dish opens are only tested.
 
 **The extra row ends at its five,** and runs straight through sixes to get there, from the side that's away from the seven (rows.stet). The row that a hint is given has no spike of another flaw (rows.stet). Where each row starts, the rows beside it, and how a hint is drawn along its row are only tested.
 
@@ -63,7 +69,7 @@ It's also proved that no note starts while the sound is off (sound.stet, app.ste
 
 - The rules about fields are checked on every field as it's grown, and one that fails is thrown away. What's proved is that the checks let no bad field through, and not that any field passes.
 - The proofs say nothing about a call that panics.
-- The claims in board.stet, game.stet, sound.stet and app.stet rely on Stet's experimental model of a page. Those in app.stet name `Round.tap` and `Round.give_up`, so a new way to score or to end a round would need a claim of its own.
+- The claims in board.stet, game.stet, kept.stet, sound.stet and app.stet rely on Stet's experimental model of a page. Those in app.stet name `Round.tap` and `Round.give_up`, so a new way to score or to end a round would need a claim of its own.
 - The claims about notes stop at the speaker, since a claim can't name the browser's audio calls. That a note's start isn't ahead of the audio clock is checked on every call, and speaker.tests plays through that check. No test hears the browser's output, so a delay that's added after the check, or in a note's volume, would get past.
 
 ## What's only tested
@@ -77,7 +83,9 @@ It's also proved that no note starts while the sound is off (sound.stet, app.ste
 - The ring is white, is the same for a five, a six and a seven, and leaves their neighbors' tips as they were. The keys need no ring. The tests can imitate a finger and a mouse, but not a pen.
 - However a search ends, the dish stays in sight and keeps its reveal.
 - Results outlast a reload, add up across two tabs, and are still read from the text that's saved today.
-- The figures, messages and stars that are shown, the keyboard, and the fit in small windows.
+- Undo agrees with a slow model that replays everything she did. Chalk is the same green on a five, a six and a seven, and leaves the tips as they were. The tests can't imitate a Mac's click with Ctrl, or the menu that a phone offers a resting finger.
+- Searches outlast a reload, two tabs, damage to another search and a browser that refuses to save, and are still read from the text that's saved today.
+- The figures, messages, dots and stars that are shown, the keyboard, and the fit in small windows.
 - The drawing. Tests read back pixels of the tips, marks, lines, rows, rings and tints, and see that no flaw is marked before it's found or revealed.
 
 The tests check which notes are played and when, but nobody has listened to them. The puzzle is visual, so it can't be solved with a screen reader.
@@ -88,6 +96,11 @@ The tests check which notes are played and when, but nobody has listened to them
 - Two rows end at every five, 60° apart. The page follows one that comes from the rim if it can, and the longer if both do.
 - Clearing a dish earns three stars, less one for any misses and one for any hints.
 - Every dish is open from the start.
+- Chalk is green. Marks sit below the tips, lines break at every tip that they pass, and a broken green band round the bowl shows that chalk is on. C and Z work on the three buttons as well as on the dish.
+- A movement of 12 pixels or less is a tap with chalk on too. The arrow keys still stay inside the rim, so a line to a rim spike needs a pointer.
+- A resumed field rises like any other, and its numbers and chalk wait for that, as do Wipe and Undo. Resuming isn't a change, so it doesn't make a search the most recent.
+- A damaged link that names no dish pours the dish of the most recently changed search, if there is one, since that's where she would start without a link.
+- Growing a field is slow, so a saved search that's readable but impossible is only found out when it would be resumed. Until then its dish has a dot.
 - When a search ends, the focus is on the dish, and Tab leads to the buttons that pour another field.
 
 ## The code
@@ -98,9 +111,10 @@ It's all in site/src.
 |-|-|
 | Neighbors and nudges | point, triangulation, estimate, bounds, nudge, mesh, and neighbors, which is all proof |
 | Growing a field | dish, lattice, growth, field |
-| Playing | round, rows, ending, records, links, and game, which has the state |
+| Playing | round, chalk, rows, ending, records, links, and game, which has the state |
+| Kept searches | search, kept |
 | Input | board, press, stage, lamp |
 | Drawing | scene, gloss, pen and the paint_ files |
 | The rest of the page | app, panel, legend, shelf, words, sound, speaker |
 
-The page uses Stet's look, icons, tooltips and toasts. It leaves out extra/zoomable, whose drag and arrow keys are needed for the light, so a phone uses the browser's own pinch zoom. It leaves out widgets/shortcuts too, since its few keys belong to the canvas and not to the whole page.
+The page uses Stet's look, icons, tooltips, toasts and extra/undo. It leaves out extra/zoomable, whose drag and arrow keys are needed for the light, so a phone uses the browser's own pinch zoom. It leaves out widgets/shortcuts too, since its few keys belong to the canvas and the chalk's buttons, and not to the whole page. Searches are kept with `Storage`, a key for each, since one slot could lose another tab's save, and `storage.records` isn't ready when the first field opens.
