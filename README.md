@@ -57,7 +57,7 @@ From its first find, miss, hint or chalk until it ends, a search is saved in the
 
 **Chalk acts the same whatever a spike's count.** A tap moves the mark of an inner spike that shows no number on by one, and changes nothing else. Joining two spikes draws or rubs out just their line, and Wipe leaves nothing. No mark shows on the rim or on a numbered spike, and no chalk once the search is over (chalk.stet). What Undo brings back, which spikes a drag or L joins, and how chalk is drawn are only tested.
 
-**An unfinished search comes back from its saved form just as it was,** with the same finds, misses, hints and chalk, given the same field and chalk that fits it (search.stet). Saved finds, misses and hints are accepted only if they match the field's flaws, leave the search unfinished, miss no spike twice and none but inner sixes, and have no hint past the first flaw that's left (round.stet). Saved chalk is accepted only if its lines are between the field's spikes and its marks are on spikes that can have one (chalk.stet). Every find, miss, hint or change of chalk that doesn't end the search asks for it to be kept, and ending it asks for it to be forgotten (game.stet). Keeping and forgetting can't touch the records (kept.stet). Writing a search as text and reading it back, which 20 are kept, and which one an address or a dish opens are only tested.
+**An unfinished search comes back from its saved form just as it was,** with the same finds, misses, hints and chalk, given the same field and chalk that fits it (search.stet). Saved finds, misses and hints are accepted only if they match the field's flaws, leave the search unfinished, miss no spike twice and none but inner sixes, and have no hint past the first flaw that's left (round.stet). Saved chalk is accepted only if its lines are between the field's spikes and its marks are on spikes that can have one (chalk.stet). Every find, miss, hint or change of chalk that doesn't end the search asks for it to be kept, and ending it asks for it to be forgotten (game.stet). Keeping and forgetting can't touch the records (kept.stet). That the search in the dish is what gets written, its reading back from text, which 20 are kept, and which one an address or a dish opens are only tested.
 
 **The extra row ends at its five,** and runs straight through sixes to get there, from the side that's away from the seven (rows.stet). The row that a hint is given has no spike of another flaw (rows.stet). Where each row starts, the rows beside it, and how a hint is drawn along its row are only tested.
 
