@@ -24,7 +24,9 @@ It's written in Stet, whose pages are experimental. It has only been tried in Ch
 
 During a search, the Chalk button, or C on the dish, turns chalk on and off. It's off whenever a field opens, and turning it on removes a finger's ring.
 
-- **While it's on,** a tap on an inner spike that shows no number changes its mark at once, from none to a tick, to a question mark, to none. Other taps do nothing. A drag from any spike to another joins their tips with a line, and so does L on one and then the other. Joining them again rubs it out. A pinch, or a drag that starts or ends off the spikes, draws nothing.
+- **While it's on,** and Broad is off, a tap on an inner spike that shows no number changes its mark at once, from none to a tick, to a question mark, to none. Other taps do nothing. With Broad on or off, a drag from any spike to another joins their tips with a line, and so does L on one and then the other. Joining them again rubs it out. A pinch, or a drag that starts or ends off the spikes, draws nothing.
+- **Broad,** or B, turns the chalk on its side. Turning it on turns chalk on too, turning it off leaves chalk on, and it goes off whenever chalk does. While it's on, a tap on an inner spike that shows no number ticks the bare spikes of its *patch*, and the page says how many that was. The rim and numbered spikes get no tick, and right clicks, drags and L work as usual. A broad tap never removes or changes a mark, and one Undo takes back just the ticks that it added. One that adds none is no change.
+- **A patch is the tapped spike and the six nearest to it,** counting the rim. Round a six, those are its neighbors. Round a five they take in one more spike, and round a seven they leave one out, since "Ticked 6 spikes." or "Ticked 8 spikes." would give a flaw away for free.
 - A right click changes a mark with chalk on or off. Nothing is chalked while the spikes are rising.
 - **Wipe** removes all the chalk. **Undo,** or Z, takes back one change at a time, Wipe included, as far as when the field last opened. A spike that gets a number loses its mark, and Undo skips that spike's marks. When the search ends, the chalk goes.
 - Chalk never scores, costs anything or plays a note, and it looks and acts the same on a five, a six and a seven.
