@@ -1,6 +1,7 @@
 // What the player has written on a field: marks on its spikes, and lines between them.
 import json { Json }
 import extra/undo { History }
+import ./patch { patch_of }
 import ./round { Round }
 
 pub type Sign = tick | question
@@ -11,7 +12,7 @@ pub data Line { low: Int, high: Int } where 0 <= low < high
 pub data Chalk { marks: Map<Int, Sign> = Map(), lines: Set<Line> = Set() }
 pub Chalk is Json
 
-pub type Change = mark(Int) | join(Int, Int) | wipe | undo
+pub type Change = mark(Int) | tick_patch(Int) | join(Int, Int) | wipe | undo
 
 // A mark goes when its spike gets a number, and everything goes when the search ends.
 fn Chalk.left_in(self, round: Round) -> Chalk {
@@ -44,6 +45,13 @@ fn Chalk.mark(edit self, spike: Int) {
     none => @marks[spike] = :tick
     some(:tick) => @marks[spike] = :question
     some(:question) => @marks.swap_remove(spike)
+  }
+}
+
+fn Chalk.tick_patch(edit self, round: Round, tapped: Int) {
+  if not can_mark(round, tapped) { return }
+  for spike in patch_of(round.field.mesh.points, tapped) {
+    if can_mark(round, spike) and not @marks.has(spike) { @marks[spike] = :tick }
   }
 }
 
@@ -91,6 +99,13 @@ pub fn Slate.apply(edit self, round: Round, change: Change) -> Bool {
       @shown(round).marks.get(spike)
         == if spike == tapped and is_markable(round, spike) { sign_after(sign) } else { sign }
     }
+    :tick_patch(tapped) => @shown(round).lines == was.lines and every spike: Int {
+      spec is_bare = is_markable(round, spike) and not was.marks.has(spike)
+      spec is_reached =
+        is_markable(round, tapped) and patch_of(round.field.mesh.points, tapped).has(spike)
+      @shown(round).marks.get(spike)
+        == if is_bare and is_reached { some(Sign.tick) } else { was.marks.get(spike) }
+    }
     :join(one, other) => @shown(round).marks == was.marks and every line: Line {
       spec is_joined =
         (line.low, line.high) == (one, other) or (line.low, line.high) == (other, one)
@@ -100,10 +115,16 @@ pub fn Slate.apply(edit self, round: Round, change: Change) -> Bool {
     :undo => true
   }
 
+  // A broad tap never costs her a mark that she has made.
+  claim if change is :tick_patch(_) {
+    every spike, sign in was.marks { @shown(round).marks.get(spike) == sign }
+  }
+
   before = @shown(round)
   var after = before
   match change {
     :mark(spike) => after.mark(spike)
+    :tick_patch(spike) => after.tick_patch(round, spike)
     :join(one, other) => after.join(one, other)
     :wipe => after = Chalk {}
     :undo => return @undo(round)

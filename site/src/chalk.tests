@@ -22,6 +22,13 @@ test "a change that does nothing isn't a step for Undo" {
   expect slate.apply(round, :undo) and slate.shown(round).marks.keys() == [100]
 }
 
+test "away from the rim, a broad tap ticks seven spikes on a five, a seven and a six alike" {
+  (round, spike) = (Round(field), each(58, 43, 119))
+  var slate = Slate(Chalk {})
+  expect slate.apply(round, :tick_patch(spike))
+  expect slate.shown(round).marks.values() == List.filled(7, Sign.tick)
+}
+
 test "Undo goes back over thousands of changes, and stops at the chalk that the field opened with" {
   round = Round(field)
   opened = Chalk { lines: Set.of([Line { low: 0, high: 100 }]) }
@@ -32,17 +39,24 @@ test "Undo goes back over thousands of changes, and stops at the chalk that the 
 }
 
 // The slow model keeps only a list of what was done, and works out the chalk from the start.
-type Deed = marked(Int) | joined(Int, Int) | wiped
+type Deed = marked(Int) | brushed(List<Int>) | joined(Int, Int) | wiped
 
 fn replay(deeds: [Deed], numbered: [Int]) -> Chalk {
   since = deeds[(deeds.find_last_where(deed => deed == :wiped) else -1) + 1..]
   var chalk = Chalk {}
-  for spike in spikes {
-    taps = since.count(deed => deed == :marked(spike))
-    if taps % 3 > 0 and not numbered.has(spike) {
-      chalk.marks[spike] = if taps % 3 == 1 { :tick } else { :question }
+  for spike in field.mesh.spikes() {
+    var taps = 0
+    for deed in since {
+      is_brushed = deed is :brushed(patch) and patch.has(spike)
+      if deed == :marked(spike) or (is_brushed and taps % 3 == 0) { taps += 1 }
     }
 
+    if taps % 3 > 0 and not numbered.has(spike) and not field.mesh.is_rim(spike) {
+      chalk.marks[spike] = if taps % 3 == 1 { :tick } else { :question }
+    }
+  }
+
+  for spike in spikes {
     for high in spikes.filter(other => other > spike) {
       drags = since.count(deed => deed == :joined(spike, high) or deed == :joined(high, spike))
       if drags % 2 == 1 { chalk.lines.add(Line { low: spike, high }) }
@@ -54,13 +68,32 @@ fn replay(deeds: [Deed], numbered: [Int]) -> Chalk {
 
 const spikes = [0, 43, 58, 67, 100]
 
+// The five's patch takes in 65, which isn't its neighbor, and the seven's leaves out 59, which is.
+fn slow_patch(spike: Int) -> List<Int> {
+  match spike {
+    58 => [58, 43, 57, 59, 65, 66, 67]
+    43 => [43, 27, 28, 42, 44, 57, 58]
+    else => [spike] + field.mesh.rings[spike]
+  }
+}
+
 type Pick = Int where 0 <= it < 5
-type Step = mark(Pick) | mark_twice(Pick) | join(Pick, Pick) | wipe | undo | undo_twice | tap(Pick)
+
+type Step =
+  | mark(Pick)
+  | mark_twice(Pick)
+  | brush(Pick)
+  | join(Pick, Pick)
+  | wipe
+  | undo
+  | undo_twice
+  | tap(Pick)
 
 fn changes_of(step: Step) -> List<Change> {
   match step {
     :mark(i) => [:mark(spikes[i])]
     :mark_twice(i) => [:mark(spikes[i]), :mark(spikes[i])]
+    :brush(i) => [:tick_patch(spikes[i])]
     :join(i, j) => [:join(spikes[i], spikes[j])]
     :wipe => [:wipe]
     :undo => [:undo]
@@ -82,6 +115,9 @@ test "chalk and Undo agree with a slow model, as spikes get their numbers" (step
       before = replay(deeds, numbered)
       match change {
         :mark(spike) => if spike != 0 { deeds.push(:marked(spike)) }
+        :tick_patch(spike) => if spike != 0 and not numbered.has(spike) {
+          deeds.push(:brushed(slow_patch(spike)))
+        }
         :join(one, other) => deeds.push(:joined(one, other))
         :wipe => deeds.push(:wiped)
         :undo => while not deeds.is_empty() and replay(deeds, numbered) == before {
@@ -96,6 +132,9 @@ test "chalk and Undo agree with a slow model, as spikes get their numbers" (step
   }
 
   round.give_up()
-  for change in [Change.undo, :mark(132), :join(0, 132)] { expect not slate.apply(round, change) }
+  for change in [Change.undo, :mark(132), :tick_patch(132), :join(0, 132)] {
+    expect not slate.apply(round, change)
+  }
+
   expect slate.shown(round) == Chalk {}
 }
