@@ -74,7 +74,15 @@ main > header { position: relative }
 .actions button:not(.primary):hover { background: #1d2138 }
 .panel .actions button[aria-pressed=true] { border-color: var(--chalk); background: var(--chalk); color: var(--night) }
 
-.aside { display: grid; gap: 0.7rem; margin-top: 0.6rem }
+/* The chalk's four buttons share one row, and lose their icons where that's too narrow. */
+.tools { container-type: inline-size; gap: 0.35rem }
+.tools button { gap: 0.3rem; padding-inline: 0 }
+
+@container (width < 20rem) {
+  .tools svg { display: none }
+}
+
+.aside { display: grid; gap: 0.6rem; margin-top: 0.6rem }
 .aside h3 { font-size: 1.15rem }
 .aside p { color: var(--muted-foreground); font-size: 0.88rem }
 

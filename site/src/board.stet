@@ -49,7 +49,7 @@ pub view Board() {
     tabindex="0"
     role="application"
     class.chalking={game.is_chalking}
-    aria-label="The dish. The arrow keys move the light from spike to spike, and Enter taps one. C turns chalk on and off."
+    aria-label="The dish. The arrow keys move the light from spike to spike, and Enter taps one. C turns chalk on and off, and B does the same for broad chalk."
     on.keydown={handle_key(event)}
     on.mount={await animate(element)}
     on.pointerdown={start_press(event)}
@@ -98,7 +98,9 @@ fn end_press(event: PointerEvent) {
 
   // No tap is dropped, and that of a mouse or a pen needs no ring.
   claim if old @press is some(press) and press.is_tap(event) {
-    if old game.is_chalking {
+    if old game.is_broad {
+      game.tap_with_chalk(press.spike) called
+    } else if old game.is_chalking {
       game.change_chalk(:mark(press.spike)) called
     } else if event.touch {
       game.touch(press.spike) called
@@ -110,7 +112,7 @@ fn end_press(event: PointerEvent) {
   started = @press.take() else return end_drag(event)
   if not started.is_tap(event) { return }
   if game.is_chalking {
-    game.change_chalk(:mark(started.spike))
+    game.tap_with_chalk(started.spike)
   } else if event.touch {
     game.touch(started.spike)
   } else {
@@ -149,7 +151,7 @@ fn handle_key(event: KeyEvent) {
     "ArrowUp" => step(Vector { y: -1.0 })
     "ArrowDown" => step(Vector { y: 1.0 })
     "Enter" | " " => if @aimed is some(spike) and not event.repeat {
-      if game.is_chalking { game.change_chalk(:mark(spike)) } else { game.tap(spike) }
+      if game.is_chalking { game.tap_with_chalk(spike) } else { game.tap(spike) }
     }
     "l" | "L" => if not event.repeat { join_by_key() }
     else => return handle_chalk_key(event)
@@ -163,6 +165,7 @@ pub fn handle_chalk_key(event: KeyEvent) {
   if event.ctrl or event.alt or event.meta or event.repeat { return }
   match event.key {
     "c" | "C" => game.toggle_chalk()
+    "b" | "B" => game.toggle_broad()
     "z" | "Z" => game.change_chalk(:undo)
     else => return
   }

@@ -38,8 +38,15 @@ pub var last_tap: Tap? = none
 // The spike that a finger has tapped once, and that its next tap there will take.
 pub var ringed: Int? = none
 
+// Broad is a way of holding the chalk, so it can't be on while chalk is off.
+type Grip = off | fine | broad
+
+var grip = Grip.off
+
 // While this is on, the board turns taps and drags into chalk.
-pub var is_chalking = false
+pub live is_chalking = @grip != :off
+pub live is_broad = @grip == :broad
+
 var slate = Slate(@first.search.chalk)
 pub live chalk = @slate.shown(@round)
 
@@ -105,7 +112,7 @@ fn open(opening: Opening) {
   @hinted_at = rise_time
   @last_tap = none
   @ringed = none
-  @is_chalking = false
+  @grip = :off
   @ending = none
   @message = opening.message
   Window.focus("dish")
@@ -183,11 +190,30 @@ pub fn toggle_chalk() {
   claim if @is_chalking and not old @is_chalking { @ringed is none }
   claim never uses sound.ring
   claim never uses save
+  claim if not @round.is_over() { @is_chalking != old @is_chalking and not @is_broad }
 
+  hold_chalk(if @is_chalking { :off } else { :fine })
+}
+
+pub fn toggle_broad() {
+  claim @round == old @round
+  claim if @is_chalking and not old @is_chalking { @ringed is none }
+  claim never uses sound.ring
+  claim never uses save
+  claim if not @round.is_over() { @is_broad != old @is_broad and @is_chalking }
+
+  hold_chalk(if @is_broad { :fine } else { :broad })
+}
+
+fn hold_chalk(next: Grip) {
   if @round.is_over() { return }
-  @is_chalking = not @is_chalking
+  @grip = next
   @ringed = none
-  @message = if @is_chalking { words.chalk_on } else { words.chalk_off }
+  @message = match next {
+    :off => words.chalk_off
+    :fine => words.chalk_on
+    :broad => words.broad_on
+  }
 }
 
 // Whether a line can be started.
@@ -204,6 +230,22 @@ pub fn change_chalk(change: Change) {
 
   if @age < rise_time { return }
   if @slate.apply(@round, change) { keep() }
+}
+
+// A tap while chalk is on.
+pub fn tap_with_chalk(spike: Int) {
+  claim @round == old @round
+  claim never uses sound.ring
+  claim never uses save
+  claim if old @is_broad and old @age >= rise_time and old @round.is_at_stake(spike) {
+    change_chalk(:tick_patch(spike)) called
+  }
+
+  if not @is_broad { return change_chalk(:mark(spike)) }
+  if not can_chalk() or not @round.is_at_stake(spike) { return }
+  marked = @chalk.marks.size
+  change_chalk(:tick_patch(spike))
+  @message = words.ticked(@chalk.marks.size - marked)
 }
 
 // Asking again draws the same hint again, at no more cost.
@@ -238,7 +280,7 @@ fn finish() {
   kept.forget(@dish, @seed)
   save(@dish, Best.of(@round))
   @ringed = none
-  @is_chalking = false
+  @grip = :off
   @ending = Ending(max(@age, rise_time))
   @message = words.outcome(@round)
   if @round.is_cleared() { sound.play_cleared() }

@@ -16,10 +16,11 @@ pub view Legend() {
     <p>
       <b class="chalk">"Chalk"</b>
       " is for notes. While it's on, a tap marks a spike and a drag joins two. A right click always marks. "
+      <b>"Broad"</b> " ticks a spike and the six nearest. "
       <b>"Undo"</b> " takes back a change, and " <b>"Wipe"</b> " clears it all."
     </p>
     <p class="keys">
-      "The arrow keys move the light, and Enter taps. C is Chalk, Z is Undo, and L on two spikes joins them."
+      "Arrows move the light, and Enter taps. C is Chalk, B Broad and Z Undo. L on two spikes joins them."
     </p>
   </div>
 }

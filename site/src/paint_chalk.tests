@@ -142,15 +142,15 @@ test "a mark is the same on a five, a seven and a six, near the light or far, an
   expect tips.map(tip => table.color_at(tip)) == before
 }
 
-test "on a phone, the three buttons are in sight with the whole dish, even under a long message" {
+test "on a phone, the four buttons are in sight with the whole dish, even under a long message" {
   table = sit_down_at_phone(:night, 11)
   table.tab.tap("Hint")
-  for target in [canvas(), "Chalk", "Undo", "Wipe"] {
+  for target in [canvas(), "Chalk", "Broad", "Undo", "Wipe"] {
     box = table.tab.bounding_box(target)
     expect box.y >= 0.0 and box.y + box.height <= 800.0 and box.x + box.width <= 390.0
   }
 
-  expect table.tab.texts(css(".aside b")) == ["Chalk", "Undo", "Wipe"]
+  expect table.tab.texts(css(".aside b")) == ["Chalk", "Broad", "Undo", "Wipe"]
 }
 
 test "a drag joins two spikes or rubs their line out, and Undo brings back what was rubbed or wiped" {

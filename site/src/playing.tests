@@ -130,9 +130,12 @@ pub fn Table.is_chalking(self) -> Bool {
   wait(250ms)
   radius = stage.bowl_radius(@dish) * 0.98
   is_banded = @color_at(stage.bowl_center + Vector.at_angle(0.06) * radius) == green
-  expect @tab.count(css(".actions [aria-pressed=true]")) == Int(is_banded)
+  expect @tab.count(css(".actions [aria-pressed=true]", text: "Chalk")) == Int(is_banded)
   is_banded
 }
+
+// The labels of the chalk's buttons that show as on.
+pub fn Table.pressed(self) -> List<Text> { @tab.texts(css(".actions [aria-pressed=true]")) }
 
 pub fn Table.right_click(self, spike: Int) {
   @point_at(@tip(spike))

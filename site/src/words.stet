@@ -25,7 +25,14 @@ pub const ringed = "Tap the ringed spike again to choose it."
 pub const chalk_on =
   "Chalk is on. Tap a spike to mark it, or drag between two to draw or rub out a line."
 
+pub const broad_on = "Broad is on. Tap a spike to tick it and the six nearest to it."
+
 pub const chalk_off = "Chalk is off, so you can choose a spike again."
+
+pub fn ticked(count: Int) -> Text {
+  if count == 0 { return "Nothing left to tick there." }
+  "Ticked {count.with_noun("spike", "spikes")}."
+}
 
 pub fn after_tap(round: Round, spike: Int, verdict: Verdict) -> Text {
   match verdict {

@@ -1,0 +1,163 @@
+// Broad chalk on the page. Field A is dish 3's field 29, where 58 and 43 are a five and its seven,
+// and 0 is on the rim. Field B is dish 8's field 11.
+import json
+import test_tabs { css, wait }
+import ./playing { Listener, Table, canvas, gray, sit_down, sit_down_at_phone }
+import ./search { Saved }
+import ./speaker { Speaker }
+
+with test_tabs, Speaker = Listener {}
+
+const untouched = "0 of 4, 0 of 3, 0"
+const round_118: List<Int> = [103, 104, 117, 118, 119, 130, 131]
+
+fn broad_up() -> Table {
+  table = sit_down(:wide, 29)
+  table.tab.click("Broad")
+  table
+}
+
+// Whether these spikes are drawn with ticks, and the kept search has no others.
+fn Table.has_just_ticks(self, spikes: [Int]) -> Bool {
+  key = @tab.stored_keys(:local).first_where(key => key.starts_with("search/")) else return false
+  saved = json.decode<Saved>(@tab.stored(:local, key) else panic("its key was just listed"))
+  ticked = saved.chalk.marks.filter((_, sign) => sign == :tick).keys()
+  ticked.sorted() == spikes.sorted() and @marks(spikes) == "✓".repeat(spikes.size)
+}
+
+test "a broad click ticks a patch and says how many it added, and Undo takes back just those" {
+  set_time_limit(120s)
+  table = broad_up()
+  expect table.is_chalking() and table.pressed() == ["Chalk", "Broad"]
+  table.tap(118)
+  expect table.status() == "Ticked 7 spikes." and table.has_just_ticks(round_118)
+  table.tap(130)
+  expect table.status() == "Ticked 3 spikes."
+  expect table.has_just_ticks(round_118 + [129, 141, 142])
+  table.tap(118)
+  expect table.status() == "Nothing left to tick there."
+
+  table.tab.click("Undo")
+  expect table.has_just_ticks(round_118) and table.marks([129, 141, 142]) == "---"
+  table.tab.click("Undo")
+  expect table.has_just_ticks([]) and table.marks(round_118) == "-------"
+  expect table.tally() == untouched and Speaker.play.calls.is_empty()
+}
+
+test "a broad click spares a question mark and a number, and does nothing on a number or the rim" {
+  set_time_limit(120s)
+  table = sit_down(:wide, 29)
+  table.tap(119)
+  for _ in 0..2 { table.right_click(103) }
+  table.tab.click("Broad")
+  for spike in [118, 119, 0] {
+    table.tap(spike)
+    expect table.status() == "Ticked 5 spikes." and table.has_just_ticks([118, 104, 117, 130, 131])
+  }
+
+  expect table.marks([103, 119]) == "?-" and table.badge(119) == gray
+  table.tab.click("Undo")
+  expect table.has_just_ticks([]) and table.marks(round_118) == "?------"
+
+  // The mark of the tapped spike stays too.
+  table.tap(103)
+  expect table.status() == "Ticked 6 spikes." and table.marks([103, 118]) == "?✓"
+  expect table.tally() == "0 of 4, 1 of 3, 0"
+}
+
+test "the rim gets no ticks, right clicks and drags are as ever, and a reload keeps the chalk" {
+  set_time_limit(120s)
+  table = broad_up()
+  table.tap(7)
+  expect table.status() == "Ticked 4 spikes." and table.has_just_ticks([7, 8, 15, 16])
+  for _ in 0..2 { table.right_click(15) }
+  expect table.has_just_ticks([7, 8, 16]) and table.marks([15, 0, 1, 6]) == "----"
+  table.tap(7)
+  expect table.status() == "Ticked 1 spike."
+  table.drag(132, 67)
+  expect table.is_joined(132, 67) and table.has_just_ticks([7, 8, 15, 16])
+
+  table.reload()
+  expect table.is_joined(132, 67) and table.has_just_ticks([7, 8, 15, 16])
+  expect not table.is_chalking() and table.pressed().is_empty()
+}
+
+test "B turns on Broad and chalk, B again leaves chalk on, and C turns off both" {
+  set_time_limit(120s)
+  table = sit_down(:wide, 29)
+  table.tab.focus(canvas())
+  for key in ["b", "down", "enter"] { table.tab.press(key) }
+  expect table.has_just_ticks([83, 67, 68, 82, 84, 103, 104])
+  for key in ["b", "enter"] { table.tab.press(key) }
+  expect table.pressed() == ["Chalk"] and table.status().starts_with("Chalk is on")
+  expect table.marks([83]) == "?" and table.has_just_ticks([67, 68, 82, 84, 103, 104])
+  for key in ["b", "c"] { table.tab.press(key) }
+  expect not table.is_chalking() and table.pressed().is_empty()
+  table.tab.press("c")
+  expect table.pressed() == ["Chalk"] and table.tally() == untouched
+}
+
+test "Broad takes a finger's ring away and needs none, and goes off with the search" {
+  set_time_limit(120s)
+  table = sit_down_at_phone(:night, 11)
+  table.tab.resize(390, 800, pixel_ratio: 3.0)
+  table.touch(47)
+  expect table.is_ringed(47)
+  table.tab.tap("Broad")
+  expect not table.is_ringed(47)
+  table.touch(180)
+  patch = [180, 162, 163, 179, 181, 190, 200]
+  expect table.status() == "Ticked 7 spikes." and table.has_just_ticks(patch)
+
+  table.tab.tap("Give up and reveal")
+  table.tab.press("b")
+  expect table.marks(patch) == "-------" and not table.is_chalking()
+  wait(1s)
+  table.tab.tap("Pour this dish again")
+  expect table.tab.attribute("Broad", "aria-pressed") == "false" and not table.is_chalking()
+}
+
+test "a broad tap says the same on a five, a seven and a six, and neither scores nor misses" {
+  table = broad_up()
+  table.tap(each(58, 43, 119))
+  expect table.status() == "Ticked 7 spikes."
+  expect table.tally() == untouched and Speaker.play.calls.is_empty()
+}
+
+test "B works on the chalk's buttons, L still joins, and opening another dish turns Broad off" {
+  set_time_limit(120s)
+  table = sit_down(:wide, 29)
+  table.tab.press_in("Wipe", "shift+b")
+  expect table.pressed() == ["Chalk", "Broad"] and table.status().starts_with("Broad is on")
+  for spike in [132, 67] {
+    table.point_at(table.tip(spike))
+    table.tab.press_in(canvas(), "l")
+  }
+
+  expect table.is_joined(132, 67) and table.has_just_ticks([])
+  table.tab.click("Dish 1, First Drop, 0 stars")
+  expect table.pressed().is_empty()
+}
+
+test "a broad tap ticks and says nothing while the spikes are rising" {
+  table = sit_down(:wide, 29)
+  table.tab.reload()
+  table.tab.click("Broad")
+  table.tap(118)
+  wait(2s)
+  expect table.status().starts_with("Broad is on") and table.marks(round_118) == "-------"
+}
+
+test "the four buttons fit one row of a narrow panel, and stay put when Broad comes on" {
+  set_time_limit(120s)
+  (width, height) = each((320, 640), (360, 740), (390, 800), (740, 360), (1280, 800))
+  table = sit_down(:first, 1)
+  table.tab.resize(width, height)
+  table.tab.click("Chalk")
+  labels = ["Chalk", "Broad", "Undo", "Wipe"]
+  before = labels.map(label => table.tab.bounding_box(label))
+  table.tab.click("Broad")
+  expect labels.map(label => table.tab.bounding_box(label)) == before
+  expect before.all(box => box.y == before[0].y and box.width >= 44.0)
+  for target in [css("html"), css(".tools")] { expect not table.tab.overflows_horizontally(target) }
+}
