@@ -98,9 +98,9 @@ fn end_press(event: PointerEvent) {
 
   // No tap is dropped, and that of a mouse or a pen needs no ring.
   claim if old @press is some(press) and press.is_tap(event) {
-    if old game.is_broad {
+    if old game.grip == :broad {
       game.tap_with_chalk(press.spike) called
-    } else if old game.is_chalking {
+    } else if old game.grip == :fine {
       game.change_chalk(:mark(press.spike)) called
     } else if event.touch {
       game.touch(press.spike) called

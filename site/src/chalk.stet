@@ -20,6 +20,10 @@ fn Chalk.left_in(self, round: Round) -> Chalk {
     result.marks.get(spike) == if is_markable(round, spike) { @marks.get(spike) } else { none }
   }
 
+  claim every line: Line {
+    result.lines.has(line) == (@lines.has(line) and not round.is_over())
+  }
+
   if round.is_over() { return Chalk {} }
   Chalk { marks: @marks.filter((spike, _) => can_mark(round, spike)), lines: @lines }
 }
@@ -41,6 +45,12 @@ fn can_mark(round: Round, spike: Int) -> Bool {
 }
 
 fn Chalk.mark(edit self, spike: Int) {
+  claim @lines == old @lines
+  claim every other: Int {
+    @marks.get(other)
+      == if other == spike { sign_after((old @marks).get(other)) } else { (old @marks).get(other) }
+  }
+
   match @marks.get(spike) {
     none => @marks[spike] = :tick
     some(:tick) => @marks[spike] = :question
@@ -49,8 +59,29 @@ fn Chalk.mark(edit self, spike: Int) {
 }
 
 fn Chalk.tick_patch(edit self, round: Round, tapped: Int) {
+  claim @lines == old @lines
+  claim every spike: Int {
+    @marks.get(spike)
+      == if is_reached(round, tapped, spike) and not (old @marks).has(spike) {
+        some(Sign.tick)
+      } else {
+        (old @marks).get(spike)
+      }
+  }
+
   if not can_mark(round, tapped) { return }
-  for spike in patch_of(round.field.mesh.points, tapped) {
+  patch = patch_of(round.field.mesh.points, tapped)
+  for i, spike in patch {
+    invariant @lines == old @lines
+    invariant every other: Int {
+      @marks.get(other)
+        == if patch[..i].has(other) and is_markable(round, other) and not (old @marks).has(other) {
+          some(Sign.tick)
+        } else {
+          (old @marks).get(other)
+        }
+    }
+
     if can_mark(round, spike) and not @marks.has(spike) { @marks[spike] = :tick }
   }
 }
@@ -64,6 +95,7 @@ fn Chalk.join(edit self, one: Int, other: Int) {
 // The chalk of one field, and the changes that Undo can take back. It may hold marks on spikes that
 // have since got a number, so it can only be read through `shown`.
 pub type Slate { written: Chalk, history: History<Chalk> }
+  claim @history.max_steps > 0
 
 pub fn Slate.new(take written: Chalk) -> Slate {
   // Undo goes all the way back, so this is more steps than anyone can take.
@@ -85,6 +117,13 @@ spec fn is_markable(round: Round, spike: Int) -> Bool {
     and not round.numbered_spikes().has(spike)
 }
 
+spec fn is_reached(round: Round, tapped: Int, spike: Int) -> Bool {
+  opaque
+  is_markable(round, tapped)
+    and is_markable(round, spike)
+    and patch_of(round.field.mesh.points, tapped).has(spike)
+}
+
 spec fn sign_after(sign: Sign?) -> Sign? {
   if sign is none { :tick } else if sign == :tick { :question } else { none }
 }
@@ -100,11 +139,9 @@ pub fn Slate.apply(edit self, round: Round, change: Change) -> Bool {
         == if spike == tapped and is_markable(round, spike) { sign_after(sign) } else { sign }
     }
     :tick_patch(tapped) => @shown(round).lines == was.lines and every spike: Int {
-      spec is_bare = is_markable(round, spike) and not was.marks.has(spike)
-      spec is_reached =
-        is_markable(round, tapped) and patch_of(round.field.mesh.points, tapped).has(spike)
+      spec is_ticked = is_reached(round, tapped, spike) and not was.marks.has(spike)
       @shown(round).marks.get(spike)
-        == if is_bare and is_reached { some(Sign.tick) } else { was.marks.get(spike) }
+        == if is_ticked { some(Sign.tick) } else { was.marks.get(spike) }
     }
     :join(one, other) => @shown(round).marks == was.marks and every line: Line {
       spec is_joined =
@@ -112,13 +149,17 @@ pub fn Slate.apply(edit self, round: Round, change: Change) -> Bool {
       (@shown(round).lines.has(line) != was.lines.has(line)) == (is_joined and not round.is_over())
     }
     :wipe => @shown(round).marks.is_empty() and @shown(round).lines.is_empty()
-    :undo => true
+    :undo => if last_step(old @history) is some(step) and step.left_in(round) != was {
+      identical(@written, step)
+    }
   }
 
   // A broad tap never costs her a mark that she has made.
   claim if change is :tick_patch(_) {
     every spike, sign in was.marks { @shown(round).marks.get(spike) == sign }
   }
+
+  claim if result and change != :undo { identical(last_step(@history), some(was)) }
 
   before = @shown(round)
   var after = before
@@ -139,13 +180,44 @@ pub fn Slate.apply(edit self, round: Round, change: Change) -> Bool {
 // It passes over the steps that only touched spikes which now have a number.
 fn Slate.undo(edit self, round: Round) -> Bool {
   claim result == (@shown(round) != old @shown(round))
+  claim if last_step(old @history) is some(step) and step.left_in(round) != old @shown(round) {
+    identical(@written, step)
+  }
 
   before = @shown(round)
   while @history.undo(edit @written) {
     invariant @shown(round) == before
+    invariant if last_step(old @history) is some(step) and step.left_in(round) != before {
+      identical(@history, old @history)
+    }
 
     if @shown(round) != before { return true }
   }
 
   false
+}
+
+// The chalk as it was before the latest change, for claims to speak of.
+fn last_step(history: History<Chalk>) -> Chalk? {
+  var steps = history, chalk = Chalk {}
+  if steps.undo(edit chalk) { chalk } else { none }
+}
+
+// One Undo takes back just the ticks that a broad tap added.
+pub proof fn a_broad_tap_is_undone(slate: Slate, round: Round, tapped: Int) {
+  claim ticked_and_undone(slate, round, tapped).shown(round) == slate.shown(round)
+}
+
+fn ticked_and_undone(slate: Slate, round: Round, tapped: Int) -> Slate {
+  claim result.shown(round) == slate.shown(round)
+
+  was = slate.shown(round)
+  var after = slate
+  if after.apply(round, :tick_patch(tapped)) {
+    left = was.left_in(round)
+    prove left == was
+    _ = after.apply(round, :undo)
+  }
+
+  after
 }

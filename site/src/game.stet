@@ -39,9 +39,9 @@ pub var last_tap: Tap? = none
 pub var ringed: Int? = none
 
 // Broad is a way of holding the chalk, so it can't be on while chalk is off.
-type Grip = off | fine | broad
+pub type Grip = off | fine | broad
 
-var grip = Grip.off
+pub var grip = Grip.off
 
 // While this is on, the board turns taps and drags into chalk.
 pub live is_chalking = @grip != :off
@@ -237,6 +237,7 @@ pub fn tap_with_chalk(spike: Int) {
   claim @round == old @round
   claim never uses sound.ring
   claim never uses save
+  claim if not old @is_broad { change_chalk(:mark(spike)) called }
   claim if old @is_broad and old @age >= rise_time and old @round.is_at_stake(spike) {
     change_chalk(:tick_patch(spike)) called
   }

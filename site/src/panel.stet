@@ -37,7 +37,12 @@ view Searching() {
     <button on.click={game.take_hint()}><Icon name={icons.lightbulb}/>"Hint"</button>
     <button on.click={game.give_up()}><Icon name={icons.eye}/>"Give up and reveal"</button>
   </div>
-  <div class="actions tools" role="group" aria-label="Chalk tools" on.keydown={handle_chalk_key(event)}>
+  <div
+    class="actions tools"
+    role="group"
+    aria-label="Chalk tools"
+    on.keydown={handle_chalk_key(event)}
+  >
     <button aria-pressed={game.is_chalking} on.click={game.toggle_chalk()}>
       <Icon name={icons.pencil}/>"Chalk"
     </button>

@@ -21,12 +21,20 @@ pub fn patch_of(points: [Point], spike: Int) -> List<Int> {
     }
   }
 
-  var patch: List<Int> = [spike]
-  for _ in 0..reach {
-    left = List.filled_by(points.size, other => other).filter(other => not patch.has(other))
-    nearest = left.min_by(other => points[other].squared_distance(points[spike])) else break
-    patch.push(nearest)
+  var others = List.filled_by(points.size - 1, i => if i < spike { i } else { i + 1 })
+  prove every other in 0..points.size {
+    other == spike or others[if other < spike { other } else { other - 1 }] == other
   }
 
-  patch
+  prove every other in 0..points.size { other == spike or others.has(other) }
+  others.sort_by(other => points[other].squared_distance(points[spike]))
+  prove every other in 0..points.size { other == spike or others.has(other) }
+  prove every j in 0..others.size {
+    every i in 0..j {
+      points[others[i]].squared_distance(points[spike])
+        <= points[others[j]].squared_distance(points[spike])
+    }
+  }
+
+  [spike] + others[..min(reach, others.size)]
 }
