@@ -159,6 +159,7 @@ pub fn Slate.apply(edit self, round: Round, change: Change) -> Bool {
     every spike, sign in was.marks { @shown(round).marks.get(spike) == sign }
   }
 
+  // Undo goes back to the chalk that she saw before this change.
   claim if result and change != :undo { identical(last_step(@history), some(was)) }
 
   before = @shown(round)
@@ -214,6 +215,7 @@ fn ticked_and_undone(slate: Slate, round: Round, tapped: Int) -> Slate {
   was = slate.shown(round)
   var after = slate
   if after.apply(round, :tick_patch(tapped)) {
+    // The step that was recorded shows in full, so Undo stops at it.
     left = was.left_in(round)
     prove left == was
     _ = after.apply(round, :undo)

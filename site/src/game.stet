@@ -216,7 +216,7 @@ fn hold_chalk(next: Grip) {
   }
 }
 
-// Whether a line can be started.
+// Whether a line can be started, or a patch ticked.
 pub fn can_chalk() -> Bool { @is_chalking and @age >= rise_time }
 
 pub fn change_chalk(change: Change) {

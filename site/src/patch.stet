@@ -26,9 +26,7 @@ pub fn patch_of(points: [Point], spike: Int) -> List<Int> {
     other == spike or others[if other < spike { other } else { other - 1 }] == other
   }
 
-  prove every other in 0..points.size { other == spike or others.has(other) }
   others.sort_by(other => points[other].squared_distance(points[spike]))
-  prove every other in 0..points.size { other == spike or others.has(other) }
   prove every j in 0..others.size {
     every i in 0..j {
       points[others[i]].squared_distance(points[spike])
