@@ -2,6 +2,7 @@
 // and 0 is on the rim. Field B is dish 8's field 11.
 import json
 import test_tabs { css, wait }
+import ./patch { patch_of }
 import ./playing { Listener, Table, canvas, gray, sit_down, sit_down_at_phone }
 import ./search { Saved }
 import ./speaker { Speaker }
@@ -17,12 +18,15 @@ fn broad_up() -> Table {
   table
 }
 
+fn Table.kept_ticks(self) -> List<Int> {
+  key = @tab.stored_keys(:local).first_where(key => key.starts_with("search/")) else return []
+  saved = json.decode<Saved>(@tab.stored(:local, key) else panic("its key was just listed"))
+  saved.chalk.marks.filter((_, sign) => sign == :tick).keys().sorted()
+}
+
 // Whether these spikes are drawn with ticks, and the kept search has no others.
 fn Table.has_just_ticks(self, spikes: [Int]) -> Bool {
-  key = @tab.stored_keys(:local).first_where(key => key.starts_with("search/")) else return false
-  saved = json.decode<Saved>(@tab.stored(:local, key) else panic("its key was just listed"))
-  ticked = saved.chalk.marks.filter((_, sign) => sign == :tick).keys()
-  ticked.sorted() == spikes.sorted() and @marks(spikes) == "✓".repeat(spikes.size)
+  @kept_ticks() == spikes.sorted() and @marks(spikes) == "✓".repeat(spikes.size)
 }
 
 test "a broad click ticks a patch and says how many it added, and Undo takes back just those" {
@@ -137,6 +141,36 @@ test "B works on the chalk's buttons, L still joins, and opening another dish tu
   expect table.is_joined(132, 67) and table.has_just_ticks([])
   table.tab.click("Dish 1, First Drop, 0 stars")
   expect table.pressed().is_empty()
+}
+
+test "a line that L has started outlasts turning Broad on or off, since chalk stays on" {
+  set_time_limit(120s)
+  table = sit_down(:wide, 29)
+  table.tab.focus(canvas())
+  for (spike, keys) in [(132, each("c l b", "b l b")), (67, "l")] {
+    table.point_at(table.tip(spike))
+    for key in keys.words() { table.tab.press(key) }
+  }
+
+  expect table.is_joined(132, 67)
+}
+
+test "broad taps tick off all of dish 8, each spike once, and it resumes" {
+  set_time_limit(4m)
+  table = sit_down(:night, 11)
+  table.tab.click("Broad")
+  mesh = table.field.mesh
+  inner = mesh.spikes().filter(spike => not mesh.is_rim(spike))
+  var reached = Set<Int>(), said = 0
+  for spike in inner {
+    if reached.has(spike) { continue }
+    table.tap(spike)
+    said += table.status().words().list()[1].to_int() else panic("it ticked nothing")
+    for other in patch_of(mesh.points, spike) { reached.add(other) }
+  }
+
+  table.reload()
+  expect said == inner.size and table.kept_ticks() == inner
 }
 
 test "a broad tap ticks and says nothing while the spikes are rising" {
