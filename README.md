@@ -57,7 +57,9 @@ From its first find, miss, hint or chalk until it ends, a search is saved in the
 
 **Chalk never scores, costs anything or plays a note.** Turning it on or off and changing it leave the finds, misses, hints and records alone, and start no note. While it's on, no tap reaches the rules that score or miss. No chalk changes while the spikes are rising (game.stet, board.stet).
 
-**Chalk acts the same whatever a spike's count.** A tap moves the mark of an inner spike that shows no number on by one, and changes nothing else. Joining two spikes draws or rubs out just their line, and Wipe leaves nothing. No mark shows on the rim or on a numbered spike, and no chalk once the search is over (chalk.stet). What Undo brings back, which spikes a drag or L joins, and how chalk is drawn are only tested.
+**Chalk acts the same whatever a spike's count.** With Broad off, a tap moves the mark of an inner spike that shows no number on by one, and changes nothing else. Joining two spikes draws or rubs out just their line, and Wipe leaves nothing. No mark shows on the rim or on a numbered spike, and no chalk once the search is over (chalk.stet). What Undo brings back, which spikes a drag or L joins, and how chalk is drawn are only tested.
+
+**A broad tap never removes or changes a mark.** On an inner spike that shows no number, it ticks just the bare spikes of the patch that can have a mark, and elsewhere it changes nothing. If it added any, an Undo straight afterward brings back exactly the chalk from before (chalk.stet). A patch is worked out from positions alone, and is the tapped spike and six others, with none left out that's nearer (patch.stet). During a search, turning Broad on or off leaves chalk on, and turning chalk on or off leaves Broad off (game.stet). That a six's patch is its neighbors, the number that the page says, and that Broad goes off when a search ends or a field opens are only tested.
 
 **An unfinished search comes back from its saved form just as it was,** with the same finds, misses, hints and chalk, given the same field and chalk that fits it (search.stet). Saved finds, misses and hints are accepted only if they match the field's flaws, leave the search unfinished, miss no spike twice and none but inner sixes, and have no hint past the first flaw that's left (round.stet). Saved chalk is accepted only if its lines are between the field's spikes and its marks are on spikes that can have one (chalk.stet). Every find, miss, hint or change of chalk that doesn't end the search asks for it to be kept, and ending it asks for it to be forgotten (game.stet). Keeping and forgetting can't touch the records (kept.stet). That the search in the dish is what gets written, its reading back from text, which 20 are kept, and which one an address or a dish opens are only tested.
 
@@ -85,7 +87,7 @@ It's also proved that no note starts while the sound is off (sound.stet, app.ste
 - The ring is white, is the same for a five, a six and a seven, and leaves their neighbors' tips as they were. The keys need no ring. The tests can imitate a finger and a mouse, but not a pen.
 - However a search ends, the dish stays in sight and keeps its reveal.
 - Results outlast a reload, add up across two tabs, and are still read from the text that's saved today.
-- Undo agrees with a slow model that replays everything she did. Chalk is the same green on a five, a six and a seven, and leaves the tips as they were. The tests can't imitate a Mac's click with Ctrl, or the menu that a phone offers a resting finger.
+- Undo agrees with a slow model that replays everything she did, broad taps included. Chalk is the same green on a five, a six and a seven, and leaves the tips as they were. The tests can't imitate a Mac's click with Ctrl, or the menu that a phone offers a resting finger.
 - Searches outlast a reload, two tabs, damage to another search and a browser that refuses to save, and are still read from the text that's saved today.
 - The figures, messages, dots and stars that are shown, the keyboard, and the fit in small windows.
 - The drawing. Tests read back pixels of the tips, marks, lines, rows, rings and tints, and see that no flaw is marked before it's found or revealed.
@@ -98,7 +100,8 @@ The tests check which notes are played and when, but nobody has listened to them
 - Two rows end at every five, 60° apart. The page follows one that comes from the rim if it can, and the longer if both do.
 - Clearing a dish earns three stars, less one for any misses and one for any hints.
 - Every dish is open from the start.
-- Chalk is green. Marks sit below the tips, lines break at every tip that they pass, and a broken green band round the bowl shows that chalk is on. C and Z work on the three buttons as well as on the dish.
+- Chalk is green. Marks sit below the tips, lines break at every tip that they pass, and a broken green band round the bowl shows that chalk is on. C, B and Z work on the four buttons as well as on the dish. In a narrow panel, those buttons lose their icons.
+- The count that a broad tap gives stays on the page until the next message, even after Undo. Turning Broad on or off with chalk on keeps a line that L has started.
 - A movement of 12 pixels or less is a tap with chalk on too. The arrow keys still stay inside the rim, so a line to a rim spike needs a pointer.
 - A resumed field rises like any other, and its numbers and chalk wait for that, as do Wipe and Undo. Resuming isn't a change, so it doesn't make a search the most recent.
 - A damaged link that names no dish pours the dish of the most recently changed search, if there is one, since that's where she would start without a link.
@@ -113,7 +116,7 @@ It's all in site/src.
 |-|-|
 | Neighbors and nudges | point, triangulation, estimate, bounds, nudge, mesh, and neighbors, which is all proof |
 | Growing a field | dish, lattice, growth, field |
-| Playing | round, chalk, rows, ending, records, links, and game, which has the state |
+| Playing | round, chalk, patch, rows, ending, records, links, and game, which has the state |
 | Kept searches | search, kept |
 | Input | board, press, stage, lamp |
 | Drawing | scene, gloss, pen and the paint_ files |
