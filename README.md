@@ -35,7 +35,7 @@ During a search, the Chalk button, or C on the dish, turns chalk on and off. It'
 
 From its first find, miss, hint or chalk until it ends, a search is saved in the browser at every change. The 20 most recently changed are kept, one for each field.
 
-- A plain address resumes the most recently changed. Choosing a dish, or Next dish, resumes that dish's most recently changed, or else pours. A dish with a kept search shows a dot.
+- A plain address resumes the most recently changed. Choosing a dish, or Next dish, resumes that dish's most recently changed, or else pours. Choosing the dish that's being searched does nothing. A dish with a kept search shows a dot.
 - A whole link resumes its field's search, or else opens it fresh. A damaged link, and Pour this dish again, always give a new field. Opening a field discards no kept search, and a copied link carries no chalk or progress.
 - **A resumed search plays on exactly as if she had never left it,** so leaving neither clears a miss or a hint nor scores a flaw twice.
 - Tabs on different fields keep both searches. On one field, the search of the tab that changed last is kept, whole.
@@ -43,34 +43,39 @@ From its first find, miss, hint or chalk until it ends, a search is saved in the
 
 ## The rules, and what's proved
 
-**Neighbor counts come from triangulating the final positions.** Those are whole numbers, 200 to a spacing. In any field that can be played, the count of each spike inside the rim is the number of spikes that share a Delaunay triangle with it, with none added and none overlooked (mesh.stet, neighbors.stet). That the spikes are drawn at those positions is only tested.
+The proofs cover the rules below, but only parts of the page that uses them. **That a click, a key or a button has just the effect that its rule gives, and that the page shows the result, is only tested.**
 
-**A field is rejected if a tiny nudge would change a count.** In any field that can be played, those counts are the same after every spike has moved by up to 6 units along each axis, each in its own direction (nudge.stet, neighbors.stet). That's 3% of the spacing, or about a pixel. It covers the sixes as well as the targets, since tapping a six costs a miss.
+**Neighbor counts come from triangulating the final positions.** In any field that can be played, the count of a spike inside the rim is exactly the number of spikes that share a Delaunay triangle with it (mesh.stet, neighbors.stet). That the spikes are drawn at those positions is only tested.
 
-**Rim spikes are never targets.** The rim is every spike beyond the field's inner radius (mesh.stet), and the targets are all the fives and sevens inside it. Every flaw is a five and a neighboring seven, no spike is in two flaws, and no flaw touches another. Every other spike inside the rim has six neighbors (field.stet). A tap on the rim changes nothing, and only a six is ever a miss (round.stet). The rim's width is only tested.
+**A field is rejected if a tiny nudge would change a count.** The counts inside the rim, sixes included, stay the same if every spike moves by up to 3% of the spacing along each axis, each in its own direction. That's about a pixel, or 6 of the 200 units in a spacing (nudge.stet, neighbors.stet).
 
-**Each flaw scores once, whichever of its spikes is tapped.** During a search, a tap on either spike adds 100 points, or 50 if a hint pointed to that flaw, and nothing if the flaw had been found. No other tap scores. A hint lowers the worth of just one flaw. A search ends when every flaw is found, on the third miss or by giving up, and not before. Nothing takes back a find or a point, and a search that's over stays as it ended. The stars follow the rule below (round.stet). Which spike a click or a key taps is only tested.
+**Rim spikes are never targets.** The targets are all the fives and sevens inside the rim, and every other spike there is a six. Each flaw is a five and a neighboring seven, and no two flaws share a spike or touch (mesh.stet, field.stet). A tap on the rim neither scores nor misses, and only a six is ever a miss (round.stet). The rim's width is only tested.
 
-**A finger never finds a flaw or loses a miss on a spike that wasn't already ringed** (board.stet, game.stet, app.stet). The taps that need a ring are just those that would score or miss (round.stet). A first one rings its spike and gives the one message, whatever the count, and no tap rings anything while the spikes are rising. With chalk off, any other tap of a finger, and every tap of a mouse or a pen, is passed straight to the usual rules (game.stet, board.stet). What counts as a tap, how the ring is drawn, that it plays no note, and when it stays and goes are only tested.
+**Each flaw scores once, whichever of its spikes is tapped.** It's worth 100 points, or 50 if a hint pointed to it, and no other tap scores. A hint lowers the worth of just one flaw. A search ends when every flaw is found, on the third miss or by giving up, and not before. No move takes back a find or a point, or changes a search that's over. Clearing a dish earns three stars, less one for any misses and one for any hints (round.stet).
 
-**Points are saved as they're earned,** so they outlast a search that's left unfinished. A tap that scores adds the search's score and stars to that dish's records, and so does ending the search by a tap or by giving up (game.stet). Every tap and every giving up goes through those two functions, and only muting and kept searches write anything else to storage (app.stet). Adding a result keeps the higher score and the more stars, and leaves the other dishes alone. The dish for a player with no link and no kept search is the first without stars, or else the last (records.stet). That the browser stores the records and reads them back is only tested.
+**A finger never finds a flaw or loses a miss on a spike that wasn't already ringed.** With chalk off, a first tap that would score or miss only rings its spike, with the same message whatever the count. A finger's other taps need no ring, and nor do those of a mouse or a pen. No tap rings anything while the spikes are rising (board.stet, game.stet, round.stet, app.stet). What counts as a tap, that ringing plays no note, and when the ring stays and goes are only tested.
 
-**Chalk never scores, costs anything or plays a note.** Turning it on or off and changing it leave the finds, misses, hints and records alone, and start no note. While it's on, no tap reaches the rules that score or miss. No chalk changes while the spikes are rising (game.stet, board.stet).
+**Points are saved as they're earned,** so they outlast a search that's left unfinished. Every tap that scores, and every end of a search, adds the result to that dish's records (game.stet, app.stet). That keeps the higher score and the more stars, and leaves the other dishes alone (records.stet). That the browser stores the records and reads them back is only tested, and so is starting a returning player at the first dish without stars.
 
-**Chalk acts the same whatever a spike's count.** With Broad off, a tap moves the mark of an inner spike that shows no number on by one, and changes nothing else. Joining two spikes draws or rubs out just their line, and Wipe leaves nothing. No mark shows on the rim or on a numbered spike, and no chalk once the search is over (chalk.stet). What Undo brings back, which spikes a drag or L joins, and how chalk is drawn are only tested.
+**Chalk never scores, costs anything or plays a note.** Turning it on or off and changing it leave the finds, misses, hints and records alone. While it's on, no tap can score or miss. No chalk changes while the spikes are rising (game.stet, board.stet).
 
-**A broad tap never removes or changes a mark.** On an inner spike that shows no number, it ticks just the bare spikes of the patch that can have a mark, and elsewhere it changes nothing. If it added any, an Undo straight afterward brings back exactly the chalk from before (chalk.stet). A patch is worked out from positions alone, and is the tapped spike and six others, with none left out that's nearer (patch.stet). During a search, turning Broad on or off leaves chalk on, and turning chalk on or off leaves Broad off (game.stet). That a six's patch is its neighbors, the number that the page says, and that Broad goes off when a search ends or a field opens are only tested.
+**Marks and lines act the same whatever a spike's count.** With Broad off, a tap on an inner spike that shows no number moves its mark on by one, and changes nothing else. Joining two spikes draws or rubs out just their line, and Wipe leaves nothing. There's no mark on the rim or on a numbered spike, and no chalk once the search is over (chalk.stet). That Undo goes back through every change in turn is only tested.
 
-**An unfinished search comes back from its saved form just as it was,** with the same finds, misses, hints and chalk, given the same field and chalk that fits it (search.stet). Saved finds, misses and hints are accepted only if they match the field's flaws, leave the search unfinished, miss no spike twice and none but inner sixes, and have no hint past the first flaw that's left (round.stet). Saved chalk is accepted only if its lines are between the field's spikes and its marks are on spikes that can have one (chalk.stet). Every find, miss, hint or change of chalk that doesn't end the search asks for it to be kept, and ending it asks for it to be forgotten (game.stet). Keeping and forgetting can't touch the records (kept.stet). That the search in the dish is what gets written, its reading back from text, which 20 are kept, and which one an address or a dish opens are only tested.
+**A broad tap never removes or changes a mark.** On an inner spike that shows no number, it ticks the bare spikes of its patch, apart from the rim and numbered ones. Elsewhere it changes nothing. If it added any ticks, an Undo straight afterward takes back just those (chalk.stet). A patch is the tapped spike and the six nearest to it (patch.stet). During a search, turning Broad on or off leaves chalk on, and turning chalk on or off leaves Broad off (game.stet). That a six's patch is its neighbors, the number that the page says, and that Broad goes off when a search ends or a field opens are only tested.
 
-**The extra row ends at its five,** and runs straight through sixes to get there, from the side that's away from the seven (rows.stet). The row that a hint is given has no spike of another flaw (rows.stet). Where each row starts, the rows beside it, and how a hint is drawn along its row are only tested.
+Broad chalk isn't proved to keep flaws hidden, and it doesn't: the numbers from two taps side by side can give one away (REVIEWS.md).
 
-**An address is read as damaged by exactly the rule above,** and gives a seed only if it's whole. Any dish and seed that are written out as numbers are read back the same (links.stet). That the page writes them so, opens what was read and shows the message is only tested.
+**An unfinished search comes back from its saved form just as it was,** with the same finds, misses, hints and chalk (search.stet). Each of those asks for the search to be saved, and ending it asks for it to be forgotten (game.stet). Saved finds, misses and hints are accepted only if play could have left them in an unfinished search (round.stet). Saving a search can't overwrite the records (kept.stet). The rest is only tested: writing the search to the browser and reading it back, growing the same field again, dropping saved chalk that doesn't fit the field, which 20 are kept, and which one an address or a dish opens.
 
-It's also proved that no note starts while the sound is off (sound.stet, app.stet). One that has already started fades out.
+**The extra row ends at its five,** and runs straight through sixes to get there, from the side that's away from the seven. The row that a hint follows has no spike of another flaw (rows.stet). Where each row starts, and the rows beside it, are only tested.
+
+**An address is read as damaged by exactly the rule under "Fingers, hints and links",** and a damaged one's seed is ignored. Any dish and seed that are written out as numbers are read back the same (links.stet). That the page copies such a link, and opens the field that it has read, is only tested.
+
+**No note starts while the sound is off** (sound.stet, app.stet). One that has already started fades out.
 
 ### Where the proofs stop
 
+- They're about one open page. A second tab can hold an older state of the same search, and so can a page that the browser's Back button returns to. Its next change replaces the saved search, which loses the newer finds, misses, hints and chalk. With Back, that's a known bug (REVIEWS.md).
 - The rules about fields are checked on every field as it's grown, and one that fails is thrown away. What's proved is that the checks let no bad field through, and not that any field passes.
 - The proofs say nothing about a call that panics.
 - The claims in board.stet, game.stet, kept.stet, sound.stet and app.stet rely on Stet's experimental model of a page. Those in app.stet name `Round.tap` and `Round.give_up`, so a new way to score or to end a round would need a claim of its own.
@@ -83,7 +88,7 @@ It's also proved that no note starts while the sound is off (sound.stet, app.ste
 - The counts agree with a slow search for Voronoi neighbors, which shares no code with the triangulation.
 - The rim's width. Relaxing evens out the spacing, and later dishes have jitter and turned patches.
 - The rows beside the extra one close the gap, and the reveal follows every flaw's row in turn.
-- A tap counts for the spike that it came down on, and a tap on a number for that number's spike. A drag, a pinch or a resting finger isn't a tap, and nor is a click while the spikes are rising.
+- A tap counts for the spike that it came down on, and a tap on a number for that number's spike. A drag or L joins the spikes at its two ends. A drag, a pinch or a resting finger isn't a tap, and nor is a click while the spikes are rising.
 - The ring is white, is the same for a five, a six and a seven, and leaves their neighbors' tips as they were. The keys need no ring. The tests can imitate a finger and a mouse, but not a pen.
 - However a search ends, the dish stays in sight and keeps its reveal.
 - Results outlast a reload, add up across two tabs, and are still read from the text that's saved today.
