@@ -1,10 +1,8 @@
 // Broad chalk on the page. Field A is dish 3's field 29, where 58 and 43 are a five and its seven,
 // and 0 is on the rim. Field B is dish 8's field 11.
-import json
 import test_tabs { css, wait }
 import ./patch { patch_of }
 import ./playing { Listener, Table, canvas, gray, sit_down, sit_down_at_phone }
-import ./search { Saved }
 import ./speaker { Speaker }
 
 with test_tabs, Speaker = Listener {}
@@ -16,17 +14,6 @@ fn broad_up() -> Table {
   table = sit_down(:wide, 29)
   table.tab.click("Broad")
   table
-}
-
-fn Table.kept_ticks(self) -> List<Int> {
-  key = @tab.stored_keys(:local).first_where(key => key.starts_with("search/")) else return []
-  saved = json.decode<Saved>(@tab.stored(:local, key) else panic("its key was just listed"))
-  saved.chalk.marks.filter((_, sign) => sign == :tick).keys().sorted()
-}
-
-// Whether these spikes are drawn with ticks, and the kept search has no others.
-fn Table.has_just_ticks(self, spikes: [Int]) -> Bool {
-  @kept_ticks() == spikes.sorted() and @marks(spikes) == "✓".repeat(spikes.size)
 }
 
 test "a broad click ticks a patch and says how many it added, and Undo takes back just those" {

@@ -9,13 +9,6 @@ with test_tabs, Speaker = Listener {}
 
 const back = "You're back where you left off."
 
-fn Table.kept_keys(self) -> List<Text> {
-  @tab.stored_keys(:local).filter(key => key.starts_with("search/"))
-}
-
-// The numbers of the dishes that have a dot.
-fn Table.dots(self) -> List<Text> { @tab.texts(css(".shelf b:has(.dot)")) }
-
 test "a reload brings back finds, misses, hints and chalk, and the search plays on to its end" {
   set_time_limit(120s)
   table = sit_down(:wide, 29)

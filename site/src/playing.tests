@@ -1,9 +1,11 @@
 // Helpers for the page tests, which play fields that they've also grown for themselves.
+import json
 import math { tau }
 import test_tabs { BrowserTab, TestColor, css, open_blank_tab, wait }
 import ./dish { Dish }
 import ./field { Field }
 import ./growth { grow }
+import ./search { Saved }
 import ./speaker { Speaker }
 import ./stage
 import ./vector { Vector }
@@ -181,4 +183,23 @@ pub fn Table.reload(self) {
 pub fn Table.link(self) -> Text {
   @tab.click("Copy a link to this field")
   @tab.copied()?.cut('?').1 else panic("no link was copied")
+}
+
+pub fn Table.kept_keys(self) -> List<Text> {
+  @tab.stored_keys(:local).filter(key => key.starts_with("search/"))
+}
+
+// The numbers of the dishes that have a dot.
+pub fn Table.dots(self) -> List<Text> { @tab.texts(css(".shelf b:has(.dot)")) }
+
+// It takes a dish to have at most one kept search.
+pub fn Table.kept_ticks(self) -> List<Int> {
+  key = @kept_keys().first_where(key => key.starts_with("search/{@dish.number()}/")) else return []
+  saved = json.decode<Saved>(@tab.stored(:local, key) else panic("its key was just listed"))
+  saved.chalk.marks.filter((_, sign) => sign == :tick).keys().sorted()
+}
+
+// Whether these spikes are drawn with ticks, and the kept search has no others.
+pub fn Table.has_just_ticks(self, spikes: [Int]) -> Bool {
+  @kept_ticks() == spikes.sorted() and @marks(spikes) == "✓".repeat(spikes.size)
 }
