@@ -1,8 +1,13 @@
 // Several pages on one field. Field A is dish 3's field 29. Its flaws are 58 and 43, 79 and 84, 93
 // and 101, and 154 and 144, and 103, 104, 118, 119 and 132 are inner sixes.
+import json
+import random
 import test_tabs { BrowserTab, css, open_blank_tab, wait }
+import ./chalk { Chalk, Slate }
 import ./playing { Listener, Table, gold, sit_down }
+import ./round { Round }
 import ./rows { extra_row }
+import ./search { Saved, Search }
 import ./speaker { Speaker }
 
 with test_tabs, Speaker = Listener {}
@@ -129,4 +134,104 @@ test "she isn't thrown back to her last save when the browser refuses the next" 
   expect table.tally() == "1 of 4, 2 of 3, 100"
   table.tap(132)
   expect table.status().starts_with("That was the last miss.") and table.kept_keys().is_empty()
+}
+
+type Move = tap(Int) | mark(Int) | brush(Int) | join(Int) | hint | wipe | undo | give_up
+
+fn Table.make(self, move: Move) {
+  match move {
+    :tap(spike) => @tap(spike)
+    :mark(spike) => @right_click(spike)
+    :brush(spike) => @with_chalk("Broad", () => @tap(spike))
+    :join(spike) => @with_chalk("Chalk", () => @drag(0, spike))
+    :hint => @tab.click("Hint")
+    :wipe => @tab.click("Wipe")
+    :undo => @tab.click("Undo")
+    :give_up => @tab.click("Give up and reveal")
+  }
+}
+
+fn Table.with_chalk(self, button: Str, write: fn()) {
+  @tab.click(button)
+  write()
+  @tab.click("Chalk")
+}
+
+// Field A's one search, whichever page she plays it in.
+data Model { round: Round, slate: Slate, is_kept: Bool = false }
+
+fn Model.new(table: Table) -> Model { Model { round: Round(table.field), slate: Slate(Chalk {}) } }
+
+fn Model.make(edit self, move: Move) {
+  before = @saved()
+  match move {
+    :tap(spike) => _ = @round.tap(spike)
+    :mark(spike) => _ = @slate.apply(@round, :mark(spike))
+    :brush(spike) => _ = @slate.apply(@round, :tick_patch(spike))
+    :join(spike) => _ = @slate.apply(@round, :join(0, spike))
+    :hint => @round.take_hint()
+    :wipe => _ = @slate.apply(@round, :wipe)
+    :undo => _ = @slate.apply(@round, :undo)
+    :give_up => @round.give_up()
+  }
+
+  @is_kept = (@is_kept or @saved() != before) and not @round.is_over()
+}
+
+fn Model.saved(self) -> Saved {
+  Saved.of(Search { dish: :wide, seed: 29, round: @round, chalk: @slate.shown(@round) }, 1)
+}
+
+fn Model.kept(self) -> Saved? {
+  if @is_kept { @saved() } else { none }
+}
+
+// How a page comes to know of another's change.
+type News = at_once | on_return | by_moving
+
+test "wherever she moves, and whatever a page has heard, the field has just one search" {
+  set_time_limit(4m)
+  var rng = random.new(each(1..=3))
+  table = sit_down(:wide, 29)
+  var model = Model(table)
+  for _ in 0..60 {
+    move = draw_move(edit rng)
+    if rng.below(2) == 0 {
+      model.make(move)
+      table.make(move)
+      if model.round.is_over() { table.reload() }
+    } else {
+      // Another page makes it, with an Undo of its own.
+      var other = Model { ..model, slate: Slate(model.saved().chalk) }
+      other.make(move)
+      if other.kept() == model.kept() { continue }
+      model = Model { ..other, slate: Slate(other.saved().chalk) }
+      news = News.all[rng.below(3)]
+      if news == :on_return { table.tab.hide() }
+      text = model.kept().map(saved => json.encode(saved))
+      table.tab.store(:local, "search/3/29", text, is_heard: news == :at_once)
+      match news {
+        :at_once => {}
+        :on_return => table.tab.show()
+        // She aimed this at a state that has gone, so it mustn't count.
+        :by_moving => table.make(draw_move(edit rng))
+      }
+
+      if news != :by_moving {
+        expect table.status() == if model.is_kept { back } else { afresh }
+      }
+    }
+
+    if model.round.is_over() { model = Model(table) }
+    expect table.tab.stored(:local, "search/3/29").map(text => json.decode<Saved>(text))
+      == model.kept()
+    (found, misses, score) = (model.round.found_count(), model.round.misses, model.round.score())
+    expect table.tally() == "{found} of 4, {misses.size} of 3, {score}"
+  }
+}
+
+fn draw_move(edit rng: random.Rng) -> Move {
+  spike = [58, 43, 79, 93, 154, 118, 119, 132][rng.below(8)]
+  moves: List<Move> = [:tap(spike), :mark(spike), :brush(spike), :join(spike), :hint, :wipe, :undo]
+  if rng.below(12) == 0 { :give_up } else { moves[rng.below(moves.size)] }
 }
