@@ -13,7 +13,7 @@ It's written in Stet, whose pages are experimental. It has only been tried in Ch
 
 ## Fingers, hints and links
 
-- **A finger confirms its tap.** During a search with chalk off, its tap on an inner spike that shows no number only rings that spike, with no score, miss or note. A tap on the ringed spike takes it, however much later, and a tap on another such spike moves the ring. A drag, a pinch, a resting finger or a hint leaves the ring where it is. It goes when any tap is taken, when chalk is turned on, when the search ends and when a field opens, and nothing is ringed while the spikes are rising. The ring and its message are the same for a five, a six and a seven.
+- **A finger confirms its tap.** During a search with chalk off, its tap on an inner spike that shows no number only rings that spike, with no score, miss or note. A tap on the ringed spike takes it, however much later, and a tap on another such spike moves the ring. A drag, a pinch, a resting finger or a hint leaves the ring where it is. It goes when any tap is taken, when chalk is turned on, when the search ends, when a field opens and when the page catches up with another, and nothing is ringed while the spikes are rising. The ring and its message are the same for a five, a six and a seven.
 - Every other tap acts at once: one on the rim or on a numbered spike, one during the reveal, and any by a mouse, a pen or a key.
 - **A hint marks no spike of another flaw,** found or not. If the extra row starts at one, the hint begins at the row's next spike. The reveal shows the whole row.
 - **A damaged link says so.** An address is damaged if it has a dish or a seed, but not both a dish from 1 to 8 and a seed that's a whole number. It opens a newly drawn field, of the dish that it names if that's from 1 to 8, and otherwise of the dish where the player would start without a link. The rest of the address is ignored.
@@ -28,7 +28,7 @@ During a search, the Chalk button, or C on the dish, turns chalk on and off. It'
 - **Broad,** or B, turns the chalk on its side. Turning it on turns chalk on too, turning it off leaves chalk on, and it goes off whenever chalk does. While it's on, a tap on an inner spike that shows no number ticks the bare spikes of its *patch*, and the page says how many that was. The rim and numbered spikes get no tick, and right clicks, drags and L work as usual. A broad tap never removes or changes a mark, and one Undo takes back just the ticks that it added. One that adds none is no change.
 - **A patch is the tapped spike and the six nearest to it,** counting the rim. Round a six, those are its neighbors. Round a five they take in one more spike, and round a seven they leave one out, since "Ticked 6 spikes." or "Ticked 8 spikes." would give a flaw away for free.
 - A right click changes a mark with chalk on or off. Nothing is chalked while the spikes are rising.
-- **Wipe** removes all the chalk. **Undo,** or Z, takes back one change at a time, Wipe included, as far as when the field last opened. A spike that gets a number loses its mark, and Undo skips that spike's marks. When the search ends, the chalk goes.
+- **Wipe** removes all the chalk. **Undo,** or Z, takes back one change at a time, Wipe included, as far as when the field last opened or the page caught up. A spike that gets a number loses its mark, and Undo skips that spike's marks. When the search ends, the chalk goes.
 - Chalk never scores, costs anything or plays a note, and it looks and acts the same on a five, a six and a seven.
 
 ## Kept searches
@@ -38,8 +38,10 @@ From its first find, miss, hint or chalk until it ends, a search is saved in the
 - A plain address resumes the most recently changed. Choosing a dish, or Next dish, resumes that dish's most recently changed, or else pours. Choosing the dish that's being searched does nothing. A dish with a kept search shows a dot.
 - A whole link resumes its field's search, or else opens it fresh. A damaged link, and Pour this dish again, always give a new field. Opening a field discards no kept search, and a copied link carries no chalk or progress.
 - **A resumed search plays on exactly as if she had never left it,** so leaving neither clears a miss or a hint nor scores a flaw twice.
-- Tabs on different fields keep both searches. On one field, the search of the tab that changed last is kept, whole.
-- A saved search that's unreadable, or impossible for its field, is dropped, sparing the others and the records. If the browser refuses to save, she plays on, and a later visit resumes the last save that worked.
+- Tabs on different fields keep both searches. **On one field, an older page never overwrites newer work, clears a miss or a hint, or revives an ended search.** That goes for a second tab, and for a page that Back brings up.
+- A page with a search under way, even an untouched one, *catches up* when another page changes that field's search, or as soon as she returns to it. It says "You're back where you left off." Its ring goes, and Undo reaches no further back. If its saved search has gone, for whatever reason, the field starts afresh, and the page says so.
+- Catching up saves nothing and plays no note. A reveal stays, and so does a page on another field.
+- A saved search that's unreadable, or impossible for its field, is dropped, sparing the others and the records. If the browser refuses to save, she plays on and isn't thrown back to her last save, and a later visit resumes the last save that worked.
 
 ## The rules, and what's proved
 
@@ -109,6 +111,8 @@ The tests check which notes are played and when, but nobody has listened to them
 - The count that a broad tap gives stays on the page until the next message, even after Undo. Turning Broad on or off with chalk on keeps a line that L has started.
 - A movement of 12 pixels or less is a tap with chalk on too. The arrow keys still stay inside the rim, so a line to a rim spike needs a pointer.
 - A resumed field rises like any other, and its numbers and chalk wait for that, as do Wipe and Undo. Resuming isn't a change, so it doesn't make a search the most recent.
+- When a page catches up or its field starts afresh, the spikes don't rise again. Chalk and Broad stay as they were, so that a tap that she means as a note isn't a guess.
+- If a page only learns of another's change as she makes a move, it catches up and drops that move, which she aimed at a state that has gone.
 - A damaged link that names no dish pours the dish of the most recently changed search, if there is one, since that's where she would start without a link.
 - Growing a field is slow, so a saved search that's readable but impossible is only found out when it would be resumed. Until then its dish has a dot.
 - When a search ends, the focus is on the dish, and Tab leads to the buttons that pour another field.

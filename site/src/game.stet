@@ -1,7 +1,7 @@
 // The state of the game, and everything that can change it.
 import router
 import storage
-import ./chalk { Change, Slate }
+import ./chalk { Chalk, Change, Slate }
 import ./dish { Dish }
 import ./ending { Ending }
 import ./kept
@@ -65,6 +65,54 @@ task list_kept {
   kept.look_again()
 }
 
+// What was kept for this field when the page last took up its search or saved it. A save that the
+// browser refuses changes neither this nor storage, so it isn't mistaken for another page's change.
+var last_kept = kept.read(@dish, @seed)
+
+// Another page has changed the search, and this one has yet to catch up.
+var is_behind = false
+
+live other_pages = storage.watch(kept.prefix, on.outside_change: look_again())
+
+// A page can miss other pages' saves while she's away from it.
+task look_on_return {
+  loop {
+    await Window.wait_for(["visibilitychange", "focus"])
+    look_again()
+  }
+}
+
+fn look_again() {
+  kept.look_again()
+  if not @round.is_over() { _ = confirm_newest() }
+}
+
+// Every move asks this too, in case the page has heard nothing. If the answer is no, the move was
+// aimed at a state that has gone, and is dropped.
+fn confirm_newest() -> Bool {
+  @is_behind = kept.read(@dish, @seed) != @last_kept
+  not @is_behind
+}
+
+task follow_other_pages {
+  run while @is_behind
+
+  catch_up()
+}
+
+// The field is the same, so its spikes don't rise again. Chalk stays on, or else a tap that she
+// means as a note would be a guess.
+fn catch_up() {
+  if kept.read(@dish, @seed) is some(saved) and kept.resume(saved, @round.field) is some(search) {
+    take_up(Opening { search, message: words.resumed })
+  } else {
+    search = Search { dish: @dish, seed: @seed, round: Round(@round.field), chalk: Chalk {} }
+    take_up(Opening { search, message: words.afresh })
+  }
+
+  kept.look_again()
+}
+
 fn open_address() -> Opening {
   link = Link.read(router.query("dish"), router.query("seed"))
   if link.is_damaged {
@@ -103,18 +151,24 @@ pub fn tick(seconds: F64) {
 // Starts over, with a new field of the given dish.
 pub fn pour(next: Dish) { open(fresh(next, none)) }
 
-fn open(opening: Opening) {
+fn take_up(opening: Opening) {
   @dish = opening.search.dish
   @seed = opening.search.seed
   @round = opening.search.round
   @slate = Slate(opening.search.chalk)
-  @age = 0.0
-  @hinted_at = rise_time
+  @last_kept = kept.read(@dish, @seed)
+  @is_behind = false
   @last_tap = none
   @ringed = none
+  @message = opening.message
+}
+
+fn open(opening: Opening) {
+  take_up(opening)
+  @age = 0.0
+  @hinted_at = rise_time
   @grip = :off
   @ending = none
-  @message = opening.message
   Window.focus("dish")
 
   // Otherwise a reload would go back to the link's field.
@@ -174,6 +228,7 @@ pub fn tap(spike: Int) {
     return
   }
 
+  if not confirm_newest() { return }
   @ringed = none
   verdict = @round.tap(spike)
   is_unfinished = not @round.is_over()
@@ -228,7 +283,7 @@ pub fn change_chalk(change: Change) {
   claim if old @age < rise_time { identical(@slate, old @slate) }
   claim after Slate.apply(_, _, _) returned true { keep called }
 
-  if @age < rise_time { return }
+  if @age < rise_time or not confirm_newest() { return }
   if @slate.apply(@round, change) { keep() }
 }
 
@@ -253,7 +308,7 @@ pub fn tap_with_chalk(spike: Int) {
 pub fn take_hint() {
   claim if @round != old @round { keep called }
 
-  if @round.is_over() { return }
+  if @round.is_over() or not confirm_newest() { return }
   if @round.hinted_flaw() is none {
     @round.take_hint()
     keep()
@@ -264,9 +319,9 @@ pub fn take_hint() {
 }
 
 pub fn give_up() {
-  claim if not old @round.is_over() { finish called }
+  claim if not old @round.is_over() { finish called or confirm_newest returned false }
 
-  if @round.is_over() { return }
+  if @round.is_over() or not confirm_newest() { return }
   @round.give_up()
   finish()
 
@@ -295,6 +350,7 @@ fn save(played: Dish, outcome: Best) {
 
 fn keep() {
   kept.keep(Search { dish: @dish, seed: @seed, round: @round, chalk: @chalk })
+  @last_kept = kept.read(@dish, @seed)
 }
 
 pub fn follow_row(flaw: Int) {

@@ -1,18 +1,16 @@
 // The unfinished searches in the browser's storage. Each has a key of its own, so a damaged one
 // spares the rest, and tabs on different fields never write over each other.
 import json
-import storage
 import ./dish { Dish }
+import ./field { Field }
 import ./growth { grow }
 import ./search { Saved, Search }
 
-const prefix = "search/"
+pub const prefix = "search/"
 const most_kept = 20
 
 // The dish of each kept search.
 pub var dishes = List<Dish>()
-
-live other_tabs = storage.watch(prefix, on.outside_change: look_again())
 
 pub fn look_again() { @dishes = read_all().map(saved => saved.dish) }
 
@@ -26,33 +24,41 @@ fn write(name: Str, text: Str?) -> Bool {
   Storage.set(:local, prefix + name, text)
 }
 
+fn read_named(name: Str) -> Saved? {
+  saved = try json.try_decode<Saved>(try Storage.get(:local, prefix + name))
+  if name_of(saved.dish, saved.seed) == name { saved } else { none }
+}
+
 // The most recently changed comes first. Any that can't be read are dropped.
 fn read_all() -> List<Saved> {
   var all = List<Saved>()
   for key in Storage.keys(:local) {
     name = key.strip_prefix(prefix) else continue
-    text = Storage.get(:local, key) else continue
-    if json.try_decode<Saved>(text) is some(saved) and name_of(saved.dish, saved.seed) == name {
-      all.push(saved)
-    } else {
-      _ = write(name, none)
-    }
+    if read_named(name) is some(saved) { all.push(saved) } else { _ = write(name, none) }
   }
 
   all.sorted_by(saved => -saved.order)
 }
 
-// The most recently changed search, of a dish or a seed if those are given. Growing a field is
-// slow, so it's only here that a search is found to be impossible, and dropped.
+// The most recently changed search, of a dish or a seed if those are given.
 pub fn latest(dish: Dish?, seed: Int?) -> Search? {
   for saved in read_all() {
     if (dish else saved.dish) != saved.dish or (seed else saved.seed) != saved.seed { continue }
-    if saved.resume(grow(saved.dish, saved.seed)) is some(search) { return search }
-    drop(saved)
+    if resume(saved, grow(saved.dish, saved.seed)) is some(search) { return search }
   }
 
   none
 }
+
+// Growing a field is slow, so it's only here that a search is found to be impossible, and dropped.
+pub fn resume(saved: Saved, take field: Field) -> Search? {
+  search = saved.resume(field)
+  if search is none { drop(saved) }
+  search
+}
+
+// What's kept for one field, if it can be read.
+pub fn read(dish: Dish, seed: Int) -> Saved? { read_named(name_of(dish, seed)) }
 
 pub fn has(dish: Dish, seed: Int) -> Bool {
   Storage.get(:local, prefix + name_of(dish, seed)) is not none

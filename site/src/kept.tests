@@ -158,7 +158,7 @@ test "what changes nothing doesn't make a search the most recent" {
   expect a.status() == back and a.link() == "dish=1&seed=1"
 }
 
-test "tabs on different fields keep both searches, and on one field the last to change is kept" {
+test "tabs on different fields keep both searches, and on one field both add to the search" {
   set_time_limit(4m)
   (a, b) = (sit_down(:wide, 29), sit_down(:night, 11))
   a.tap(58)
@@ -172,9 +172,9 @@ test "tabs on different fields keep both searches, and on one field the last to 
   second.tap(100)
   second.right_click(119)
   a.tap(93)
-  expect second.tally() == "2 of 4, 1 of 3, 200"
+  expect second.tally() == "3 of 4, 1 of 3, 300"
   second.reload()
-  expect second.tally() == "3 of 4, 0 of 3, 300" and second.marks([119]) == "-"
+  expect second.tally() == "3 of 4, 1 of 3, 300" and second.marks([119]) == "✓"
 }
 
 test "a search that's impossible or unreadable is dropped, and the others and the records stay" {

@@ -4,7 +4,7 @@ import json
 import random
 import test_tabs { BrowserTab, css, open_blank_tab, wait }
 import ./chalk { Chalk, Slate }
-import ./playing { Listener, Table, gold, sit_down }
+import ./playing { Listener, Table, confirm_message, gold, sit_down }
 import ./round { Round }
 import ./rows { extra_row }
 import ./search { Saved, Search }
@@ -134,6 +134,56 @@ test "she isn't thrown back to her last save when the browser refuses the next" 
   expect table.tally() == "1 of 4, 2 of 3, 100"
   table.tap(132)
   expect table.status().starts_with("That was the last miss.") and table.kept_keys().is_empty()
+}
+
+test "catching up takes her ring and Undo, but leaves chalk on, saves nothing and plays no note" {
+  set_time_limit(120s)
+  table = sit_down(:wide, 29)
+  table.right_click(103)
+  other = table.at_plain_address(open_blank_tab(browser: "other")).visit(:wide, 29)
+  for spike in [58, 118] { other.tap(spike) }
+  other.right_click(104)
+  wait(1s)
+  notes = Speaker.play.calls.size
+
+  is_chalking = each(false, true)
+  if is_chalking { table.tab.click("Broad") } else { table.touch(119) }
+  expect table.is_ringed(119) != is_chalking
+  text = other.tab.stored(:local, "search/3/29")?.replace(`"order":1`, `"order":7`)
+  table.tab.store(:local, "search/3/29", text)
+  expect table.tally() == "1 of 4, 1 of 3, 100" and table.status() == back
+  expect not table.is_ringed(119) and table.pressed().size == if is_chalking { 2 } else { 0 }
+  table.tab.click("Undo")
+  expect table.marks([103, 104]) == "-✓" and Speaker.play.calls.size == notes
+  expect table.tab.stored(:local, "search/3/29") == text
+  expect table.tab.stored(:local, "records") is none
+}
+
+test "a return with nothing changed on her field leaves her ring, her Undo and her message" {
+  set_time_limit(120s)
+  table = sit_down(:wide, 29)
+  table.right_click(103)
+  table.touch(119)
+  table.tab.hide()
+  sit_down(:wide, 1).tab.click("Hint")
+  table.tab.show()
+  expect table.is_ringed(119) and table.status() == confirm_message
+  table.tab.click("Undo")
+  expect table.marks([103]) == "-"
+}
+
+test "the field starts afresh if its saved search is dropped, damaged or impossible" {
+  set_time_limit(120s)
+  table = sit_down(:wide, 29)
+  table.tap(118)
+  text = table.tab.stored(:local, "search/3/29") else panic("it wasn't saved")
+  altered = each(none, some(text.replace("[118]", "[118")), some(text.replace("[118]", "[58]")))
+  table.tab.store(:local, "search/3/29", altered)
+  expect table.status() == afresh and table.tally() == untouched
+  expect table.kept_keys().is_empty() and table.dots().is_empty()
+  table.tap(119)
+  table.reload()
+  expect table.tally() == "0 of 4, 1 of 3, 0"
 }
 
 type Move = tap(Int) | mark(Int) | brush(Int) | join(Int) | hint | wipe | undo | give_up

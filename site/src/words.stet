@@ -18,6 +18,8 @@ pub const damaged_link =
 
 pub const resumed = "You're back where you left off."
 
+pub const afresh = "That search is over or no longer kept, so this field starts afresh."
+
 pub const hint = "The gold row is an extra one, and it goes on past the arrow. Follow it, and count before you tap. That flaw is now worth {hinted_flaw_points} points."
 
 pub const ringed = "Tap the ringed spike again to choose it."
