@@ -69,6 +69,8 @@ Broad chalk isn't proved to keep flaws hidden, and it doesn't: the numbers from 
 
 **An unfinished search comes back from its saved form just as it was,** with the same finds, misses, hints and chalk (search.stet). Each of those asks for the search to be saved, and ending it asks for it to be forgotten (game.stet). Saved finds, misses and hints are accepted only if play could have left them in an unfinished search (round.stet). Saving a search can't overwrite the records (kept.stet). The rest is only tested: writing the search to the browser and reading it back, growing the same field again, dropping saved chalk that doesn't fit the field, which 20 are kept, and which one an address or a dish opens.
 
+**A page saves or ends a search only if what's kept for its field is what it last knew of.** It reads storage to see, at every move. Catching up saves no search and no record, plays no note, removes the ring, and leaves Chalk and Broad as they were (app.stet, game.stet). That what it last knew of is the search that it shows, when it catches up, and what it then shows are only tested.
+
 **The extra row ends at its five,** and runs straight through sixes to get there, from the side that's away from the seven. The row that a hint follows has no spike of another flaw (rows.stet). Where each row starts, and the rows beside it, are only tested.
 
 **An address is read as damaged by exactly the rule under "Fingers, hints and links",** and a damaged one's seed is ignored. Any dish and seed that are written out as numbers are read back the same (links.stet). That the page copies such a link, and opens the field that it has read, is only tested.
@@ -77,7 +79,8 @@ Broad chalk isn't proved to keep flaws hidden, and it doesn't: the numbers from 
 
 ### Where the proofs stop
 
-- They're about one open page. A second tab can hold an older state of the same search, and so can a page that the browser's Back button returns to. Its next change replaces the saved search, which loses the newer finds, misses, hints and chalk. With Back, that's a known bug (REVIEWS.md).
+- They're about one page at a time. A browser has no lock on its storage, so if two pages saved one search within a few milliseconds, one change could be lost.
+- Pages know of each other only through what's saved. If the browser has refused a page's saves and then takes another's of that field, the first catches up, and loses what it couldn't save.
 - The rules about fields are checked on every field as it's grown, and one that fails is thrown away. What's proved is that the checks let no bad field through, and not that any field passes.
 - The proofs say nothing about a call that panics.
 - The claims in board.stet, game.stet, kept.stet, sound.stet and app.stet rely on Stet's experimental model of a page. Those in app.stet name `Round.tap` and `Round.give_up`, so a new way to score or to end a round would need a claim of its own.
@@ -96,6 +99,7 @@ Broad chalk isn't proved to keep flaws hidden, and it doesn't: the numbers from 
 - Results outlast a reload, add up across two tabs, and are still read from the text that's saved today.
 - Undo agrees with a slow model that replays everything she did, broad taps included. Chalk is the same green on a five, a six and a seven, and leaves the tips as they were. The tests can't imitate a Mac's click with Ctrl, or the menu that a phone offers a resting finger.
 - Searches outlast a reload, two tabs, damage to another search and a browser that refuses to save, and are still read from the text that's saved today.
+- Drawn moves in two pages agree with a model that has one search, whether a page hears of the other's change at once, on her return or not at all. The tests' browser loads the page again for Back, so they imitate one from its memory by a hidden page that has missed the saves.
 - The figures, messages, dots and stars that are shown, the keyboard, and the fit in small windows.
 - The drawing. Tests read back pixels of the tips, marks, lines, rows, rings and tints, and see that no flaw is marked before it's found or revealed.
 

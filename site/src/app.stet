@@ -24,6 +24,12 @@ claim never uses game.tap except [board.end_press, board.handle_key]
 // is proved to stay among the keys of searches.
 claim never uses Storage.set except [game.save, sound.toggle, kept.write]
 
+// No handler saves or forgets a search until it has seen that no other page has changed it. The
+// only other writes drop one that's unreadable or impossible.
+claim before kept.keep(_) { game.confirm_newest returned true }
+claim before kept.forget(_, _) { game.confirm_newest returned true }
+claim never uses kept.write except [kept.keep, kept.forget, kept.read_all, kept.resume]
+
 // Every note goes by way of `ring`, which is proved to keep quiet while the sound is off.
 claim never uses Speaker.play except [sound.ring]
 

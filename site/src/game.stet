@@ -90,6 +90,10 @@ fn look_again() {
 // Every move asks this too, in case the page has heard nothing. If the answer is no, the move was
 // aimed at a state that has gone, and is dropped.
 fn confirm_newest() -> Bool {
+  claim result == any kept.read(dish, seed) returned newest {
+    dish == old @dish and seed == old @seed and newest == old @last_kept
+  }
+
   @is_behind = kept.read(@dish, @seed) != @last_kept
   not @is_behind
 }
@@ -103,6 +107,11 @@ task follow_other_pages {
 // The field is the same, so its spikes don't rise again. Chalk stays on, or else a tap that she
 // means as a note would be a guess.
 fn catch_up() {
+  claim never uses kept.keep
+  claim never uses save
+  claim never uses sound.ring
+  claim @ringed is none and @grip == old @grip
+
   if kept.read(@dish, @seed) is some(saved) and kept.resume(saved, @round.field) is some(search) {
     take_up(Opening { search, message: words.resumed })
   } else {
