@@ -1,0 +1,77 @@
+// What she does while the spikes are rising. Dish 7's field 781 has flaws at 72 and 76.
+import test_tabs { css, open_blank_tab, wait }
+import ./growth { grow }
+import ./playing { Table }
+import ./vector { Vector }
+
+with test_tabs
+
+const back = "You're back where you left off."
+
+fn Table.middle_of(self, target: Str) -> Vector {
+  box = @tab.bounding_box(target)
+  Vector { x: box.x + box.width / 2.0, y: box.y + box.height / 2.0 }
+}
+
+// Touches a place on the screen, where the page has just scrolled a button.
+fn Table.touch_screen(self, place: Vector, button: Str) {
+  box = @tab.bounding_box(button)
+  (x, y) = (place.x - box.x, place.y - box.y)
+  expect 0.0 < x < box.width and 0.0 < y < box.height
+  page = @tab.bounding_box(css("html"))
+  @tab.finger_down(css("html"), place.x - page.x, place.y - page.y)
+  @tab.finger_up()
+}
+
+fn phone_at_dish_7(width: Int, height: Int) -> Table {
+  tab = open_blank_tab()
+  tab.add_touch_screen()
+  tab.resize(width, height)
+  tab.set_frame_rate(4)
+  table = Table { tab, dish: :tremor, field: grow(:tremor, 781) }.visit(:tremor, 781)
+  table.touch_twice(72)
+  table
+}
+
+test "a double tap on a dish doesn't give up the search that it resumes" {
+  set_time_limit(120s)
+  table = phone_at_dish_7(430, 740)
+  table.tab.tap("Broad")
+  table.touch(110)
+  ticks = table.kept_ticks()
+  table.visit(:wide, 29).tab.scroll_by(css("h1"), 0.0, 2000.0)
+  dish = "Dish 7, Tremor, 0 stars, unfinished"
+  place = table.middle_of(dish)
+  table.tab.tap(dish)
+
+  // A page that stands still has no frames, and nor has a hidden one.
+  stands_still = each(false, true)
+  if stands_still { table.tab.hide() }
+  wait(if stands_still { 2s } else { 600ms })
+  if stands_still { table.tab.show() }
+  table.touch_screen(place, "Give up and reveal")
+  wait(2500ms)
+  expect table.status() == back and table.tally() == "1 of 5, 0 of 3, 100"
+  expect ticks.size == 7 and table.has_just_ticks(ticks)
+
+  table.tab.tap("Give up and reveal")
+  expect table.tab.is_visible("The extra row") and table.kept_keys().is_empty()
+}
+
+test "a double tap on Next dish doesn't take a hint" {
+  set_time_limit(120s)
+  table = phone_at_dish_7(390, 800)
+  before = table.visit(:island, 1)
+  for spike in [42, 44, 96, 100, 140, 146] { before.touch_twice(spike) }
+  place = table.middle_of("Next dish")
+  table.tab.tap("Next dish")
+  wait(600ms)
+  table.touch_screen(place, "Hint")
+  wait(2500ms)
+  expect table.status() == back
+  table.touch_twice(76)
+  expect table.tally() == "2 of 5, 0 of 3, 200"
+
+  table.tab.tap("Hint")
+  expect table.status().ends_with("That flaw is now worth 50 points.")
+}
