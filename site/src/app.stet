@@ -17,6 +17,10 @@ with Speaker = WebAudio {}
 claim never uses Round.tap except [game.tap]
 claim never uses Round.give_up except [game.give_up]
 
+// These three are the only moves that change a round, and each is proved to do nothing while the
+// spikes are rising.
+claim never uses Round.take_hint except [game.take_hint]
+
 // A finger's tap can't go round `end_press`, which is proved to have it confirmed.
 claim never uses game.tap except [board.end_press, board.handle_key]
 

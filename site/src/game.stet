@@ -230,6 +230,8 @@ pub fn tap(spike: Int) {
   // `touch` relies on this, for the taps that it takes without a ring.
   claim if played == old @round { @round == old @round }
 
+  claim if old @age < rise_time { @round == old @round }
+
   // A spike can't be tapped until it has reached the place where it's counted.
   if @age < rise_time { return }
   if @round.is_over() {
@@ -316,6 +318,7 @@ pub fn tap_with_chalk(spike: Int) {
 // Asking again draws the same hint again, at no more cost.
 pub fn take_hint() {
   claim if @round != old @round { keep called }
+  claim if old @age < rise_time { @round == old @round }
 
   if @round.is_over() or not confirm_newest() { return }
   if @round.hinted_flaw() is none {
@@ -329,6 +332,7 @@ pub fn take_hint() {
 
 pub fn give_up() {
   claim if not old @round.is_over() { finish called or confirm_newest returned false }
+  claim if old @age < rise_time { @round == old @round }
 
   if @round.is_over() or not confirm_newest() { return }
   @round.give_up()
