@@ -15,6 +15,7 @@ It's written in Stet, whose pages are experimental. It has only been tried in Ch
 
 - **A finger confirms its tap.** During a search with chalk off, its tap on an inner spike that shows no number only rings that spike, with no score, miss or note. A tap on the ringed spike takes it, however much later, and a tap on another such spike moves the ring. A drag, a pinch, a resting finger or a hint leaves the ring where it is. It goes when any tap is taken, when chalk is turned on, when the search ends, when a field opens and when the page catches up with another, and nothing is ringed while the spikes are rising. The ring and its message are the same for a five, a six and a seven.
 - Every other tap acts at once: one on the rim or on a numbered spike, one during the reveal, and any by a mouse, a pen or a key.
+- **While the spikes are rising, nothing that she does scores, costs anything or ends the search.** Hint and Give up do nothing then, and look unavailable, however long the field took to open. So a double tap on a dish, or on Next dish, doesn't press one that has scrolled under her finger. The spikes take a second and a half, and a later press counts, even if she meant it for the button that was there before.
 - **A hint marks no spike of another flaw,** found or not. If the extra row starts at one, the hint begins at the row's next spike. The reveal shows the whole row.
 - **A damaged link says so.** An address is damaged if it has a dish or a seed, but not both a dish from 1 to 8 and a seed that's a whole number. It opens a newly drawn field, of the dish that it names if that's from 1 to 8, and otherwise of the dish where the player would start without a link. The rest of the address is ignored.
 - A link that's cut off inside its seed, such as `seed=2` for `seed=29`, is still whole, and opens another field without a word.
@@ -57,6 +58,8 @@ The proofs cover the rules below, but only parts of the page that uses them. **T
 
 **A finger never finds a flaw or loses a miss on a spike that wasn't already ringed.** With chalk off, a first tap that would score or miss only rings its spike, with the same message whatever the count. A finger's other taps need no ring, and nor do those of a mouse or a pen. No tap rings anything while the spikes are rising (board.stet, game.stet, round.stet, app.stet). What counts as a tap, that ringing plays no note, and when the ring stays and goes are only tested.
 
+**While the spikes are rising, no tap, Hint or Give up changes the finds, misses or hints, or ends the search** (game.stet, app.stet). That the two buttons look unavailable, and that a page that stands still doesn't use up the rise, are only tested.
+
 **Points are saved as they're earned,** so they outlast a search that's left unfinished. Every tap that scores, and every end of a search, adds the result to that dish's records (game.stet, app.stet). That keeps the higher score and the more stars, and leaves the other dishes alone (records.stet). That the browser stores the records and reads them back is only tested, and so is starting a returning player at the first dish without stars.
 
 **Chalk never scores, costs anything or plays a note.** Turning it on or off and changing it leave the finds, misses, hints and records alone. While it's on, no tap can score or miss. No chalk changes while the spikes are rising (game.stet, board.stet).
@@ -83,7 +86,7 @@ Broad chalk isn't proved to keep flaws hidden, and it doesn't: the numbers from 
 - Pages know of each other only through what's saved. If the browser has refused a page's saves and then takes another's of that field, the first catches up, and loses what it couldn't save.
 - The rules about fields are checked on every field as it's grown, and one that fails is thrown away. What's proved is that the checks let no bad field through, and not that any field passes.
 - The proofs say nothing about a call that panics.
-- The claims in board.stet, game.stet, kept.stet, sound.stet and app.stet rely on Stet's experimental model of a page. Those in app.stet name `Round.tap` and `Round.give_up`, so a new way to score or to end a round would need a claim of its own.
+- The claims in board.stet, game.stet, kept.stet, sound.stet and app.stet rely on Stet's experimental model of a page. Those in app.stet name `Round.tap`, `Round.take_hint` and `Round.give_up`, so a new way to change a round would need a claim of its own.
 - The claims about notes stop at the speaker, since a claim can't name the browser's audio calls. That a note's start isn't ahead of the audio clock is checked on every call, and speaker.tests plays through that check. No test hears the browser's output, so a delay that's added after the check, or in a note's volume, would get past.
 
 ## What's only tested

@@ -71,7 +71,7 @@ main > header { position: relative }
 .actions { display: flex; gap: 0.5rem }
 .actions button { flex: auto; min-height: 2.75rem }
 .actions button:not(.primary) { border: 1px solid #2d3142; background: #131626 }
-.actions button:not(.primary):hover { background: #1d2138 }
+.actions button:not(.primary, :disabled):hover { background: #1d2138 }
 .panel .actions button[aria-pressed=true] { border-color: var(--chalk); background: var(--chalk); color: var(--night) }
 
 /* The chalk's four buttons share one row, and lose their icons where that's too narrow. */

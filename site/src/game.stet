@@ -31,6 +31,9 @@ pub var round = @first.search.round
 // The seconds since this field was opened, by which everything is animated.
 pub var age = 0.0
 
+// `age` only grows with the frames, so this holds however long the field took to open.
+pub live is_rising = @age < rise_time
+
 pub data Tap { spike: Int, age: F64 }
 
 pub var last_tap: Tap? = none
@@ -205,7 +208,7 @@ pub fn touch(spike: Int) {
   // Any other tap is taken.
   claim tap(spike) called or is_first or old @age < rise_time
 
-  if @age < rise_time { return }
+  if @is_rising { return }
   if @round.is_at_stake(spike) and @ringed != spike {
     @ringed = spike
     @message = words.ringed
@@ -233,7 +236,7 @@ pub fn tap(spike: Int) {
   claim if old @age < rise_time { @round == old @round }
 
   // A spike can't be tapped until it has reached the place where it's counted.
-  if @age < rise_time { return }
+  if @is_rising { return }
   if @round.is_over() {
     if @round.field.flaw_at(spike) is some(flaw) { follow_row(flaw) }
     return
@@ -294,7 +297,7 @@ pub fn change_chalk(change: Change) {
   claim if old @age < rise_time { identical(@slate, old @slate) }
   claim after Slate.apply(_, _, _) returned true { keep called }
 
-  if @age < rise_time or not confirm_newest() { return }
+  if @is_rising or not confirm_newest() { return }
   if @slate.apply(@round, change) { keep() }
 }
 
@@ -320,21 +323,24 @@ pub fn take_hint() {
   claim if @round != old @round { keep called }
   claim if old @age < rise_time { @round == old @round }
 
-  if @round.is_over() or not confirm_newest() { return }
+  if @is_rising or @round.is_over() or not confirm_newest() { return }
   if @round.hinted_flaw() is none {
     @round.take_hint()
     keep()
   }
 
-  @hinted_at = max(@age, rise_time)
+  @hinted_at = @age
   @message = words.hint
 }
 
 pub fn give_up() {
-  claim if not old @round.is_over() { finish called or confirm_newest returned false }
+  claim if old @age >= rise_time and not old @round.is_over() {
+    finish called or confirm_newest returned false
+  }
+
   claim if old @age < rise_time { @round == old @round }
 
-  if @round.is_over() or not confirm_newest() { return }
+  if @is_rising or @round.is_over() or not confirm_newest() { return }
   @round.give_up()
   finish()
 
@@ -350,7 +356,7 @@ fn finish() {
   save(@dish, Best.of(@round))
   @ringed = none
   @grip = :off
-  @ending = Ending(max(@age, rise_time))
+  @ending = Ending(@age)
   @message = words.outcome(@round)
   if @round.is_cleared() { sound.play_cleared() }
 }

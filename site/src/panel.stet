@@ -33,9 +33,14 @@ view Tally() {
 }
 
 view Searching() {
+  // A field that opens can scroll one of these under the second half of a double tap.
   <div class="actions">
-    <button on.click={game.take_hint()}><Icon name={icons.lightbulb}/>"Hint"</button>
-    <button on.click={game.give_up()}><Icon name={icons.eye}/>"Give up and reveal"</button>
+    <button disabled={game.is_rising} on.click={game.take_hint()}>
+      <Icon name={icons.lightbulb}/>"Hint"
+    </button>
+    <button disabled={game.is_rising} on.click={game.give_up()}>
+      <Icon name={icons.eye}/>"Give up and reveal"
+    </button>
   </div>
   <div
     class="actions tools"

@@ -1,7 +1,7 @@
 // What she does while the spikes are rising. Dish 7's field 781 has flaws at 72 and 76.
 import test_tabs { css, open_blank_tab, wait }
 import ./growth { grow }
-import ./playing { Table }
+import ./playing { Table, sit_down }
 import ./vector { Vector }
 
 with test_tabs
@@ -74,4 +74,23 @@ test "a double tap on Next dish doesn't take a hint" {
 
   table.tab.tap("Hint")
   expect table.status().ends_with("That flaw is now worth 50 points.")
+}
+
+test "Hint and Give up look unavailable until the spikes have risen, whatever opened the field" {
+  set_time_limit(120s)
+  table = sit_down(:first, 1)
+  match each("link", "dish", "pour") {
+    "link" => table.tab.reload()
+    "dish" => table.tab.click("Dish 2, Still Water, 0 stars")
+    else => for button in ["Give up and reveal", "Pour this dish again"] {
+      wait(1s)
+      table.tab.click(button)
+    }
+  }
+
+  buttons = ["Hint", "Give up and reveal"]
+  wait(1s)
+  expect buttons.all(button => table.tab.is_disabled(button))
+  wait(1500ms)
+  expect buttons.all(button => table.tab.is_enabled(button))
 }
