@@ -8,6 +8,7 @@ import ./speaker { Speaker }
 with test_tabs, Speaker = Listener {}
 
 const untouched = "0 of 4, 0 of 3, 0"
+const ticked = "Ticked the bare spikes there."
 const round_118: List<Int> = [103, 104, 117, 118, 119, 130, 131]
 
 fn broad_up() -> Table {
@@ -113,6 +114,23 @@ test "a broad tap says the same on a five, a seven and a six, and neither scores
   table.tap(each(58, 43, 119))
   expect table.status() == "Ticked 7 spikes."
   expect table.tally() == untouched and Speaker.play.calls.is_empty()
+}
+
+test "a second broad tap says the same beside a six, a five and a seven, though its ticks differ" {
+  set_time_limit(120s)
+  table = broad_up()
+  for (spikes, ticks) in [([118, 130], 10), ([58, 57], 9), ([43, 44], 11)] {
+    table.tab.click("Wipe")
+    for spike in spikes {
+      table.tap(spike)
+      expect table.status() == ticked
+    }
+
+    expect table.kept_ticks().size == ticks
+  }
+
+  table.tap(44)
+  expect table.status() == "Nothing left to tick there."
 }
 
 test "B works on the chalk's buttons, L still joins, and opening another dish turns Broad off" {
