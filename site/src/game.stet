@@ -311,6 +311,14 @@ pub fn tap_with_chalk(spike: Int) {
     change_chalk(:tick_patch(spike)) called
   }
 
+  // The words tell her nothing but whether the chalk changed, so they can't count for her.
+  claim @message == old @message
+    or if @chalk == old @chalk {
+      @message == "Nothing left to tick there."
+    } else {
+      @message == "Ticked the bare spikes there."
+    }
+
   if not @is_broad { return change_chalk(:mark(spike)) }
   if not can_chalk() or not @round.is_at_stake(spike) { return }
   marked = @chalk.marks.size
