@@ -26,8 +26,8 @@ It's written in Stet, whose pages are experimental. It has only been tried in Ch
 During a search, the Chalk button, or C on the dish, turns chalk on and off. It's off whenever a field opens, and turning it on removes a finger's ring.
 
 - **While it's on,** and Broad is off, a tap on an inner spike that shows no number changes its mark at once, from none to a tick, to a question mark, to none. Other taps do nothing. With Broad on or off, a drag from any spike to another joins their tips with a line, and so does L on one and then the other. Joining them again rubs it out. A pinch, or a drag that starts or ends off the spikes, draws nothing.
-- **Broad,** or B, turns the chalk on its side. Turning it on turns chalk on too, turning it off leaves chalk on, and it goes off whenever chalk does. While it's on, a tap on an inner spike that shows no number ticks the bare spikes of its *patch*, and the page says how many that was. The rim and numbered spikes get no tick, and right clicks, drags and L work as usual. A broad tap never removes or changes a mark, and one Undo takes back just the ticks that it added. One that adds none is no change.
-- **A patch is the tapped spike and the six nearest to it,** counting the rim. Round a six, those are its neighbors. Round a five they take in one more spike, and round a seven they leave one out, since "Ticked 6 spikes." or "Ticked 8 spikes." would give a flaw away for free.
+- **Broad,** or B, turns the chalk on its side. Turning it on turns chalk on too, turning it off leaves chalk on, and it goes off whenever chalk does. While it's on, a tap on an inner spike that shows no number ticks the bare spikes of its *patch*, and the page says "Ticked the bare spikes there." The rim and numbered spikes get no tick, and right clicks, drags and L work as usual. A broad tap never removes or changes a mark, and one Undo takes back just the ticks that it added. One that adds none is no change, and says "Nothing left to tick there."
+- **A patch is the tapped spike and the six nearest to it,** counting the rim. Round a six, those are its neighbors. Round a five they take in one more spike, and round a seven they leave one out, since six or eight ticks would give a flaw away for free. The page gives no number, but the ticks' shape can still tell her something.
 - A right click changes a mark with chalk on or off. Nothing is chalked while the spikes are rising.
 - **Wipe** removes all the chalk. **Undo,** or Z, takes back one change at a time, Wipe included, as far as when the field last opened or the page caught up. A spike that gets a number loses its mark, and Undo skips that spike's marks. When the search ends, the chalk goes.
 - Chalk never scores, costs anything or plays a note, and it looks and acts the same on a five, a six and a seven.
@@ -66,9 +66,9 @@ The proofs cover the rules below, but only parts of the page that uses them. **T
 
 **Marks and lines act the same whatever a spike's count.** With Broad off, a tap on an inner spike that shows no number moves its mark on by one, and changes nothing else. Joining two spikes draws or rubs out just their line, and Wipe leaves nothing. There's no mark on the rim or on a numbered spike, and no chalk once the search is over (chalk.stet). That Undo goes back through every change in turn is only tested.
 
-**A broad tap never removes or changes a mark.** On an inner spike that shows no number, it ticks the bare spikes of its patch, apart from the rim and numbered ones. Elsewhere it changes nothing. If it added any ticks, an Undo straight afterward takes back just those (chalk.stet). A patch is the tapped spike and the six nearest to it (patch.stet). During a search, turning Broad on or off leaves chalk on, and turning chalk on or off leaves Broad off (game.stet). That a six's patch is its neighbors, the number that the page says, and that Broad goes off when a search ends or a field opens are only tested.
+**A broad tap never removes or changes a mark.** On an inner spike that shows no number, it ticks the bare spikes of its patch, apart from the rim and numbered ones. Elsewhere it changes nothing. If it added any ticks, an Undo straight afterward takes back just those (chalk.stet). A patch is the tapped spike and the six nearest to it (patch.stet). During a search, turning Broad on or off leaves chalk on, and turning chalk on or off leaves Broad off (game.stet). If a broad tap says anything, the words depend only on whether it changed the chalk (game.stet). That a six's patch is its neighbors, and that Broad goes off when a search ends or a field opens are only tested.
 
-Broad chalk isn't proved to keep flaws hidden, and it doesn't: the numbers from two taps side by side can give one away (REVIEWS.md).
+Broad chalk isn't proved to keep flaws hidden, and the shape of its ticks can tell her something.
 
 **An unfinished search comes back from its saved form just as it was,** with the same finds, misses, hints and chalk (search.stet). Each of those asks for the search to be saved, and ending it asks for it to be forgotten (game.stet). Saved finds, misses and hints are accepted only if play could have left them in an unfinished search (round.stet). Saving a search can't overwrite the records (kept.stet). The rest is only tested: writing the search to the browser and reading it back, growing the same field again, dropping saved chalk that doesn't fit the field, which 20 are kept, and which one an address or a dish opens.
 
@@ -115,7 +115,7 @@ The tests check which notes are played and when, but nobody has listened to them
 - Clearing a dish earns three stars, less one for any misses and one for any hints.
 - Every dish is open from the start.
 - Chalk is green. Marks sit below the tips, lines break at every tip that they pass, and a broken green band round the bowl shows that chalk is on. C, B and Z work on the four buttons as well as on the dish. In a narrow panel, those buttons lose their icons.
-- The count that a broad tap gives stays on the page until the next message, even after Undo. Turning Broad on or off with chalk on keeps a line that L has started.
+- What a broad tap says stays on the page until the next message, even after Undo. Turning Broad on or off with chalk on keeps a line that L has started.
 - A movement of 12 pixels or less is a tap with chalk on too. The arrow keys still stay inside the rim, so a line to a rim spike needs a pointer.
 - A resumed field rises like any other, and its numbers and chalk wait for that, as do Wipe and Undo. Resuming isn't a change, so it doesn't make a search the most recent.
 - When a page catches up or its field starts afresh, the spikes don't rise again. Chalk and Broad stay as they were, so that a tap that she means as a note isn't a guess.

@@ -17,14 +17,14 @@ fn broad_up() -> Table {
   table
 }
 
-test "a broad click ticks a patch and says how many it added, and Undo takes back just those" {
+test "a broad click ticks a patch and says so, and Undo takes back just those" {
   set_time_limit(120s)
   table = broad_up()
   expect table.is_chalking() and table.pressed() == ["Chalk", "Broad"]
   table.tap(118)
-  expect table.status() == "Ticked 7 spikes." and table.has_just_ticks(round_118)
+  expect table.status() == ticked and table.has_just_ticks(round_118)
   table.tap(130)
-  expect table.status() == "Ticked 3 spikes."
+  expect table.status() == ticked
   expect table.has_just_ticks(round_118 + [129, 141, 142])
   table.tap(118)
   expect table.status() == "Nothing left to tick there."
@@ -44,7 +44,7 @@ test "a broad click spares a question mark and a number, and does nothing on a n
   table.tab.click("Broad")
   for spike in [118, 119, 0] {
     table.tap(spike)
-    expect table.status() == "Ticked 5 spikes." and table.has_just_ticks([118, 104, 117, 130, 131])
+    expect table.status() == ticked and table.has_just_ticks([118, 104, 117, 130, 131])
   }
 
   expect table.marks([103, 119]) == "?-" and table.badge(119) == gray
@@ -53,7 +53,8 @@ test "a broad click spares a question mark and a number, and does nothing on a n
 
   // The mark of the tapped spike stays too.
   table.tap(103)
-  expect table.status() == "Ticked 6 spikes." and table.marks([103, 118]) == "?✓"
+  expect table.status() == ticked and table.marks([103, 118]) == "?✓"
+  expect table.kept_ticks().size == 6
   expect table.tally() == "0 of 4, 1 of 3, 0"
 }
 
@@ -61,11 +62,11 @@ test "the rim gets no ticks, right clicks and drags are as ever, and a reload ke
   set_time_limit(120s)
   table = broad_up()
   table.tap(7)
-  expect table.status() == "Ticked 4 spikes." and table.has_just_ticks([7, 8, 15, 16])
+  expect table.status() == ticked and table.has_just_ticks([7, 8, 15, 16])
   for _ in 0..2 { table.right_click(15) }
   expect table.has_just_ticks([7, 8, 16]) and table.marks([15, 0, 1, 6]) == "----"
   table.tap(7)
-  expect table.status() == "Ticked 1 spike."
+  expect table.status() == ticked
   table.drag(132, 67)
   expect table.is_joined(132, 67) and table.has_just_ticks([7, 8, 15, 16])
 
@@ -99,7 +100,7 @@ test "Broad takes a finger's ring away and needs none, and goes off with the sea
   expect not table.is_ringed(47)
   table.touch(180)
   patch = [180, 162, 163, 179, 181, 190, 200]
-  expect table.status() == "Ticked 7 spikes." and table.has_just_ticks(patch)
+  expect table.status() == ticked and table.has_just_ticks(patch)
 
   table.tab.tap("Give up and reveal")
   table.tab.press("b")
@@ -112,7 +113,7 @@ test "Broad takes a finger's ring away and needs none, and goes off with the sea
 test "a broad tap says the same on a five, a seven and a six, and neither scores nor misses" {
   table = broad_up()
   table.tap(each(58, 43, 119))
-  expect table.status() == "Ticked 7 spikes."
+  expect table.status() == ticked and table.kept_ticks().size == 7
   expect table.tally() == untouched and Speaker.play.calls.is_empty()
 }
 
@@ -166,16 +167,17 @@ test "broad taps tick off all of dish 8, each spike once, and it resumes" {
   table.tab.click("Broad")
   mesh = table.field.mesh
   inner = mesh.spikes().filter(spike => not mesh.is_rim(spike))
-  var reached = Set<Int>(), said = 0
+  var reached = Set<Int>()
   for spike in inner {
     if reached.has(spike) { continue }
     table.tap(spike)
-    said += table.status().words().list()[1].to_int() else panic("it ticked nothing")
     for other in patch_of(mesh.points, spike) { reached.add(other) }
+    expect table.status() == ticked
+    expect table.kept_ticks() == inner.filter(other => reached.has(other))
   }
 
   table.reload()
-  expect said == inner.size and table.kept_ticks() == inner
+  expect table.kept_ticks() == inner
 }
 
 test "a broad tap ticks and says nothing while the spikes are rising" {

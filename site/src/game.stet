@@ -313,7 +313,7 @@ pub fn tap_with_chalk(spike: Int) {
 
   // The words tell her nothing but whether the chalk changed, so they can't count for her.
   claim @message == old @message
-    or if @chalk == old @chalk {
+    or if @slate.shown(@round) == old @slate.shown(@round) {
       @message == "Nothing left to tick there."
     } else {
       @message == "Ticked the bare spikes there."
@@ -321,9 +321,9 @@ pub fn tap_with_chalk(spike: Int) {
 
   if not @is_broad { return change_chalk(:mark(spike)) }
   if not can_chalk() or not @round.is_at_stake(spike) { return }
-  marked = @chalk.marks.size
+  before = @chalk
   change_chalk(:tick_patch(spike))
-  @message = words.ticked(@chalk.marks.size - marked)
+  @message = if @chalk == before { words.nothing_to_tick } else { words.ticked }
 }
 
 // Asking again draws the same hint again, at no more cost.

@@ -31,10 +31,10 @@ pub const broad_on = "Broad is on. Tap a spike to tick it and the six nearest to
 
 pub const chalk_off = "Chalk is off, so you can choose a spike again."
 
-pub fn ticked(count: Int) -> Text {
-  if count == 0 { return "Nothing left to tick there." }
-  "Ticked {count.with_noun("spike", "spikes")}."
-}
+// It gives no number, since that would differ beside a five or a seven.
+pub const ticked = "Ticked the bare spikes there."
+
+pub const nothing_to_tick = "Nothing left to tick there."
 
 pub fn after_tap(round: Round, spike: Int, verdict: Verdict) -> Text {
   match verdict {
