@@ -1,4 +1,4 @@
-import test_tabs { wait }
+import test_tabs { becomes_true, css, wait }
 import ./dish { Dish }
 import ./mesh { Mesh }
 import ./playing { canvas, sit_down }
@@ -190,4 +190,25 @@ test "the arrow keys and the space bar don't scroll the page" {
   for key in ["down", "down", "space"] { table.tab.press(key) }
   wait(1s)
   expect table.tab.bounding_box(canvas()) == before
+}
+
+test "Space scrolls the page and neither taps nor chalks, but still presses a button" {
+  set_time_limit(120s)
+  table = sit_down(:wide, 29)
+  tab = table.tab
+  tab.resize(1366, 650)
+  table.tap(58)
+  table.point_at(table.tip(118))
+  top = tab.bounding_box(css("h1")).y
+  tab.press("space")
+  expect table.tally() == "1 of 4, 0 of 3, 100"
+  expect becomes_true(5s, () => tab.bounding_box(css("h1")).y < top)
+
+  table.point_at(table.tip(118))
+  for key in ["c", "space"] { tab.press(key) }
+  expect table.is_chalking() and table.marks([118]) == "-"
+  for key in ["c", "enter"] { tab.press(key) }
+  expect table.tally() == "1 of 4, 1 of 3, 100"
+  tab.press_in("Hint", "space")
+  expect table.status().ends_with("That flaw is now worth 50 points.")
 }
