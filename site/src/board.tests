@@ -212,3 +212,17 @@ test "Space scrolls the page and neither taps nor chalks, but still presses a bu
   tab.press_in("Hint", "space")
   expect table.status().ends_with("That flaw is now worth 50 points.")
 }
+
+test "no key that the page doesn't name does anything to a search" {
+  set_time_limit(120s)
+  table = sit_down(:wide, 29)
+  table.tab.focus(canvas())
+  for key in each("", "c", "b").words() { table.tab.press(key) }
+  before = table.tab.screen()
+  keys = "a d e f g h i j k m n o p q r s t u v w x y 0 1 5 6 7 , . / backspace delete escape space"
+  for key in keys.words() {
+    table.point_at(table.tip(118))
+    table.tab.press(key)
+    expect table.tab.screen() == before and table.kept_keys().is_empty()
+  }
+}
