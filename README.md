@@ -2,7 +2,7 @@
 
 A puzzle on a 2D canvas. Magnetic liquid has risen into a honeycomb of spikes, and nearly all of them have six neighbors. Here and there a row quietly ends, and leaves a *flaw*: a spike with five neighbors beside one with seven.
 
-Move the light with the pointer, a finger or the arrow keys, and tap either spike of a flaw (Enter taps too). A finger taps twice: once to ring a spike, and again to choose it. A flaw is worth 100 points, or 50 after a hint, and the third miss ends the search. The reveal then joins the neighbors with lines, and follows each extra row to its end. There are eight dishes, and the later ones add jitter and patches with different alignments. Every pour is a new field, which you can send to a friend as a link. You can chalk notes on a field, and your best stars and scores stay in your browser, with the searches that you haven't finished.
+Move the light with the pointer, a finger or the arrow keys, and tap either spike of a flaw (Enter taps too, and Space only scrolls). A finger taps twice: once to ring a spike, and again to choose it. A flaw is worth 100 points, or 50 after a hint, and the third miss ends the search. The reveal then joins the neighbors with lines, and follows each extra row to its end. There are eight dishes, and the later ones add jitter and patches with different alignments. Every pour is a new field, which you can send to a friend as a link. You can chalk notes on a field, and your best stars and scores stay in your browser, with the searches that you haven't finished.
 
     stet run --watch    # serves it at http://127.0.0.1:8080
     stet test           # the page tests need Chromium
@@ -103,6 +103,7 @@ Broad chalk isn't proved to keep flaws hidden, and the shape of its ticks can te
 - Undo agrees with a slow model that replays everything she did, broad taps included. Chalk is the same green on a five, a six and a seven, and leaves the tips as they were. The tests can't imitate a Mac's click with Ctrl, or the menu that a phone offers a resting finger.
 - Searches outlast a reload, two tabs, damage to another search and a browser that refuses to save, and are still read from the text that's saved today.
 - Drawn moves in two pages agree with a model that has one search, whether a page hears of the other's change at once, on her return or not at all. The tests' browser loads the page again for Back, so they imitate one from its memory by a hidden page that has missed the saves.
+- On the dish, Space scrolls the page, and never taps or chalks. Nor do the other keys that the page doesn't name. Space still presses a button.
 - The figures, messages, dots and stars that are shown, the keyboard, and the fit in small windows.
 - The drawing. Tests read back pixels of the tips, marks, lines, rows, rings and tints, and see that no flaw is marked before it's found or revealed.
 

@@ -150,7 +150,7 @@ fn handle_key(event: KeyEvent) {
     "ArrowRight" => step(Vector { x: 1.0 })
     "ArrowUp" => step(Vector { y: -1.0 })
     "ArrowDown" => step(Vector { y: 1.0 })
-    "Enter" | " " => if @aimed is some(spike) and not event.repeat {
+    "Enter" => if @aimed is some(spike) and not event.repeat {
       if game.is_chalking { game.tap_with_chalk(spike) } else { game.tap(spike) }
     }
     "l" | "L" => if not event.repeat { join_by_key() }

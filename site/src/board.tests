@@ -112,7 +112,7 @@ test "the spikes at the rim are smaller than the rest" {
   expect flank_blue(table, false) * 2 > flank_blue(table, true) * 3
 }
 
-test "the space bar taps too, but not a key that's held down or pressed with another" {
+test "Enter taps, but not when it's held down or pressed with another key" {
   table = sit_down(:first, 1)
   tab = table.tab
   tab.focus(canvas())
@@ -125,7 +125,7 @@ test "the space bar taps too, but not a key that's held down or pressed with ano
   tab.key_repeat("enter")
   tab.key_up("enter")
   expect table.tally() == "0 of 1, 1 of 3, 0"
-  tab.press("space")
+  tab.press("enter")
   expect table.tally() == "0 of 1, 2 of 3, 0"
 }
 
@@ -182,12 +182,12 @@ test "the light follows a finger, and stays where it's lifted" {
   expect glow(table, right) == lifted
 }
 
-test "the arrow keys and the space bar don't scroll the page" {
+test "the arrow keys don't scroll the page" {
   table = sit_down(:first, 1)
   table.tab.resize(390, 600)
   table.tab.focus(canvas())
   before = table.tab.bounding_box(canvas())
-  for key in ["down", "down", "space"] { table.tab.press(key) }
+  for _ in 0..2 { table.tab.press("down") }
   wait(1s)
   expect table.tab.bounding_box(canvas()) == before
 }

@@ -12,18 +12,18 @@ test "the touch that ends a search on a small phone doesn't pour the next field 
   expect table.tally() == "7 of 7, 0 of 3, 700"
 }
 
-test "nor does a space bar that's held a little long" {
+test "nor does an Enter that's held a little long" {
   table = sit_down(:first, 1)
   table.point_at(table.tip(table.field.flaws[0].five))
   table.tab.focus(canvas())
-  table.tab.key_down("space")
+  table.tab.key_down("enter")
   wait(600ms)
-  table.tab.key_repeat("space")
-  table.tab.key_up("space")
+  table.tab.key_repeat("enter")
+  table.tab.key_up("enter")
   expect table.tally() == "1 of 1, 0 of 3, 100"
 }
 
-type Way = touch | third_miss | double_click | enter_twice | held_space | give_up | give_up_by_key
+type Way = touch | third_miss | double_click | enter_twice | held_enter | give_up | give_up_by_key
 
 fn end_search(table: Table, way: Way) {
   (tab, five) = (table.tab, table.field.flaws[0].five)
@@ -33,10 +33,10 @@ fn end_search(table: Table, way: Way) {
     :third_miss => for six in table.sixes()[..3] { table.touch_twice(six) }
     :double_click => tab.double_click(canvas())
     :enter_twice => for _ in 0..2 { tab.press("enter") }
-    :held_space => {
-      tab.key_down("space")
-      tab.key_repeat("space")
-      tab.key_up("space")
+    :held_enter => {
+      tab.key_down("enter")
+      tab.key_repeat("enter")
+      tab.key_up("enter")
     }
     :give_up => tab.tap("Give up and reveal")
     :give_up_by_key => {
