@@ -120,6 +120,7 @@ The tests check which notes are played and when, but nobody has listened to them
 - A movement of 12 pixels or less is a tap with chalk on too. The arrow keys still stay inside the rim, so a line to a rim spike needs a pointer.
 - A resumed field rises like any other, and its numbers and chalk wait for that, as do Wipe and Undo. Resuming isn't a change, so it doesn't make a search the most recent.
 - When a page catches up or its field starts afresh, the spikes don't rise again. Chalk and Broad stay as they were, so that a tap that she means as a note isn't a guess.
+- A page whose search was never saved says nothing when it finds none kept, even if another page has played that field to its end meanwhile.
 - If a page only learns of another's change as she makes a move, it catches up and drops that move, which she aimed at a state that has gone.
 - A damaged link that names no dish pours the dish of the most recently changed search, if there is one, since that's where she would start without a link.
 - Growing a field is slow, so a saved search that's readable but impossible is only found out when it would be resumed. Until then its dish has a dot.

@@ -17,8 +17,8 @@ with Speaker = WebAudio {}
 claim never uses Round.tap except [game.tap]
 claim never uses Round.give_up except [game.give_up]
 
-// These three are the only moves that change a round, and each is proved to do nothing while the
-// spikes are rising.
+// A hint is the only other move that changes a round. All three are proved to leave it alone while
+// the spikes are rising.
 claim never uses Round.take_hint except [game.take_hint]
 
 // A finger's tap can't go round `end_press`, which is proved to have it confirmed.

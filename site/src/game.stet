@@ -286,7 +286,7 @@ fn hold_chalk(next: Grip) {
 }
 
 // Whether a line can be started, or a patch ticked.
-pub fn can_chalk() -> Bool { @is_chalking and @age >= rise_time }
+pub fn can_chalk() -> Bool { @is_chalking and not @is_rising }
 
 pub fn change_chalk(change: Change) {
   // Chalk never scores, costs anything or plays a note.
