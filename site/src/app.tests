@@ -1,6 +1,9 @@
 import math { tau }
-import test_tabs { css, open_tab, wait }
-import ./playing { Table, canvas, cyan, gold, gray, pink, sit_down }
+import test_tabs { css, wait }
+import ./playing {
+  Table, canvas, cyan, gold, gray, new_tab, pink, sit_at_field_a, sit_down, untouched,
+  wait_for_lines,
+}
 import ./rows
 import ./vector { Vector }
 
@@ -9,7 +12,7 @@ with test_tabs
 test "a flaw scores once, whichever of its spikes is tapped first" {
   table = sit_down(:wide, 1)
   (one, other) = (table.field.flaws[0], table.field.flaws[1])
-  expect table.tally() == "0 of 4, 0 of 3, 0"
+  expect table.tally() == untouched(:wide)
   table.tap(one.five)
   expect table.status() == "Five neighbors, and there's its seven! That's 100 points."
   table.tap(one.seven)
@@ -57,7 +60,7 @@ test "every part of a number that's shown belongs to its own spike" {
   })
 
   table.tab.click("Give up and reveal")
-  wait(2500ms)
+  wait_for_lines()
   for spike in [flaws[2].five, flaws[2].seven] {
     tap_round_number(table, spike, () => {
       expect table.tab.texts(css(".flaws [aria-pressed=true]")) == ["3 · missed"]
@@ -117,15 +120,15 @@ test "a finger's tap counts, but not its drag, rest or pinch, or a touch that's 
 
   tab.finger_down(canvas(), at.x, at.y)
   tab.cancel_touch()
-  expect table.tally() == "0 of 1, 0 of 3, 0" and table.is_ringed(six) == is_ringed
+  expect table.tally() == untouched(:first) and table.is_ringed(six) == is_ringed
 
   if is_ringed { table.touch(six) } else { table.touch_twice(six) }
   expect table.tally() == "0 of 1, 1 of 3, 0"
 }
 
 test "a right click isn't a tap, and nor is a click while the spikes are still rising" {
-  tab = open_tab("/?dish=1&seed=1")
-  tab.set_frame_rate(4)
+  tab = new_tab()
+  tab.visit("/?dish=1&seed=1")
   tab.click(canvas())
   wait(2s)
   tab.right_click(canvas())
@@ -155,7 +158,7 @@ test "clearing a dish leads to the next, which starts afresh" {
   expect table.status().starts_with("You found all 2 flaws!")
   table.tab.double_click("Next dish")
   expect table.tab.texts(css("h2")) == ["Dish 3 of 8 Deep Field"]
-  expect table.tally() == "0 of 4, 0 of 3, 0"
+  expect table.tally() == untouched(:wide)
   expect table.status().starts_with("A wider dish")
 }
 
@@ -164,7 +167,7 @@ test "the last dish has no next one, but can be poured again" {
   for flaw in table.field.flaws { table.tap(flaw.five) }
   expect table.tally() == "7 of 7, 0 of 3, 700" and not table.tab.is_visible("Next dish")
   table.tab.click("Pour this dish again")
-  expect table.tally() == "0 of 7, 0 of 3, 0"
+  expect table.tally() == untouched(:night)
 }
 
 test "a double click on giving up doesn't skip the reveal" {
@@ -207,7 +210,7 @@ test "a hint still shows when its row is only one step long, and doesn't reach t
 
 test "a hint doesn't start on another flaw, though the reveal shows its row from there" {
   set_time_limit(120s)
-  table = sit_down(:wide, 29)
+  table = sit_at_field_a()
   expect rows.extra_row(table.field, table.field.flaws[0]).spikes
     == [144, 132, 119, 104, 83, 67, 58]
   expect table.field.mesh.neighbor_count(144) == 7
@@ -270,7 +273,7 @@ test "nothing of a large dish's search is carried into a small one" {
   table.tab.press("up")
   table.tab.click("Dish 1, First Drop, 0 stars")
   wait(2s)
-  expect table.tally() == "0 of 1, 0 of 3, 0"
+  expect table.tally() == untouched(:first)
   table.tab.click(canvas())
   expect not table.status().starts_with("Nearly every spike")
 }

@@ -1,7 +1,7 @@
 import test_tabs { becomes_true, css, wait }
 import ./dish { Dish }
 import ./mesh { Mesh }
-import ./playing { canvas, sit_down }
+import ./playing { canvas, sit_at_field_a, sit_down, untouched }
 
 with test_tabs
 
@@ -70,7 +70,7 @@ test "a dish can be played by the keyboard alone" {
   tab = table.tab
   tab.press("tab")
   tab.press("enter")
-  expect tab.is_focused(canvas()) and table.tally() == "0 of 1, 0 of 3, 0"
+  expect tab.is_focused(canvas()) and table.tally() == untouched(:first)
   tab.press("down")
   for key in keys_to(table.field.mesh, table.field.flaws[0].five) { tab.press(key) }
   tab.key_down("enter")
@@ -118,7 +118,7 @@ test "Enter taps, but not when it's held down or pressed with another key" {
   tab.focus(canvas())
   tab.press("down")
   for key in ["ctrl+enter", "alt+enter", "meta+enter", "a"] { tab.press(key) }
-  expect table.tally() == "0 of 1, 0 of 3, 0"
+  expect table.tally() == untouched(:first)
 
   tab.key_down("enter")
   tab.press("right")
@@ -194,7 +194,7 @@ test "the arrow keys don't scroll the page" {
 
 test "Space scrolls the page and neither taps nor chalks, but still presses a button" {
   set_time_limit(120s)
-  table = sit_down(:wide, 29)
+  table = sit_at_field_a()
   tab = table.tab
   tab.resize(1366, 650)
   table.tap(58)
@@ -215,7 +215,7 @@ test "Space scrolls the page and neither taps nor chalks, but still presses a bu
 
 test "no key that the page doesn't name does anything to a search" {
   set_time_limit(120s)
-  table = sit_down(:wide, 29)
+  table = sit_at_field_a()
   table.tab.focus(canvas())
   for key in each("", "c", "b").words() { table.tab.press(key) }
   before = table.tab.screen()

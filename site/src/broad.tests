@@ -1,18 +1,17 @@
-// Broad chalk on the page. Field A is dish 3's field 29, where 58 and 43 are a five and its seven,
-// and 0 is on the rim. Field B is dish 8's field 11.
+// Broad chalk on the page.
 import test_tabs { css, wait }
 import ./patch { patch_of }
-import ./playing { Listener, Table, canvas, gray, sit_down, sit_down_at_phone }
+import ./playing {
+  Listener, Table, canvas, gray, sit_at_field_a, sit_at_phone, sit_down, ticked, untouched,
+}
 import ./speaker { Speaker }
 
 with test_tabs, Speaker = Listener {}
 
-const untouched = "0 of 4, 0 of 3, 0"
-const ticked = "Ticked the bare spikes there."
 const round_118: List<Int> = [103, 104, 117, 118, 119, 130, 131]
 
 fn broad_up() -> Table {
-  table = sit_down(:wide, 29)
+  table = sit_at_field_a()
   table.tab.click("Broad")
   table
 }
@@ -33,12 +32,12 @@ test "a broad click ticks a patch and says so, and Undo takes back just those" {
   expect table.has_just_ticks(round_118) and table.marks([129, 141, 142]) == "---"
   table.tab.click("Undo")
   expect table.has_just_ticks([]) and table.marks(round_118) == "-------"
-  expect table.tally() == untouched and Speaker.play.calls.is_empty()
+  expect table.tally() == untouched(:wide) and Speaker.play.calls.is_empty()
 }
 
 test "a broad click spares a question mark and a number, and does nothing on a number or the rim" {
   set_time_limit(120s)
-  table = sit_down(:wide, 29)
+  table = sit_at_field_a()
   table.tap(119)
   for _ in 0..2 { table.right_click(103) }
   table.tab.click("Broad")
@@ -77,7 +76,7 @@ test "the rim gets no ticks, right clicks and drags are as ever, and a reload ke
 
 test "B turns on Broad and chalk, B again leaves chalk on, and C turns off both" {
   set_time_limit(120s)
-  table = sit_down(:wide, 29)
+  table = sit_at_field_a()
   table.tab.focus(canvas())
   for key in ["b", "down", "enter"] { table.tab.press(key) }
   expect table.has_just_ticks([83, 67, 68, 82, 84, 103, 104])
@@ -87,12 +86,12 @@ test "B turns on Broad and chalk, B again leaves chalk on, and C turns off both"
   for key in ["b", "c"] { table.tab.press(key) }
   expect not table.is_chalking() and table.pressed().is_empty()
   table.tab.press("c")
-  expect table.pressed() == ["Chalk"] and table.tally() == untouched
+  expect table.pressed() == ["Chalk"] and table.tally() == untouched(:wide)
 }
 
 test "Broad takes a finger's ring away and needs none, and goes off with the search" {
   set_time_limit(120s)
-  table = sit_down_at_phone(:night, 11)
+  table = sit_at_phone()
   table.tab.resize(390, 800, pixel_ratio: 3.0)
   table.touch(47)
   expect table.is_ringed(47)
@@ -114,7 +113,7 @@ test "a broad tap says the same on a five, a seven and a six, and neither scores
   table = broad_up()
   table.tap(each(58, 43, 119))
   expect table.status() == ticked and table.kept_ticks().size == 7
-  expect table.tally() == untouched and Speaker.play.calls.is_empty()
+  expect table.tally() == untouched(:wide) and Speaker.play.calls.is_empty()
 }
 
 test "a second broad tap says the same beside a six, a five and a seven, though its ticks differ" {
@@ -136,7 +135,7 @@ test "a second broad tap says the same beside a six, a five and a seven, though 
 
 test "B works on the chalk's buttons, L still joins, and opening another dish turns Broad off" {
   set_time_limit(120s)
-  table = sit_down(:wide, 29)
+  table = sit_at_field_a()
   table.tab.press_in("Wipe", "shift+b")
   expect table.pressed() == ["Chalk", "Broad"] and table.status().starts_with("Broad is on")
   for spike in [132, 67] {
@@ -151,7 +150,7 @@ test "B works on the chalk's buttons, L still joins, and opening another dish tu
 
 test "a line that L has started outlasts turning Broad on or off, since chalk stays on" {
   set_time_limit(120s)
-  table = sit_down(:wide, 29)
+  table = sit_at_field_a()
   table.tab.focus(canvas())
   for (spike, keys) in [(132, each("c l b", "b l b")), (67, "l")] {
     table.point_at(table.tip(spike))
@@ -181,7 +180,7 @@ test "broad taps tick off all of dish 8, each spike once, and it resumes" {
 }
 
 test "a broad tap ticks and says nothing while the spikes are rising" {
-  table = sit_down(:wide, 29)
+  table = sit_at_field_a()
   table.tab.reload()
   table.tab.click("Broad")
   table.tap(118)

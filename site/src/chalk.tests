@@ -1,10 +1,7 @@
-// In dish 3's field 29, 58 and 43 are a flaw, 67, 100 and 132 are inner sixes, and 0 is on the rim.
-import ./growth { grow }
-
-const field = grow(:wide, 29)
+import ./samples { field_a }
 
 test "a mark goes from none to a tick, to a question mark, to none, whatever the count" {
-  (round, spike) = (Round(field), each(58, 43, 100))
+  (round, spike) = (Round(field_a), each(58, 43, 100))
   var slate = Slate(Chalk {})
   for sign in [some(Sign.tick), some(Sign.question), none] {
     expect slate.apply(round, :mark(spike)) and slate.shown(round).marks.get(spike) == sign
@@ -12,7 +9,7 @@ test "a mark goes from none to a tick, to a question mark, to none, whatever the
 }
 
 test "a change that does nothing isn't a step for Undo" {
-  var round = Round(field), slate = Slate(Chalk {})
+  var round = Round(field_a), slate = Slate(Chalk {})
   _ = round.tap(58)
   for change in [Change.mark(100), :wipe] { expect slate.apply(round, change) }
   for change in [Change.mark(0), :mark(43), :join(67, 67), :wipe] {
@@ -23,14 +20,14 @@ test "a change that does nothing isn't a step for Undo" {
 }
 
 test "away from the rim, a broad tap ticks seven spikes on a five, a seven and a six alike" {
-  (round, spike) = (Round(field), each(58, 43, 119))
+  (round, spike) = (Round(field_a), each(58, 43, 119))
   var slate = Slate(Chalk {})
   expect slate.apply(round, :tick_patch(spike))
   expect slate.shown(round).marks.values() == List.filled(7, Sign.tick)
 }
 
 test "Undo goes back over thousands of changes, and stops at the chalk that the field opened with" {
-  round = Round(field)
+  round = Round(field_a)
   opened = Chalk { lines: Set.of([Line { low: 0, high: 100 }]) }
   var slate = Slate(opened)
   for _ in 0..3001 { _ = slate.apply(round, :mark(67)) }
@@ -44,14 +41,14 @@ type Deed = marked(Int) | brushed(List<Int>) | joined(Int, Int) | wiped
 fn replay(deeds: [Deed], numbered: [Int]) -> Chalk {
   since = deeds[(deeds.find_last_where(deed => deed == :wiped) else -1) + 1..]
   var chalk = Chalk {}
-  for spike in field.mesh.spikes() {
+  for spike in field_a.mesh.spikes() {
     var taps = 0
     for deed in since {
       is_brushed = deed is :brushed(patch) and patch.has(spike)
       if deed == :marked(spike) or (is_brushed and taps % 3 == 0) { taps += 1 }
     }
 
-    if taps % 3 > 0 and not numbered.has(spike) and not field.mesh.is_rim(spike) {
+    if taps % 3 > 0 and not numbered.has(spike) and not field_a.mesh.is_rim(spike) {
       chalk.marks[spike] = if taps % 3 == 1 { :tick } else { :question }
     }
   }
@@ -73,7 +70,7 @@ fn slow_patch(spike: Int) -> List<Int> {
   match spike {
     58 => [58, 43, 57, 59, 65, 66, 67]
     43 => [43, 27, 28, 42, 44, 57, 58]
-    else => [spike] + field.mesh.rings[spike]
+    else => [spike] + field_a.mesh.rings[spike]
   }
 }
 
@@ -103,7 +100,7 @@ fn changes_of(step: Step) -> List<Change> {
 }
 
 test "chalk and Undo agree with a slow model, as spikes get their numbers" (steps: List<Step>) {
-  var round = Round(field), slate = Slate(Chalk {})
+  var round = Round(field_a), slate = Slate(Chalk {})
   var deeds = List<Deed>(), numbered = List<Int>()
   for step in steps {
     if step is :tap(i) {

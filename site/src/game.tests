@@ -1,23 +1,20 @@
-// A finger's taps. In dish 8's field 11, spike 48 is a five, and 47 is the six behind it.
+// A finger's taps.
 import test_tabs { css, wait }
-import ./growth { grow }
-import ./playing { Table, canvas, confirm_message, sit_down, sit_down_at_phone }
+import ./playing { canvas, confirm_message, sit_at_phone, sit_down, untouched }
 import ./vector { Vector }
 
 with test_tabs
 
-const untouched = "0 of 7, 0 of 3, 0"
-
 test "a finger that lands on the spike behind a five only rings it, and can try again" {
-  table = sit_down_at_phone(:night, 11)
+  table = sit_at_phone()
   expect table.tip(48) == Vector { x: 3.91, y: -3.565 }
   table.touch_pixel(table.pixel(table.tip(48)) - Vector { y: 4.0 })
   expect table.is_ringed(47) and not table.is_ringed(48)
-  expect table.tally() == untouched and table.status() == confirm_message
+  expect table.tally() == untouched(:night) and table.status() == confirm_message
 
   table.touch(48)
   expect table.is_ringed(48) and not table.is_ringed(47)
-  expect table.tally() == untouched and table.status() == confirm_message
+  expect table.tally() == untouched(:night) and table.status() == confirm_message
 
   table.touch(48)
   expect table.tally() == "1 of 7, 0 of 3, 100" and not table.is_ringed(48)
@@ -25,23 +22,19 @@ test "a finger that lands on the spike behind a five only rings it, and can try 
 
 test "a tap on the rim or a pour takes the ring away, and a mouse needs none" {
   set_time_limit(120s)
-  table = sit_down_at_phone(:night, 11)
+  table = sit_at_phone()
   table.touch(48)
   table.touch(0)
   expect table.status().starts_with("The small spikes at the rim") and not table.is_ringed(48)
   table.touch(48)
-  expect table.tally() == untouched and table.is_ringed(48)
+  expect table.tally() == untouched(:night) and table.is_ringed(48)
 
   table.tab.click("Dish 7, Tremor, 0 stars")
-  table.tab.click("Copy a link to this field")
-  drawn = table.tab.copied()?.cut_last('=').1?.to_int() else panic("no link was copied")
-  poured = Table { tab: table.tab, dish: :tremor, field: grow(:tremor, drawn) }
+  poured = table.poured(:tremor)
   wait(2s)
   expect not poured.is_ringed(48)
 
-  table.tab.visit("/?dish=8&seed=11")
-  wait(2500ms)
-  table.tap(48)
+  table.visit(:night, 11).tap(48)
   expect table.tally() == "1 of 7, 0 of 3, 100"
 }
 
@@ -102,7 +95,7 @@ test "nothing is ringed while the spikes are rising" {
   wait(2s)
   expect not table.is_ringed(five)
   table.touch(five)
-  expect table.tally() == "0 of 2, 0 of 3, 0" and table.is_ringed(five)
+  expect table.tally() == untouched(:pair) and table.is_ringed(five)
 }
 
 test "a five, a six and a seven get the same ring and message, and nothing else is drawn" {

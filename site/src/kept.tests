@@ -1,17 +1,15 @@
-// Field A is dish 3's field 29. Its flaws are 58 and 43, 79 and 84, 93 and 101, and 154 and 144,
-// and 67, 100, 119 and 132 are inner sixes. Field B is dish 8's field 11, where 48 is a five.
 import test_tabs { css, wait }
-import ./playing { Listener, Table, gold, gray, pink, sit_down }
+import ./playing {
+  Listener, back, copy_link, gold, gray, pink, sit_at_field_a, sit_down, untouched,
+}
 import ./speaker { Speaker }
 import ./words { damaged_link, introduction }
 
 with test_tabs, Speaker = Listener {}
 
-const back = "You're back where you left off."
-
 test "a reload brings back finds, misses, hints and chalk, and the search plays on to its end" {
   set_time_limit(120s)
-  table = sit_down(:wide, 29)
+  table = sit_at_field_a()
   for spike in [79, 100] { table.tap(spike) }
   table.tab.click("Hint")
   table.right_click(119)
@@ -36,12 +34,12 @@ test "a reload brings back finds, misses, hints and chalk, and the search plays 
     and table.tab.is_visible("Dish 3, Deep Field, 1 star")
   expect table.dots().is_empty()
   table.reload()
-  expect table.status() == introduction(:wide) and table.tally() == "0 of 4, 0 of 3, 0"
+  expect table.status() == introduction(:wide) and table.tally() == untouched(:wide)
 }
 
 test "a search is kept from its first chalk, even if that's undone, until its third miss" {
   set_time_limit(120s)
-  table = sit_down(:wide, 29)
+  table = sit_at_field_a()
   table.tap(0)
   for button in ["Chalk", "Wipe", "Undo", "Chalk"] { table.tab.click(button) }
   expect table.kept_keys().is_empty()
@@ -61,25 +59,25 @@ test "a search is kept from its first chalk, even if that's undone, until its th
 
 test "a plain address, a dish and a link each resume their own search, and a damaged link none" {
   set_time_limit(4m)
-  table = sit_down(:wide, 29)
+  table = sit_at_field_a()
   table.tap(100)
   table.visit(:night, 11).tap(48)
   table.visit(:wide, 1).tab.click("Hint")
   expect table.dots() == ["3", "8"]
 
   table.tab.visit("/")
-  expect table.status() == back and table.link() == "dish=3&seed=1"
+  expect table.status() == back and copy_link(table.tab) == "dish=3&seed=1"
   table.tab.click("Dish 8, Night Tide, 0 stars, unfinished")
   expect table.status() == back and table.tally() == "1 of 7, 0 of 3, 100"
   table.tab.click("Dish 3, Deep Field, 0 stars, unfinished")
-  expect table.link() == "dish=3&seed=1"
+  expect copy_link(table.tab) == "dish=3&seed=1"
   table.tab.click("Give up and reveal")
   table.tab.click("Dish 3, Deep Field, 0 stars, unfinished")
-  expect table.link() == "dish=3&seed=29" and table.tally() == "0 of 4, 1 of 3, 0"
+  expect copy_link(table.tab) == "dish=3&seed=29" and table.tally() == "0 of 4, 1 of 3, 0"
 
   table.tab.visit("/?dish=3&seed=29.")
-  expect table.status() == damaged_link and table.tally() == "0 of 4, 0 of 3, 0"
-  expect table.link() != "dish=3&seed=29"
+  expect table.status() == damaged_link and table.tally() == untouched(:wide)
+  expect copy_link(table.tab) != "dish=3&seed=29"
   expect table.visit(:wide, 29).status() == back and table.tally() == "0 of 4, 1 of 3, 0"
 }
 
@@ -110,7 +108,7 @@ test "Next dish resumes that dish's search, but pouring again doesn't resume thi
 
 test "Undo goes back only as far as when the field last opened" {
   set_time_limit(120s)
-  table = sit_down(:wide, 29)
+  table = sit_at_field_a()
   table.right_click(119)
   table.tab.click("Dish 1, First Drop, 0 stars")
   table.tab.click("Dish 3, Deep Field, 0 stars, unfinished")
@@ -146,7 +144,7 @@ test "only the 20 most recently changed are kept, and opening a field discards n
 
 test "what changes nothing doesn't make a search the most recent" {
   set_time_limit(120s)
-  a = sit_down(:wide, 29)
+  a = sit_at_field_a()
   for spike in [79, 100] { a.tap(spike) }
   a.tab.click("Hint")
   a.visit(:first, 1).tab.click("Hint")
@@ -155,12 +153,12 @@ test "what changes nothing doesn't make a search the most recent" {
   a.right_click(100)
   for button in ["Hint", "Chalk", "Undo", "Wipe"] { a.tab.click(button) }
   a.tab.visit("/")
-  expect a.status() == back and a.link() == "dish=1&seed=1"
+  expect a.status() == back and copy_link(a.tab) == "dish=1&seed=1"
 }
 
 test "tabs on different fields keep both searches, and on one field both add to the search" {
   set_time_limit(4m)
-  (a, b) = (sit_down(:wide, 29), sit_down(:night, 11))
+  (a, b) = (sit_at_field_a(), sit_down(:night, 11))
   a.tap(58)
   b.tap(48)
   expect a.dots() == ["3", "8"] and b.dots() == ["3", "8"]
@@ -179,7 +177,7 @@ test "tabs on different fields keep both searches, and on one field both add to 
 
 test "a search that's impossible or unreadable is dropped, and the others and the records stay" {
   set_time_limit(120s)
-  a = sit_down(:wide, 29)
+  a = sit_at_field_a()
   a.tab.store(:local, "records", `{"best":{"first":{"score":100,"stars":3}}}`)
   a.tab.visit("/")
   expect a.tab.texts(css("h2")) == ["Dish 2 of 8 Still Water"] and a.status() == introduction(:pair)
@@ -189,7 +187,7 @@ test "a search that's impossible or unreadable is dropped, and the others and th
   text = a.tab.stored(:local, "search/3/29") else panic("it wasn't saved")
   (part, altered) = each(("[100]", "[58]"), ("[100]", "[9999]"), ("[100]", "[100"), (":29", ":30"))
   a.tab.store(:local, "search/3/29", text.replace(part, altered))
-  expect a.visit(:wide, 29).status() == introduction(:wide) and a.tally() == "0 of 4, 0 of 3, 0"
+  expect a.visit(:wide, 29).status() == introduction(:wide) and a.tally() == untouched(:wide)
   expect a.kept_keys() == ["search/8/11"] and a.dots() == ["8"]
   expect a.visit(:night, 11).status() == back and a.tally() == "1 of 7, 0 of 3, 100"
   expect a.tab.is_visible("Dish 1, First Drop, 3 stars")
@@ -206,20 +204,20 @@ test "a plain address passes over an impossible search to the one before it" {
     table.tab.stored(:local, "search/3/29")?.replace("[100]", "[58]"),
   )
   table.tab.visit("/")
-  expect table.status() == back and table.link() == "dish=1&seed=1"
+  expect table.status() == back and copy_link(table.tab) == "dish=1&seed=1"
 }
 
 test "a damaged link with no dish pours the dish that she'd resume, and keeps its search" {
-  table = sit_down(:wide, 29)
+  table = sit_at_field_a()
   table.tap(100)
   table.tab.visit("/?seed=29")
-  expect table.status() == damaged_link and table.tally() == "0 of 4, 0 of 3, 0"
-  expect table.link().starts_with("dish=3&") and table.kept_keys() == ["search/3/29"]
+  expect table.status() == damaged_link and table.tally() == untouched(:wide)
+  expect copy_link(table.tab).starts_with("dish=3&") and table.kept_keys() == ["search/3/29"]
 }
 
 test "she plays on when the browser refuses to save, and the next save that works has it all" {
   set_time_limit(120s)
-  table = sit_down(:wide, 29)
+  table = sit_at_field_a()
   table.tab.set_storage_full(true)
   for spike in [79, 100] { table.tap(spike) }
   table.right_click(119)

@@ -3,10 +3,10 @@
 // open their fields. Mend the code, and not the figures.
 import codec
 import sha256 { sha256 }
-import test_tabs { BrowserTab, css, open_blank_tab, wait }
+import test_tabs { css, wait }
 import ./dish { Dish }
 import ./growth { grow }
-import ./playing { Table, sit_down }
+import ./playing { copy_link, new_tab, sit_down, status_of, wait_for_rise }
 import ./vector { Vector }
 import ./words { introduction }
 
@@ -39,28 +39,17 @@ test fingerprint {
 }
 
 test "a link that was sent long ago has its flaws in the same places" with test_tabs {
-  tab = open_blank_tab()
-  tab.set_frame_rate(4)
+  tab = new_tab()
 
   // The friend's own progress doesn't choose the dish.
   tab.store(:local, "records", `{"best":{"first":{"score":100,"stars":3}}}`)
-  tab.visit("/?dish=5&seed=271828")
-  wait(2500ms)
+  table = sit_down(:seam, 271828, tab: tab, address: "/?dish=5&seed=271828")
   expect tab.texts(css("h2")) == ["Dish 5 of 8 The Seam"]
-  table = Table { tab, dish: :seam, field: grow(:seam, 271828) }
   for (x, y) in [(-1.56, -3.3), (-4.39, 1.58), (0.1, -0.23), (2.48, 2.31)] {
     table.tap_at(Vector { x, y })
   }
 
   expect table.tally() == "4 of 4, 0 of 3, 400"
-}
-
-fn copy_link(tab: BrowserTab) -> Text {
-  wait(1s)
-  tab.click("Copy a link to this field")
-  wait(1s)
-  link = tab.copied() else panic("nothing was copied")
-  link.cut('?').1 else panic("the link is {link}")
 }
 
 test "every pour and every visit has a new field, but a link's outlasts a reload" with test_tabs {
@@ -69,6 +58,7 @@ test "every pour and every visit has a new field, but a link's outlasts a reload
   var links: List<Text> = [copy_link(tab)]
   expect links == ["dish=1&seed=7"]
   for _ in 0..2 {
+    wait_for_rise()
     tab.click("Give up and reveal")
     wait(1s)
     tab.click("Pour this dish again")
@@ -86,16 +76,6 @@ test "every pour and every visit has a new field, but a link's outlasts a reload
 
 const damaged = "That link is damaged, so this is a new field, and not the one that was sent."
 
-fn status(tab: BrowserTab) -> Text { tab.texts(css(".panel [role=status]")).join(" ") }
-
-fn open_slowly(address: Str, records: Str = "") -> BrowserTab {
-  tab = open_blank_tab()
-  tab.set_frame_rate(4)
-  if not records.is_empty() { tab.store(:local, "records", records) }
-  tab.visit(address)
-  tab
-}
-
 test "a damaged link says so, and opens a new field each time" with test_tabs {
   set_time_limit(120s)
   (query, number) = each(
@@ -107,36 +87,39 @@ test "a damaged link says so, and opens a new field each time" with test_tabs {
     ("seed=29", 1),
     ("dish", 1),
   )
-  tab = open_slowly("/?{query}")
-  expect status(tab) == damaged
+  tab = new_tab()
+  tab.visit("/?{query}")
+  expect status_of(tab) == damaged
   first = copy_link(tab)
   expect first.starts_with("dish={number}&seed=") and not first.ends_with("=29")
   tab.reload()
-  expect status(tab) == damaged and copy_link(tab) != first
+  expect status_of(tab) == damaged and copy_link(tab) != first
 }
 
 test "a damaged link with no dish opens the one that she's up to, and only it says so"
     with test_tabs {
-  tab = open_slowly("/?dish=0&seed=29", records: `{"best":{"first":{"score":100,"stars":3}}}`)
-  expect tab.texts(css("h2")) == ["Dish 2 of 8 Still Water"] and status(tab) == damaged
+  tab = new_tab()
+  tab.store(:local, "records", `{"best":{"first":{"score":100,"stars":3}}}`)
+  tab.visit("/?dish=0&seed=29")
+  expect tab.texts(css("h2")) == ["Dish 2 of 8 Still Water"] and status_of(tab) == damaged
   tab.click("Dish 3, Deep Field, 0 stars")
-  expect status(tab) == introduction(:wide)
+  expect status_of(tab) == introduction(:wide)
   tab.reload()
-  expect status(tab) == introduction(:pair)
+  expect status_of(tab) == introduction(:pair)
 }
 
 test "a whole link opens its field, whatever its seed and the rest of its address" with test_tabs {
   set_time_limit(120s)
   (seed, rest) =
     each((29, "&utm_source=chat"), (-4, ""), (0, ""), (1_000_000, ""), (Int.min_value(), "#top"))
-  tab = open_slowly("/?dish=3&seed={seed}{rest}")
-  expect status(tab) == introduction(:wide)
-  wait(2500ms)
-  table = Table { tab, dish: :wide, field: grow(:wide, seed) }
+  table = sit_down(:wide, seed, address: "/?dish=3&seed={seed}{rest}")
+  expect table.status() == introduction(:wide)
   for flaw in table.field.flaws { table.tap(flaw.five) }
   expect table.tally() == "4 of 4, 0 of 3, 400"
 }
 
 test "an address with no dish and no seed isn't a damaged link" with test_tabs {
-  expect status(open_slowly(each("/", "/?utm_source=chat"))) == introduction(:first)
+  tab = new_tab()
+  tab.visit(each("/", "/?utm_source=chat"))
+  expect status_of(tab) == introduction(:first)
 }

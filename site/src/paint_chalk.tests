@@ -1,18 +1,15 @@
-// Chalk on the page. In dish 3's field 29, 58 and 43 are a five and its seven, 67, 100, 119 and 132
-// are inner sixes, and 0 is on the rim. In dish 8's field 11, 48 is a five and 47 a six.
+// Chalk on the page.
 import test_tabs { css, wait }
 import ./playing {
-  Listener, Table, canvas, confirm_message, cyan, gray, sit_down, sit_down_at_phone,
+  Listener, Table, canvas, confirm_message, cyan, gray, sit_at_field_a, sit_at_phone, untouched,
 }
 import ./speaker { Speaker }
 import ./stage
 
 with test_tabs, Speaker = Listener {}
 
-const untouched = "0 of 4, 0 of 3, 0"
-
 fn chalk_up() -> Table {
-  table = sit_down(:wide, 29)
+  table = sit_at_field_a()
   table.tab.click("Chalk")
   table
 }
@@ -27,7 +24,7 @@ test "clicks mark spikes for free, and Undo skips the marks of a spike that has 
   table.tap(58)
   table.tap(0)
   expect table.marks([58, 43, 100, 0]) == "-✓✓-" and table.status().starts_with("Chalk is on")
-  expect table.tally() == untouched and Speaker.play.calls.is_empty()
+  expect table.tally() == untouched(:wide) and Speaker.play.calls.is_empty()
 
   table.tab.click("Chalk")
   table.tap(43)
@@ -42,7 +39,7 @@ test "clicks mark spikes for free, and Undo skips the marks of a spike that has 
 
 test "chalk takes a finger's ring away and needs none, and a marked spike plays as any other" {
   set_time_limit(120s)
-  table = sit_down_at_phone(:night, 11)
+  table = sit_at_phone()
   table.tab.resize(390, 800, pixel_ratio: 3.0)
   table.touch(47)
   expect table.is_ringed(47)
@@ -54,7 +51,7 @@ test "chalk takes a finger's ring away and needs none, and a marked spike plays 
   table.tab.tap("Chalk")
   table.touch(47)
   expect table.marks([47]) == "✓" and table.brightness_at(table.tip(47) - Vector { y: 0.34 }) == 765
-  expect table.tally() == "0 of 7, 0 of 3, 0" and table.status() == confirm_message
+  expect table.tally() == untouched(:night) and table.status() == confirm_message
   table.touch(47)
   wait(1s)
   expect table.tally() == "0 of 7, 1 of 3, 0" and table.badge(47) == gray
@@ -63,7 +60,7 @@ test "chalk takes a finger's ring away and needs none, and a marked spike plays 
 
 test "a right click changes a mark with chalk on or off, but not on the rim or a number" {
   set_time_limit(120s)
-  table = sit_down(:wide, 29)
+  table = sit_at_field_a()
   table.tap(100)
   if each(false, true) { table.tab.click("Chalk") }
   for spike in [58, 119, 119, 100, 0] { table.right_click(spike) }
@@ -77,7 +74,7 @@ test "a right click changes a mark with chalk on or off, but not on the rim or a
 }
 
 test "nothing is chalked while the spikes are rising" {
-  table = sit_down(:wide, 29)
+  table = sit_at_field_a()
   table.tab.reload()
   table.tab.click("Chalk")
   expect table.is_chalking()
@@ -98,7 +95,7 @@ test "a press that began as chalk doesn't end as a guess" {
   table.tab.pointer_down()
   table.tab.press("c")
   table.tab.pointer_up()
-  expect not table.is_chalking() and table.tally() == untouched
+  expect not table.is_chalking() and table.tally() == untouched(:wide)
 }
 
 test "the chalk goes when the search ends, and is off in the reveal and in the next field" {
@@ -143,7 +140,7 @@ test "a mark is the same on a five, a seven and a six, near the light or far, an
 }
 
 test "on a phone, the four buttons are in sight with the whole dish, even under a long message" {
-  table = sit_down_at_phone(:night, 11)
+  table = sit_at_phone()
   table.tab.tap("Hint")
   for target in [canvas(), "Chalk", "Broad", "Undo", "Wipe"] {
     box = table.tab.bounding_box(target)
@@ -182,7 +179,7 @@ test "a drag joins two spikes or rubs their line out, and Undo brings back what 
   expect not table.is_joined(100, 119)
   table.tab.click("Undo")
   expect not table.is_joined(0, 100) and table.is_joined(132, 67)
-  expect table.tally() == untouched and Speaker.play.calls.is_empty()
+  expect table.tally() == untouched(:wide) and Speaker.play.calls.is_empty()
 
   table.tab.click("Give up and reveal")
   expect not table.is_joined(132, 67)
@@ -223,7 +220,7 @@ test "a line leaves the tips that it passes as they were" {
 
 test "the keys turn chalk on, tick a spike, join it to the next and take that back" {
   set_time_limit(120s)
-  table = sit_down(:wide, 29)
+  table = sit_at_field_a()
   middle = stage.middle_spike(table.field.mesh) else panic("no spikes")
   next = stage.spike_toward(table.field.mesh, middle, Vector { x: 1.0 })
   table.tab.focus(canvas())
@@ -231,11 +228,11 @@ test "the keys turn chalk on, tick a spike, join it to the next and take that ba
   expect table.marks([middle, next]) == "✓-" and table.is_joined(middle, next)
   table.tab.press("z")
   expect table.marks([middle, next]) == "✓-" and not table.is_joined(middle, next)
-  expect table.tally() == untouched
+  expect table.tally() == untouched(:wide)
 }
 
 test "L draws nothing with chalk off, and turning chalk off forgets where it started a line" {
-  table = sit_down(:wide, 29)
+  table = sit_at_field_a()
   table.tab.focus(canvas())
   for (spike, keys) in [(132, "l"), (67, "l c l c c"), (132, "l l")] {
     table.point_at(table.tip(spike))
@@ -246,7 +243,7 @@ test "L draws nothing with chalk off, and turning chalk off forgets where it sta
 }
 
 test "a resting finger marks nothing, and nor does the keyboard's call for the menu" {
-  table = sit_down(:wide, 29)
+  table = sit_at_field_a()
   if each(false, true) { table.tab.click("Chalk") }
   at = table.pixel(table.tip(100))
   table.tab.finger_down(canvas(), at.x, at.y)

@@ -1,6 +1,6 @@
 import test_tabs { css, wait }
 import ./dish { Dish }
-import ./playing { Table, cyan, gold, pink, sit_down }
+import ./playing { Table, cyan, gold, pink, sit_down, wait_for_lines }
 import ./rows { alignment, extra_row }
 import ./samples { slow_neighbors }
 
@@ -129,7 +129,7 @@ test "the island is tinted differently from its surroundings" {
   table = sit_down(:island, 2)
   table.tab.click("Give up and reveal")
   table.point_at(Vector { x: 7.6 })
-  wait(2500ms)
+  wait_for_lines()
   expect (redness(table, 0.0, 1.8) - redness(table, 5.0, 6.2)).abs() > 20
 }
 
@@ -148,6 +148,6 @@ test "the patches on either side of a seam are tinted differently" {
   table = sit_down(each(Dish.seam, Dish.night), 2)
   table.tab.click("Give up and reveal")
   table.point_at(Vector { y: 7.9 })
-  wait(2500ms)
+  wait_for_lines()
   expect redness_turned(table, 1.0) > redness_turned(table, -1.0) + 15
 }

@@ -12,21 +12,59 @@ import ./vector { Vector }
 
 pub data Table { tab: BrowserTab, dish: Dish, field: Field }
 
-// Opens a field, and waits for its spikes to rise.
-pub fn sit_down(dish: Dish, seed: Int) -> Table {
-  tab = open_blank_tab()
+// Every frame has to be drawn, so a tab has few of them. Tabs of one browser share their storage.
+pub fn new_tab(browser: Str = "tab") -> BrowserTab {
+  tab = open_blank_tab(browser: browser)
   tab.set_frame_rate(4)
-  tab.visit("/?dish={dish.number()}&seed={seed}")
-  wait(2500ms)
-  Table { tab, dish, field: grow(dish, seed) }
+  tab
 }
 
-// The same on a phone, where dish 8's spikes are about 20 pixels apart.
-pub fn sit_down_at_phone(dish: Dish, seed: Int) -> Table {
-  table = sit_down(dish, seed)
+// The spikes take a second and a half, and the first frames may come late.
+pub fn wait_for_rise() { wait(2500ms) }
+
+// The reveal's lines take two seconds to spread over the dish.
+pub fn wait_for_lines() { wait(2500ms) }
+
+// Opens a field, and waits for its spikes to rise. It goes by the field's link in a new tab, unless
+// it's given a tab, or another address that leads there.
+pub fn sit_down(dish: Dish, seed: Int, tab: BrowserTab? = none, address: Str? = none) -> Table {
+  table = Table { tab: tab else new_tab(), dish, field: grow(dish, seed) }
+  table.tab.visit(address else "/?dish={dish.number()}&seed={seed}")
+  wait_for_rise()
+  table
+}
+
+// samples.tests describes its spikes.
+pub fn sit_at_field_a() -> Table { sit_down(:wide, 29) }
+
+// Opens dish 8's field 11 on a phone, where its spikes are about 20 pixels apart. Spike 48 is a
+// five, and 47 is the six behind it.
+pub fn sit_at_phone() -> Table {
+  table = sit_down(:night, 11)
   table.tab.resize(390, 800)
   wait(500ms)
   table
+}
+
+// Goes to another field's link in the same tab.
+pub fn Table.visit(self, dish: Dish, seed: Int) -> Table { sit_down(dish, seed, tab: @tab) }
+
+pub fn Table.reload(self) {
+  @tab.reload()
+  wait_for_rise()
+}
+
+// The dish and the seed of the link that the page copies, as in "dish=3&seed=29".
+pub fn copy_link(tab: BrowserTab) -> Text {
+  tab.click("Copy a link to this field")
+  tab.copied()?.cut_text("/?").1 else panic("no link was copied")
+}
+
+// The field that the page has poured of a dish, going by the link that it copies.
+pub fn Table.poured(self, dish: Dish) -> Table {
+  link = copy_link(@tab)
+  seed = link.strip_prefix("dish={dish.number()}&seed=")?.to_int() else panic("the link is {link}")
+  Table { tab: @tab, dish, field: grow(dish, seed) }
 }
 
 pub fn canvas() -> Text { css("canvas") }
@@ -95,9 +133,17 @@ pub fn Table.sixes(self) -> List<Int> {
 // The flaws, the misses and the score.
 pub fn Table.tally(self) -> Text { @tab.texts(css(".tally dd")).join(", ") }
 
-pub fn Table.status(self) -> Text { @tab.texts(css(".panel [role=status]")).join(" ") }
+// The tally of a search with no find and no miss.
+pub fn untouched(dish: Dish) -> Text { "0 of {[1, 2, 4, 3, 4, 6, 5, 7][Int(dish)]}, 0 of 3, 0" }
 
+pub fn status_of(tab: BrowserTab) -> Text { tab.texts(css(".panel [role=status]")).join(" ") }
+
+pub fn Table.status(self) -> Text { status_of(@tab) }
+
+// These are spelled out again, so that a slip in words.stet gets noticed.
+pub const back = "You're back where you left off."
 pub const confirm_message = "Tap the ringed spike again to choose it."
+pub const ticked = "Ticked the bare spikes there."
 
 pub const pink = TestColor { r: 255, g: 125, b: 156, a: 255 }
 pub const cyan = TestColor { r: 95, g: 224, b: 230, a: 255 }
@@ -165,24 +211,6 @@ pub fn Table.is_joined(self, one: Int, other: Int) -> Bool {
     .map(share => @tip(one) * (1.0 - share) + @tip(other) * share)
     .filter(place => @field.mesh.spikes().all(spike => @tip(spike).distance(place) > 0.2))
   not places.is_empty() and places.all(place => @is_chalk_at(place))
-}
-
-// Goes to another field's link in the same tab, and waits for its spikes to rise.
-pub fn Table.visit(self, dish: Dish, seed: Int) -> Table {
-  @tab.visit("/?dish={dish.number()}&seed={seed}")
-  wait(2500ms)
-  Table { tab: @tab, dish, field: grow(dish, seed) }
-}
-
-pub fn Table.reload(self) {
-  @tab.reload()
-  wait(2500ms)
-}
-
-// The dish and the seed of the link that the page copies.
-pub fn Table.link(self) -> Text {
-  @tab.click("Copy a link to this field")
-  @tab.copied()?.cut('?').1 else panic("no link was copied")
 }
 
 pub fn Table.kept_keys(self) -> List<Text> {

@@ -1,10 +1,9 @@
 import test_tabs { css, wait }
-import ./playing { canvas, sit_down }
+import ./playing { canvas, sit_down, untouched }
 import ./vector { Vector }
 
 with test_tabs
 
-const untouched = "0 of 1, 0 of 3, 0"
 const one_miss = "0 of 1, 1 of 3, 0"
 
 test "a click may wobble or linger, but a mouse that's dragged only moves the light" {
@@ -17,7 +16,7 @@ test "a click may wobble or linger, but a mouse that's dragged only moves the li
     tab.point_at(canvas(), at.x + x, at.y + y)
     tab.point_at(canvas(), at.x, at.y)
     tab.pointer_up()
-    expect table.tally() == untouched
+    expect table.tally() == untouched(:first)
   }
 
   tab.pointer_down()
@@ -51,7 +50,7 @@ test "a pinch isn't a tap, whichever finger lifts first" {
 
   table.tab.finger_up(finger: first)
   table.tab.finger_up(finger: second)
-  expect table.tally() == untouched and table.is_ringed(table.sixes()[1])
+  expect table.tally() == untouched(:first) and table.is_ringed(table.sixes()[1])
 }
 
 test "a press that begins beside the dish isn't a tap, even after one that left it" {
@@ -65,7 +64,7 @@ test "a press that begins beside the dish isn't a tap, even after one that left 
   tab.pointer_down()
   table.point_at(six)
   tab.pointer_up()
-  expect table.tally() == untouched
+  expect table.tally() == untouched(:first)
   table.tap_at(six)
   expect table.tally() == one_miss
 }
@@ -75,10 +74,10 @@ test "after a pour, a click counts only once the spikes have finished rising" {
   table.tab.click("Dish 1, First Drop, 0 stars")
   wait(1100ms)
   table.tap_at(Vector {})
-  expect table.tally() == untouched
+  expect table.tally() == untouched(:first)
   wait(700ms)
   table.tap_at(Vector {})
-  expect table.tally() != untouched
+  expect table.tally() != untouched(:first)
 }
 
 test "a finger that comes down on a five finds it, though it rolls as it lifts" {

@@ -1,10 +1,12 @@
-// Several pages on one field. Field A is dish 3's field 29. Its flaws are 58 and 43, 79 and 84, 93
-// and 101, and 154 and 144, and 103, 104, 118, 119 and 132 are inner sixes.
+// Several pages on one field.
 import json
 import random
-import test_tabs { BrowserTab, css, open_blank_tab, wait }
+import test_tabs { BrowserTab, css, wait }
 import ./chalk { Chalk, Slate }
-import ./playing { Listener, Table, confirm_message, gold, sit_down }
+import ./playing {
+  Listener, Table, back, confirm_message, gold, new_tab, sit_at_field_a, sit_down, untouched,
+  wait_for_rise,
+}
 import ./round { Round }
 import ./rows { extra_row }
 import ./search { Saved, Search }
@@ -12,34 +14,25 @@ import ./speaker { Speaker }
 
 with test_tabs, Speaker = Listener {}
 
-const back = "You're back where you left off."
 const afresh = "That search is over or no longer kept, so this field starts afresh."
-const untouched = "0 of 4, 0 of 3, 0"
-
-fn Table.at_plain_address(self, tab: BrowserTab) -> Table {
-  tab.set_frame_rate(4)
-  tab.visit("/")
-  wait(2500ms)
-  Table { ..self, tab }
-}
 
 // Plays on at the plain address, and presses Back. The test's browser loads the page again. A page
 // in a browser's memory is hidden and hears no saves, so to imitate one, she plays on in another
 // browser, whose storage is copied.
 fn Table.leave_and_go_back(self, is_from_memory: Bool, play: fn(Table)) {
   if is_from_memory {
-    later = open_blank_tab(browser: "later")
+    later = new_tab(browser: "later")
     @tab.hide()
     copy_storage(@tab, later)
-    play(@at_plain_address(later))
+    play(sit_down(:wide, 29, tab: later, address: "/"))
     copy_storage(later, @tab)
     @tab.show()
   } else {
-    play(@at_plain_address(@tab))
+    play(sit_down(:wide, 29, tab: @tab, address: "/"))
     @tab.back()
   }
 
-  wait(2500ms)
+  wait_for_rise()
 }
 
 fn copy_storage(from: BrowserTab, to: BrowserTab) {
@@ -55,7 +48,7 @@ fn Table.shows_hint(self, flaw: Int) -> Bool {
 
 test "Back shows the newer work, and a change there adds to it" {
   set_time_limit(120s)
-  table = sit_down(:wide, 29)
+  table = sit_at_field_a()
   table.tap(58)
   table.leave_and_go_back(each(false, true), later => {
     for spike in [79, 118, 119] { later.tap(spike) }
@@ -78,14 +71,16 @@ test "Back shows the newer work, and a change there adds to it" {
 test "Back doesn't revive a search that has ended" {
   set_time_limit(120s)
   is_from_memory = each(false, true)
-  table = sit_down(:wide, 29)
+  table = sit_at_field_a()
   table.tap(58)
   table.leave_and_go_back(is_from_memory, later => {
     for spike in [118, 119, 132] { later.tap(spike) }
   })
 
   if is_from_memory { expect table.status() == afresh }
-  expect table.tally() == untouched and table.kept_keys().is_empty() and table.dots().is_empty()
+  expect table.tally() == untouched(:wide)
+    and table.kept_keys().is_empty()
+    and table.dots().is_empty()
   expect table.tab.texts(css("nav footer b")) == ["100"]
 }
 
@@ -94,9 +89,9 @@ test "two tabs on one field follow each other, but a reveal and a tab on another
   third = sit_down(:night, 11)
   third.right_click(180)
   third.touch(47)
-  first = sit_down(:wide, 29)
+  first = sit_at_field_a()
   first.tap(58)
-  second = first.at_plain_address(open_blank_tab())
+  second = sit_down(:wide, 29, address: "/")
   for spike in [118, 119] { first.tap(spike) }
   first.tab.click("Hint")
   first.right_click(103)
@@ -108,11 +103,11 @@ test "two tabs on one field follow each other, but a reveal and a tab on another
   expect first.has_just_ticks([103, 104])
 
   first.tab.click("Give up and reveal")
-  expect second.status() == afresh and second.tally() == untouched
+  expect second.status() == afresh and second.tally() == untouched(:wide)
   second.right_click(104)
   expect second.has_just_ticks([104]) and second.marks([103]) == "-"
   second.reload()
-  expect second.tally() == untouched and not second.shows_hint(0) and second.status() == back
+  expect second.tally() == untouched(:wide) and not second.shows_hint(0) and second.status() == back
   expect first.tab.is_visible("The extra row") and first.tally() == "1 of 4, 2 of 3, 100"
 
   expect third.marks([180]) == "✓" and third.is_ringed(47)
@@ -122,7 +117,7 @@ test "two tabs on one field follow each other, but a reveal and a tab on another
 
 test "she isn't thrown back to her last save when the browser refuses the next" {
   set_time_limit(120s)
-  table = sit_down(:wide, 29)
+  table = sit_at_field_a()
   table.tap(58)
   table.tab.set_storage_full(true)
   for spike in [118, 119] { table.tap(spike) }
@@ -138,9 +133,9 @@ test "she isn't thrown back to her last save when the browser refuses the next" 
 
 test "catching up takes her ring and Undo, but leaves chalk on, saves nothing and plays no note" {
   set_time_limit(120s)
-  table = sit_down(:wide, 29)
+  table = sit_at_field_a()
   table.right_click(103)
-  other = table.at_plain_address(open_blank_tab(browser: "other")).visit(:wide, 29)
+  other = sit_down(:wide, 29, tab: new_tab(browser: "other"))
   for spike in [58, 118] { other.tap(spike) }
   other.right_click(104)
   wait(1s)
@@ -161,7 +156,7 @@ test "catching up takes her ring and Undo, but leaves chalk on, saves nothing an
 
 test "a return with nothing changed on her field leaves her ring, her Undo and her message" {
   set_time_limit(120s)
-  table = sit_down(:wide, 29)
+  table = sit_at_field_a()
   table.right_click(103)
   table.touch(119)
   table.tab.hide()
@@ -174,12 +169,12 @@ test "a return with nothing changed on her field leaves her ring, her Undo and h
 
 test "the field starts afresh if its saved search is dropped, damaged or impossible" {
   set_time_limit(120s)
-  table = sit_down(:wide, 29)
+  table = sit_at_field_a()
   table.tap(118)
   text = table.tab.stored(:local, "search/3/29") else panic("it wasn't saved")
   altered = each(none, some(text.replace("[118]", "[118")), some(text.replace("[118]", "[58]")))
   table.tab.store(:local, "search/3/29", altered)
-  expect table.status() == afresh and table.tally() == untouched
+  expect table.status() == afresh and table.tally() == untouched(:wide)
   expect table.kept_keys().is_empty() and table.dots().is_empty()
   table.tap(119)
   table.reload()
@@ -242,7 +237,7 @@ type News = at_once | on_return | by_moving
 test "wherever she moves, and whatever a page has heard, the field has just one search" {
   set_time_limit(4m)
   var rng = random.new(each(1..=3))
-  table = sit_down(:wide, 29)
+  table = sit_at_field_a()
   var model = Model(table)
   for _ in 0..60 {
     move = draw_move(edit rng)

@@ -1,12 +1,9 @@
 // What she does while the spikes are rising. Dish 7's field 781 has flaws at 72 and 76.
-import test_tabs { css, open_blank_tab, wait }
-import ./growth { grow }
-import ./playing { Table, sit_down }
+import test_tabs { BrowserTab, css, wait }
+import ./playing { Table, back, new_tab, sit_down, wait_for_rise }
 import ./vector { Vector }
 
 with test_tabs
-
-const back = "You're back where you left off."
 
 fn Table.middle_of(self, target: Str) -> Vector {
   box = @tab.bounding_box(target)
@@ -23,19 +20,17 @@ fn Table.touch_screen(self, place: Vector, button: Str) {
   @tab.finger_up()
 }
 
-fn phone_at_dish_7(width: Int, height: Int) -> Table {
-  tab = open_blank_tab()
+fn touch_screen_tab(width: Int, height: Int) -> BrowserTab {
+  tab = new_tab()
   tab.add_touch_screen()
   tab.resize(width, height)
-  tab.set_frame_rate(4)
-  table = Table { tab, dish: :tremor, field: grow(:tremor, 781) }.visit(:tremor, 781)
-  table.touch_twice(72)
-  table
+  tab
 }
 
 test "a double tap on a dish doesn't give up the search that it resumes" {
   set_time_limit(120s)
-  table = phone_at_dish_7(430, 740)
+  table = sit_down(:tremor, 781, tab: touch_screen_tab(430, 740))
+  table.touch_twice(72)
   table.tab.tap("Broad")
   table.touch(110)
   ticks = table.kept_ticks()
@@ -50,7 +45,7 @@ test "a double tap on a dish doesn't give up the search that it resumes" {
   wait(if stands_still { 2s } else { 600ms })
   if stands_still { table.tab.show() }
   table.touch_screen(place, "Give up and reveal")
-  wait(2500ms)
+  wait_for_rise()
   expect table.status() == back and table.tally() == "1 of 5, 0 of 3, 100"
   expect ticks.size == 7 and table.has_just_ticks(ticks)
 
@@ -60,14 +55,15 @@ test "a double tap on a dish doesn't give up the search that it resumes" {
 
 test "a double tap on Next dish doesn't take a hint" {
   set_time_limit(120s)
-  table = phone_at_dish_7(390, 800)
+  table = sit_down(:tremor, 781, tab: touch_screen_tab(390, 800))
+  table.touch_twice(72)
   before = table.visit(:island, 1)
   for spike in [42, 44, 96, 100, 140, 146] { before.touch_twice(spike) }
   place = table.middle_of("Next dish")
   table.tab.tap("Next dish")
   wait(600ms)
   table.touch_screen(place, "Hint")
-  wait(2500ms)
+  wait_for_rise()
   expect table.status() == back
   table.touch_twice(76)
   expect table.tally() == "2 of 5, 0 of 3, 200"

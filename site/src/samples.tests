@@ -1,6 +1,19 @@
-// Patterns of spikes, and a slow way to find neighbors, for the other tests to share.
+// Fields, patterns of spikes and a slow way to find neighbors, for the other tests to share.
 import random
+import ./growth { grow }
 import ./point { Point, origin, spacing }
+
+// Most tests that name spikes play field A, which is dish 3's field 29. Its flaws, each with its
+// five first, are 58 and 43, 79 and 84, 93 and 101, and 154 and 144. Spikes 67, 100, 103, 104, 118,
+// 119 and 132 are inner sixes, and 0 is on the rim.
+pub const field_a = grow(:wide, 29)
+
+test "field A is as it's described" {
+  expect field_a.flaws.map(flaw => (flaw.five, flaw.seven))
+    == [(58, 43), (79, 84), (93, 101), (154, 144)]
+  expect [67, 100, 103, 104, 118, 119, 132].all(spike => field_a.mesh.neighbor_count(spike) == 6)
+  expect field_a.mesh.is_rim(0)
+}
 
 // A flawless honeycomb of the given radius, with each spike moved by up to `jitter` each way.
 pub fn honeycomb(radius: Int, jitter: Int = 0, seed: Int = 0) -> List<Point> {

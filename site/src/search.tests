@@ -1,17 +1,14 @@
-// Dish 3's field 29 has the flaws 58 and 43, 79 and 84, 93 and 101, and 154 and 144. Its spikes 67,
-// 100, 119 and 132 are inner sixes, and 0 is on the rim.
 import ./chalk { Change, Slate }
+import ./samples { field_a }
 
-const sample = grow(:wide, 29)
-
-fn reopen(text: Str) -> Search? { (try json.try_decode<Saved>(text)).resume(sample) }
+fn reopen(text: Str) -> Search? { (try json.try_decode<Saved>(text)).resume(field_a) }
 
 // Searches that are waiting in players' browsers look like this. If it can't be read any more, mend
 // the code and not the text.
 const saved_long_ago = `{"dish":"wide","seed":29,"order":7,"progress":[{"is_found":false,"is_hinted":true},{"is_found":true,"is_hinted":false},{"is_found":false,"is_hinted":false},{"is_found":false,"is_hinted":false}],"misses":[100],"chalk":{"marks":[[119,"tick"],[93,"question"]],"lines":[{"low":0,"high":132}]}}`
 
 test "a search that was saved long ago resumes" {
-  var round = Round(sample), slate = Slate(Chalk {})
+  var round = Round(field_a), slate = Slate(Chalk {})
   for spike in [79, 100] { _ = round.tap(spike) }
   round.take_hint()
   for change in [Change.mark(119), :mark(93), :mark(93), :join(132, 0)] {
@@ -60,7 +57,7 @@ type Step = tap(Pick) | hint | mark(Pick) | join(Pick, Pick)
 test "a search is the same after it's saved and read back, at every step until it ends" (
   steps: List<Step>,
 ) {
-  var round = Round(sample), slate = Slate(Chalk {})
+  var round = Round(field_a), slate = Slate(Chalk {})
   for step in steps {
     match step {
       :tap(i) => _ = round.tap(spikes[i])

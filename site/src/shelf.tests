@@ -1,6 +1,5 @@
-import test_tabs { css, open_blank_tab, open_tab, wait }
-import ./growth { grow }
-import ./playing { Table, sit_down }
+import test_tabs { css, open_tab, wait }
+import ./playing { Table, new_tab, sit_down, untouched }
 
 with test_tabs
 
@@ -31,7 +30,7 @@ test "a worse try keeps the best, and two open tabs both add to it" {
   one.tab.click("Pour this dish again")
   wait(1s)
   one.tab.click("Give up and reveal")
-  expect one.tally() == "0 of 2, 0 of 3, 0" and one.tab.is_visible("Pour this dish again")
+  expect one.tally() == untouched(:pair) and one.tab.is_visible("Pour this dish again")
   expect one.tab.is_visible("Dish 2, Still Water, 3 stars")
   expect one.tab.texts(css(total)) == ["300"] and other.tab.texts(css(total)) == ["300"]
 }
@@ -42,7 +41,7 @@ test "choosing the dish that's being searched keeps it, and choosing another lea
   table.tab.click("Dish 2, Still Water, 0 stars, unfinished")
   expect table.tally() == "1 of 2, 0 of 3, 100"
   table.tab.click("Dish 6, The Island, 0 stars")
-  expect table.tally() == "0 of 6, 0 of 3, 0"
+  expect table.tally() == untouched(:island)
   expect table.tab.texts(css("[aria-current=true] b")) == ["6"]
   expect not table.tab.address().contains("seed")
 }
@@ -51,11 +50,11 @@ test "choosing the same dish once its search is over pours it again" {
   table = sit_down(:first, 1)
   table.tap(table.field.flaws[0].five)
   table.tab.click("Dish 1, First Drop, 3 stars")
-  expect table.tally() == "0 of 1, 0 of 3, 0" and table.tab.is_visible("Hint")
+  expect table.tally() == untouched(:first) and table.tab.is_visible("Hint")
 }
 
 test "a broken link or broken records give the first dish" {
-  tab = open_blank_tab()
+  tab = new_tab()
   tab.store(:local, "records", `{"best":{"first":{"score":100,"stars":9}}}`)
   tab.visit(each("/?dish=9&seed=x", "/?dish=0&seed=-9223372036854775808", "/?dish=&seed="))
   expect tab.texts(css("h2")) == ["Dish 1 of 8 First Drop"]
@@ -65,11 +64,8 @@ test "a broken link or broken records give the first dish" {
 test "a copied link names the field that's in the dish" {
   table = sit_down(:first, 1)
   table.tab.click("Dish 5, The Seam, 0 stars")
-  table.tab.click("Copy a link to this field")
-  link = table.tab.copied() else panic("nothing was copied")
-  seed = link.cut_text("/?dish=5&seed=").1?.to_int() else panic("the link is {link}")
+  shared = table.poured(:seam)
   wait(2s)
-  shared = Table { tab: table.tab, dish: :seam, field: grow(:seam, seed) }
   for flaw in shared.field.flaws { shared.tap(flaw.five) }
   expect shared.tally() == "4 of 4, 0 of 3, 400"
 }
@@ -154,7 +150,7 @@ const saved_long_ago = """
   """
 
 test "results that were saved long ago still show, each on its own dish" {
-  tab = open_blank_tab()
+  tab = new_tab()
   tab.store(:local, "records", saved_long_ago)
   tab.visit("/")
   expect tab.texts(css(total)) == ["3,000"]

@@ -1,5 +1,5 @@
 import test_tabs { wait }
-import ./playing { Listener, canvas, sit_down, sit_down_at_phone }
+import ./playing { Listener, canvas, sit_at_phone, sit_down }
 
 with test_tabs, Speaker = Listener {}
 
@@ -18,7 +18,7 @@ test "a tap plays a note for each neighbor, and clearing the dish adds a chord" 
 
 test "a ring waits in silence while she moves the light and counts, until she taps it again" {
   set_time_limit(120s)
-  table = sit_down_at_phone(:night, 11)
+  table = sit_at_phone()
   table.touch(47)
   table.tab.finger_down(canvas(), 80.0, 200.0)
   table.tab.finger_move(canvas(), 300.0, 220.0)
