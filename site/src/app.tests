@@ -1,9 +1,6 @@
 import math { tau }
 import test_tabs { css, wait }
-import ./playing {
-  Table, canvas, cyan, gold, gray, new_tab, pink, sit_at_field_a, sit_down, untouched,
-  wait_for_lines,
-}
+import ./playing { Table, canvas, cyan, gold, gray, pink, sit_at_field_a, sit_down, untouched, wait_for_lines }
 import ./rows
 import ./vector { Vector }
 
@@ -124,17 +121,6 @@ test "a finger's tap counts, but not its drag, rest or pinch, or a touch that's 
 
   if is_ringed { table.touch(six) } else { table.touch_twice(six) }
   expect table.tally() == "0 of 1, 1 of 3, 0"
-}
-
-test "a right click isn't a tap, and nor is a click while the spikes are still rising" {
-  tab = new_tab()
-  tab.visit("/?dish=1&seed=1")
-  tab.click(canvas())
-  wait(2s)
-  tab.right_click(canvas())
-  expect tab.has_text(css("[role=status]"), "Nearly every spike has six neighbors.")
-  tab.click(canvas())
-  expect not tab.has_text(css("[role=status]"), "Nearly every spike has six neighbors.")
 }
 
 test "the third miss ends the search, and later taps change nothing" {

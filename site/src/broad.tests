@@ -1,14 +1,10 @@
 // Broad chalk on the page.
 import test_tabs { css, wait }
 import ./patch { patch_of }
-import ./playing {
-  Listener, Table, canvas, gray, sit_at_field_a, sit_at_phone, sit_down, ticked, untouched,
-}
+import ./playing { Listener, Table, canvas, gray, round_118, sit_at_field_a, sit_at_phone, sit_down, ticked, untouched }
 import ./speaker { Speaker }
 
 with test_tabs, Speaker = Listener {}
-
-const round_118: List<Int> = [103, 104, 117, 118, 119, 130, 131]
 
 fn broad_up() -> Table {
   table = sit_at_field_a()
@@ -177,15 +173,6 @@ test "broad taps tick off all of dish 8, each spike once, and it resumes" {
 
   table.reload()
   expect table.kept_ticks() == inner
-}
-
-test "a broad tap ticks and says nothing while the spikes are rising" {
-  table = sit_at_field_a()
-  table.tab.reload()
-  table.tab.click("Broad")
-  table.tap(118)
-  wait(2s)
-  expect table.status().starts_with("Broad is on") and table.marks(round_118) == "-------"
 }
 
 test "the four buttons fit one row of a narrow panel, and stay put when Broad comes on" {

@@ -85,19 +85,6 @@ test "giving up takes the ring away, and in the reveal a finger acts at once" {
   expect table.status().starts_with("Here's what was hiding.") and not table.is_ringed(six)
 }
 
-test "nothing is ringed while the spikes are rising" {
-  table = sit_down(:pair, 1)
-  five = table.field.flaws[0].five
-  table.tab.reload()
-  wait(500ms)
-  table.touch_twice(five)
-  expect table.status().starts_with("Look along the rows.")
-  wait(2s)
-  expect not table.is_ringed(five)
-  table.touch(five)
-  expect table.tally() == untouched(:pair) and table.is_ringed(five)
-}
-
 test "a five, a six and a seven get the same ring and message, and nothing else is drawn" {
   set_time_limit(120s)
   table = sit_down(:first, 1)

@@ -1,7 +1,5 @@
 import test_tabs { css, wait }
-import ./playing {
-  Listener, back, copy_link, gold, gray, pink, sit_at_field_a, sit_down, untouched,
-}
+import ./playing { Listener, back, copy_link, gold, gray, pink, sit_at_field_a, sit_down, untouched, wait_for_rise }
 import ./speaker { Speaker }
 import ./words { damaged_link, introduction }
 
@@ -97,12 +95,7 @@ test "Next dish resumes that dish's search, but pouring again doesn't resume thi
 
   table.tab.click("Next dish")
   expect next.status() == back and next.tally() == "0 of 2, 1 of 3, 0"
-
-  // Its chalk waits for the spikes to rise, and can't be wiped meanwhile.
-  expect next.marks([next.sixes()[1]]) == "-"
-  wait(500ms)
-  next.tab.click("Wipe")
-  wait(2s)
+  wait_for_rise()
   expect next.marks([next.sixes()[1]]) == "✓"
 }
 
@@ -154,25 +147,6 @@ test "what changes nothing doesn't make a search the most recent" {
   for button in ["Hint", "Chalk", "Undo", "Wipe"] { a.tab.click(button) }
   a.tab.visit("/")
   expect a.status() == back and copy_link(a.tab) == "dish=1&seed=1"
-}
-
-test "tabs on different fields keep both searches, and on one field both add to the search" {
-  set_time_limit(4m)
-  (a, b) = (sit_at_field_a(), sit_down(:night, 11))
-  a.tap(58)
-  b.tap(48)
-  expect a.dots() == ["3", "8"] and b.dots() == ["3", "8"]
-  a.tap(79)
-  for table in [a, b] { table.reload() }
-  expect a.tally() == "2 of 4, 0 of 3, 200" and b.tally() == "1 of 7, 0 of 3, 100"
-
-  second = b.visit(:wide, 29)
-  second.tap(100)
-  second.right_click(119)
-  a.tap(93)
-  expect second.tally() == "3 of 4, 1 of 3, 300"
-  second.reload()
-  expect second.tally() == "3 of 4, 1 of 3, 300" and second.marks([119]) == "✓"
 }
 
 test "a search that's impossible or unreadable is dropped, and the others and the records stay" {

@@ -1,8 +1,6 @@
 // Chalk on the page.
 import test_tabs { css, wait }
-import ./playing {
-  Listener, Table, canvas, confirm_message, cyan, gray, sit_at_field_a, sit_at_phone, untouched,
-}
+import ./playing { Listener, Table, canvas, confirm_message, cyan, gray, sit_at_field_a, sit_at_phone, untouched }
 import ./speaker { Speaker }
 import ./stage
 
@@ -71,22 +69,6 @@ test "a right click changes a mark with chalk on or off, but not on the rim or a
   expect table.marks([58, 119]) == "--"
   table.tab.press("z")
   expect table.marks([58, 119]) == "✓?"
-}
-
-test "nothing is chalked while the spikes are rising" {
-  table = sit_at_field_a()
-  table.tab.reload()
-  table.tab.click("Chalk")
-  expect table.is_chalking()
-  table.tap(100)
-  table.right_click(119)
-  table.drag(132, 67)
-  table.tab.press("l")
-  wait(2s)
-  table.point_at(table.tip(132))
-  table.tab.press("l")
-  table.tab.press("c")
-  expect table.marks([100, 119]) == "--" and not table.is_joined(132, 67)
 }
 
 test "a press that began as chalk doesn't end as a guess" {

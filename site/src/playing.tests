@@ -227,6 +227,9 @@ pub fn Table.kept_ticks(self) -> List<Int> {
   saved.chalk.marks.filter((_, sign) => sign == :tick).keys().sorted()
 }
 
+// What a broad tap on 118 ticks in field A.
+pub const round_118: List<Int> = [103, 104, 117, 118, 119, 130, 131]
+
 // Whether these spikes are drawn with ticks, and the kept search has no others.
 pub fn Table.has_just_ticks(self, spikes: [Int]) -> Bool {
   @kept_ticks() == spikes.sorted() and @marks(spikes) == "✓".repeat(spikes.size)

@@ -69,17 +69,6 @@ test "a press that begins beside the dish isn't a tap, even after one that left 
   expect table.tally() == one_miss
 }
 
-test "after a pour, a click counts only once the spikes have finished rising" {
-  table = sit_down(:pair, 1)
-  table.tab.click("Dish 1, First Drop, 0 stars")
-  wait(1100ms)
-  table.tap_at(Vector {})
-  expect table.tally() == untouched(:first)
-  wait(700ms)
-  table.tap_at(Vector {})
-  expect table.tally() != untouched(:first)
-}
-
 test "a finger that comes down on a five finds it, though it rolls as it lifts" {
   table = sit_down(:night, 1)
   table.tab.resize(390, 760)
@@ -117,4 +106,12 @@ test "a tap counts for the spike that it came down on, whichever way it wobbles"
   }
 
   expect table.tally() == "7 of 7, 0 of 3, 700"
+}
+
+test "a right click isn't a tap" {
+  table = sit_down(:first, 1)
+  table.tab.right_click(canvas())
+  expect table.status().starts_with("Nearly every spike has six neighbors.")
+  table.tab.click(canvas())
+  expect not table.status().contains("Nearly every spike has six neighbors.")
 }

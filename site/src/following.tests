@@ -1,12 +1,9 @@
-// Several pages on one field.
+// Several pages at once, in other tabs or behind the Back button.
 import json
 import random
 import test_tabs { BrowserTab, css, wait }
 import ./chalk { Chalk, Slate }
-import ./playing {
-  Listener, Table, back, confirm_message, gold, new_tab, sit_at_field_a, sit_down, untouched,
-  wait_for_rise,
-}
+import ./playing { Listener, Table, back, confirm_message, gold, new_tab, sit_at_field_a, sit_down, untouched, wait_for_rise }
 import ./round { Round }
 import ./rows { extra_row }
 import ./search { Saved, Search }
@@ -82,6 +79,25 @@ test "Back doesn't revive a search that has ended" {
     and table.kept_keys().is_empty()
     and table.dots().is_empty()
   expect table.tab.texts(css("nav footer b")) == ["100"]
+}
+
+test "tabs on different fields keep both searches, and on one field both add to the search" {
+  set_time_limit(4m)
+  (a, b) = (sit_at_field_a(), sit_down(:night, 11))
+  a.tap(58)
+  b.tap(48)
+  expect a.dots() == ["3", "8"] and b.dots() == ["3", "8"]
+  a.tap(79)
+  for table in [a, b] { table.reload() }
+  expect a.tally() == "2 of 4, 0 of 3, 200" and b.tally() == "1 of 7, 0 of 3, 100"
+
+  second = b.visit(:wide, 29)
+  second.tap(100)
+  second.right_click(119)
+  a.tap(93)
+  expect second.tally() == "3 of 4, 1 of 3, 300"
+  second.reload()
+  expect second.tally() == "3 of 4, 1 of 3, 300" and second.marks([119]) == "✓"
 }
 
 test "two tabs on one field follow each other, but a reveal and a tab on another field stay" {
