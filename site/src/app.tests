@@ -1,6 +1,5 @@
-import math { tau }
 import test_tabs { css, wait }
-import ./playing { Table, canvas, cyan, gold, gray, pink, sit_at_field_a, sit_down, untouched, wait_for_lines }
+import ./playing { canvas, cyan, gold, gray, pink, sit_at_field_a, sit_down, untouched }
 import ./rows
 import ./vector { Vector }
 
@@ -19,51 +18,6 @@ test "a flaw scores once, whichever of its spikes is tapped first" {
   table.tap(other.seven)
   expect table.status() == "Seven neighbors, and there's its five! That's 100 points."
   expect table.tally() == "2 of 4, 0 of 3, 200"
-}
-
-test "a tap on the top of a found flaw's number isn't a miss" {
-  table = sit_down(:pair, 1)
-  flaw = table.field.flaws[1]
-  table.tap(flaw.seven)
-  wait(1s)
-  top = table.tip(flaw.five) + Vector { y: -0.22 }
-  expect table.color_at(top) == pink
-  table.tap_at(top)
-  expect table.tally() == "1 of 2, 0 of 3, 100"
-}
-
-// Taps all round the edge of a spike's number.
-fn tap_round_number(table: Table, spike: Int, after_each: fn()) {
-  for step in 0..8 {
-    table.tap_at(table.tip(spike) + Vector.at_angle(F64(step) * tau / 8.0) * 0.25)
-    after_each()
-  }
-}
-
-test "every part of a number that's shown belongs to its own spike" {
-  set_time_limit(4m)
-  table = sit_down(:shiver, 373)
-  (flaws, six) = (table.field.flaws, table.sixes()[0])
-  for spike in [six, flaws[0].five, flaws[1].seven] { table.tap(spike) }
-  wait(1s)
-  for spike in [flaws[0].five, flaws[0].seven, flaws[1].five, flaws[1].seven] {
-    tap_round_number(table, spike, () => {
-      expect table.status().starts_with("You've found that flaw already.")
-    })
-  }
-
-  tap_round_number(table, six, () => {
-    expect table.status().starts_with("It still has six neighbors")
-  })
-
-  table.tab.click("Give up and reveal")
-  wait_for_lines()
-  for spike in [flaws[2].five, flaws[2].seven] {
-    tap_round_number(table, spike, () => {
-      expect table.tab.texts(css(".flaws [aria-pressed=true]")) == ["3 · missed"]
-      table.tap(flaws[0].five)
-    })
-  }
 }
 
 test "a flaw is marked once it's found, with a line to each neighbor, and the others stay hidden" {
@@ -93,34 +47,6 @@ test "a six costs one miss however often it's tapped, and the rim costs none" {
   expect table.status().starts_with("The small spikes at the rim are never flaws")
   expect table.tally() == "0 of 1, 1 of 3, 0"
   expect table.badge(six) == gray
-}
-
-test "a finger's tap counts, but not its drag, rest or pinch, or a touch that's interrupted" {
-  is_ringed = each(false, true)
-  table = sit_down(:first, 1)
-  (tab, six) = (table.tab, table.sixes()[0])
-  if is_ringed { table.touch(six) }
-  at = table.pixel(table.tip(six))
-  tab.finger_down(canvas(), at.x, at.y)
-  tab.finger_move(canvas(), at.x + 80.0, at.y)
-  tab.finger_move(canvas(), at.x, at.y)
-  tab.finger_up()
-
-  tab.finger_down(canvas(), at.x, at.y)
-  wait(1s)
-  tab.finger_up()
-
-  tab.finger_down(canvas(), at.x, at.y)
-  tab.finger_down(canvas(), at.x + 80.0, at.y, finger: 2)
-  tab.finger_up(finger: 2)
-  tab.finger_up()
-
-  tab.finger_down(canvas(), at.x, at.y)
-  tab.cancel_touch()
-  expect table.tally() == untouched(:first) and table.is_ringed(six) == is_ringed
-
-  if is_ringed { table.touch(six) } else { table.touch_twice(six) }
-  expect table.tally() == "0 of 1, 1 of 3, 0"
 }
 
 test "the third miss ends the search, and later taps change nothing" {

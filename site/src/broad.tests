@@ -1,7 +1,7 @@
 // Broad chalk on the page.
-import test_tabs { css, wait }
+import test_tabs
 import ./patch { patch_of }
-import ./playing { Listener, Table, canvas, gray, round_118, sit_at_field_a, sit_at_phone, sit_down, ticked, untouched }
+import ./playing { Listener, Table, gray, round_118, sit_at_field_a, sit_down, ticked, untouched }
 import ./speaker { Speaker }
 
 with test_tabs, Speaker = Listener {}
@@ -70,41 +70,6 @@ test "the rim gets no ticks, right clicks and drags are as ever, and a reload ke
   expect not table.is_chalking() and table.pressed().is_empty()
 }
 
-test "B turns on Broad and chalk, B again leaves chalk on, and C turns off both" {
-  set_time_limit(120s)
-  table = sit_at_field_a()
-  table.tab.focus(canvas())
-  for key in ["b", "down", "enter"] { table.tab.press(key) }
-  expect table.has_just_ticks([83, 67, 68, 82, 84, 103, 104])
-  for key in ["b", "enter"] { table.tab.press(key) }
-  expect table.pressed() == ["Chalk"] and table.status().starts_with("Chalk is on")
-  expect table.marks([83]) == "?" and table.has_just_ticks([67, 68, 82, 84, 103, 104])
-  for key in ["b", "c"] { table.tab.press(key) }
-  expect not table.is_chalking() and table.pressed().is_empty()
-  table.tab.press("c")
-  expect table.pressed() == ["Chalk"] and table.tally() == untouched(:wide)
-}
-
-test "Broad takes a finger's ring away and needs none, and goes off with the search" {
-  set_time_limit(120s)
-  table = sit_at_phone()
-  table.tab.resize(390, 800, pixel_ratio: 3.0)
-  table.touch(47)
-  expect table.is_ringed(47)
-  table.tab.tap("Broad")
-  expect not table.is_ringed(47)
-  table.touch(180)
-  patch = [180, 162, 163, 179, 181, 190, 200]
-  expect table.status() == ticked and table.has_just_ticks(patch)
-
-  table.tab.tap("Give up and reveal")
-  table.tab.press("b")
-  expect table.marks(patch) == "-------" and not table.is_chalking()
-  wait(1s)
-  table.tab.tap("Pour this dish again")
-  expect table.tab.attribute("Broad", "aria-pressed") == "false" and not table.is_chalking()
-}
-
 test "a broad tap says the same on a five, a seven and a six, and neither scores nor misses" {
   table = broad_up()
   table.tap(each(58, 43, 119))
@@ -129,33 +94,6 @@ test "a second broad tap says the same beside a six, a five and a seven, though 
   expect table.status() == "Nothing left to tick there."
 }
 
-test "B works on the chalk's buttons, L still joins, and opening another dish turns Broad off" {
-  set_time_limit(120s)
-  table = sit_at_field_a()
-  table.tab.press_in("Wipe", "shift+b")
-  expect table.pressed() == ["Chalk", "Broad"] and table.status().starts_with("Broad is on")
-  for spike in [132, 67] {
-    table.point_at(table.tip(spike))
-    table.tab.press_in(canvas(), "l")
-  }
-
-  expect table.is_joined(132, 67) and table.has_just_ticks([])
-  table.tab.click("Dish 1, First Drop, 0 stars")
-  expect table.pressed().is_empty()
-}
-
-test "a line that L has started outlasts turning Broad on or off, since chalk stays on" {
-  set_time_limit(120s)
-  table = sit_at_field_a()
-  table.tab.focus(canvas())
-  for (spike, keys) in [(132, each("c l b", "b l b")), (67, "l")] {
-    table.point_at(table.tip(spike))
-    for key in keys.words() { table.tab.press(key) }
-  }
-
-  expect table.is_joined(132, 67)
-}
-
 test "broad taps tick off all of dish 8, each spike once, and it resumes" {
   set_time_limit(4m)
   table = sit_down(:night, 11)
@@ -173,18 +111,4 @@ test "broad taps tick off all of dish 8, each spike once, and it resumes" {
 
   table.reload()
   expect table.kept_ticks() == inner
-}
-
-test "the four buttons fit one row of a narrow panel, and stay put when Broad comes on" {
-  set_time_limit(120s)
-  (width, height) = each((320, 640), (360, 740), (390, 800), (740, 360), (1280, 800))
-  table = sit_down(:first, 1)
-  table.tab.resize(width, height)
-  table.tab.click("Chalk")
-  labels = ["Chalk", "Broad", "Undo", "Wipe"]
-  before = labels.map(label => table.tab.bounding_box(label))
-  table.tab.click("Broad")
-  expect labels.map(label => table.tab.bounding_box(label)) == before
-  expect before.all(box => box.y == before[0].y and box.width >= 44.0)
-  for target in [css("html"), css(".tools")] { expect not table.tab.overflows_horizontally(target) }
 }

@@ -1,5 +1,5 @@
 import test_tabs { css, wait }
-import ./playing { Table, canvas, sit_down }
+import ./playing { Table, canvas, sit_at_phone, sit_down }
 
 with test_tabs
 
@@ -59,4 +59,29 @@ test "however a search ends, its reveal is all in sight, and Tab leads on from t
   expect box.y > -1.0 and box.y + box.height < F64(height) + 1.0
   table.tab.press("tab")
   expect table.tab.is_focused(css(".actions .primary"))
+}
+
+test "on a phone, the four buttons are in sight with the whole dish, even under a long message" {
+  table = sit_at_phone()
+  table.tab.tap("Hint")
+  for target in [canvas(), "Chalk", "Broad", "Undo", "Wipe"] {
+    box = table.tab.bounding_box(target)
+    expect box.y >= 0.0 and box.y + box.height <= 800.0 and box.x + box.width <= 390.0
+  }
+
+  expect table.tab.texts(css(".aside b")) == ["Chalk", "Broad", "Undo", "Wipe"]
+}
+
+test "the four buttons fit one row of a narrow panel, and stay put when Broad comes on" {
+  set_time_limit(120s)
+  (width, height) = each((320, 640), (360, 740), (390, 800), (740, 360), (1280, 800))
+  table = sit_down(:first, 1)
+  table.tab.resize(width, height)
+  table.tab.click("Chalk")
+  labels = ["Chalk", "Broad", "Undo", "Wipe"]
+  before = labels.map(label => table.tab.bounding_box(label))
+  table.tab.click("Broad")
+  expect labels.map(label => table.tab.bounding_box(label)) == before
+  expect before.all(box => box.y == before[0].y and box.width >= 44.0)
+  for target in [css("html"), css(".tools")] { expect not table.tab.overflows_horizontally(target) }
 }

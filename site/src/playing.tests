@@ -122,6 +122,18 @@ pub fn Table.is_ringed(self, spike: Int) -> Bool {
     .all(place => @brightness_at(place) > 640)
 }
 
+// Whether a spike has the thin circle which shows that a click or Enter would choose it.
+pub fn Table.is_aimed_at(self, spike: Int) -> Bool {
+  List
+    .filled_by(6, i => @color_at(@tip(spike) + Vector.at_angle(F64(i)) * 0.32))
+    .all(color => color.b > 200)
+}
+
+// How much of the lamp's light there is round a place.
+pub fn Table.glow(self, place: Vector) -> Int {
+  List.filled_by(12, i => @color_at(place + Vector.at_angle(F64(i)) * 0.8).r).sum()
+}
+
 // The inner spikes that have six neighbors, starting from the middle.
 pub fn Table.sixes(self) -> List<Int> {
   mesh = @field.mesh
@@ -182,6 +194,13 @@ pub fn Table.is_chalking(self) -> Bool {
   is_banded
 }
 
+// Opens field A, and turns chalk on.
+pub fn chalk_up() -> Table {
+  table = sit_at_field_a()
+  table.tab.click("Chalk")
+  table
+}
+
 // The labels of the chalk's buttons that show as on.
 pub fn Table.pressed(self) -> List<Text> { @tab.texts(css(".actions [aria-pressed=true]")) }
 
@@ -196,6 +215,8 @@ pub data Listener {}
 pub Listener is Speaker {
   fn play(self, _semitones: Int, _length: F64) {}
 }
+
+pub fn pitches() -> List<Int> { Speaker.play.calls.map(call => call.args.semitones) }
 
 pub fn Table.drag(self, from: Int, to: Int) {
   @point_at(@tip(from))

@@ -1,9 +1,12 @@
-// A finger's taps.
+// The ring by which a finger confirms its tap.
 import test_tabs { css, wait }
-import ./playing { canvas, confirm_message, sit_at_phone, sit_down, untouched }
+import ./playing {
+  Listener, canvas, confirm_message, gray, pitches, sit_at_phone, sit_down, ticked, untouched,
+}
+import ./speaker { Speaker }
 import ./vector { Vector }
 
-with test_tabs
+with test_tabs, Speaker = Listener {}
 
 test "a finger that lands on the spike behind a five only rings it, and can try again" {
   table = sit_at_phone()
@@ -111,4 +114,63 @@ test "a five, a six and a seven get the same ring and message, and nothing else 
   expect table.is_ringed(spike) and table.status() == confirm_message
   expect places.map(place => table.color_at(place)) == before
   for x in [-0.38, -0.3, 0.3, 0.38] { expect table.brightness_at(tip + Vector { x }) == 765 }
+}
+
+test "a ring waits in silence while she moves the light and counts, until she taps it again" {
+  set_time_limit(120s)
+  table = sit_at_phone()
+  table.touch(47)
+  table.tab.finger_down(canvas(), 80.0, 200.0)
+  table.tab.finger_move(canvas(), 300.0, 220.0)
+  table.tab.finger_up()
+  wait(10s)
+  expect table.is_ringed(47) and pitches().is_empty()
+
+  table.touch(47)
+  wait(1s)
+  expect table.tally() == "0 of 7, 1 of 3, 0" and pitches() == List.filled(6, -12)
+  table.touch(47)
+  expect table.status() == "It still has six neighbors, but a spike only costs one miss."
+  expect table.tally() == "0 of 7, 1 of 3, 0"
+}
+
+test "chalk takes a finger's ring away and needs none, and a marked spike plays as any other" {
+  set_time_limit(120s)
+  table = sit_at_phone()
+  table.tab.resize(390, 800, pixel_ratio: 3.0)
+  table.touch(47)
+  expect table.is_ringed(47)
+  table.tab.tap("Chalk")
+  expect not table.is_ringed(47) and table.status() != confirm_message
+  table.touch(47)
+  expect table.marks([47]) == "✓"
+
+  table.tab.tap("Chalk")
+  table.touch(47)
+  expect table.marks([47]) == "✓" and table.brightness_at(table.tip(47) - Vector { y: 0.34 }) == 765
+  expect table.tally() == untouched(:night) and table.status() == confirm_message
+  table.touch(47)
+  wait(1s)
+  expect table.tally() == "0 of 7, 1 of 3, 0" and table.badge(47) == gray
+  expect table.marks([47]) == "-"
+}
+
+test "Broad takes a finger's ring away and needs none, and goes off with the search" {
+  set_time_limit(120s)
+  table = sit_at_phone()
+  table.tab.resize(390, 800, pixel_ratio: 3.0)
+  table.touch(47)
+  expect table.is_ringed(47)
+  table.tab.tap("Broad")
+  expect not table.is_ringed(47)
+  table.touch(180)
+  patch = [180, 162, 163, 179, 181, 190, 200]
+  expect table.status() == ticked and table.has_just_ticks(patch)
+
+  table.tab.tap("Give up and reveal")
+  table.tab.press("b")
+  expect table.marks(patch) == "-------" and not table.is_chalking()
+  wait(1s)
+  table.tab.tap("Pour this dish again")
+  expect table.tab.attribute("Broad", "aria-pressed") == "false" and not table.is_chalking()
 }
