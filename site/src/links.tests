@@ -123,3 +123,12 @@ test "an address with no dish and no seed isn't a damaged link" with test_tabs {
   tab.visit(each("/", "/?utm_source=chat"))
   expect status_of(tab) == introduction(:first)
 }
+
+test "a copied link names the field that's in the dish" with test_tabs {
+  table = sit_down(:first, 1)
+  table.tab.click("Dish 5, The Seam, 0 stars")
+  shared = table.poured(:seam)
+  wait(2s)
+  for flaw in shared.field.flaws { shared.tap(flaw.five) }
+  expect shared.tally() == "4 of 4, 0 of 3, 400"
+}

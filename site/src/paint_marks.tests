@@ -1,4 +1,6 @@
+import test_tabs { wait }
 import ./growth { grow }
+import ./playing { cyan, pink, sit_down }
 
 test "nothing marks a flaw until it's found or the reveal comes, even after a hint" {
   field = grow(:wide, 1)
@@ -18,4 +20,37 @@ test "nothing marks a flaw until it's found or the reveal comes, even after a hi
 
   revealed = marks_of(round, last_tap, 12.0, 1.0)
   expect revealed.size == 9 and revealed.all(mark => mark.counted == 1.0)
+}
+
+test "a flaw is marked once it's found, with a line to each neighbor, and the others stay hidden"
+    with test_tabs {
+  table = sit_down(:pair, 1)
+  (found, hidden) = (table.field.flaws[1], table.field.flaws[0])
+  expect table.badge(found.five) != pink
+  table.tap(found.seven)
+  wait(1s)
+  expect table.badge(found.five) == pink and table.badge(found.seven) == cyan
+  expect table.badge(hidden.five) != pink and table.badge(hidden.seven) != cyan
+  for (spike, color) in [(found.five, pink), (found.seven, cyan)] {
+    for neighbor in table.field.mesh.rings[spike] {
+      if found.has(neighbor) { continue }
+      expect table.color_at(table.tip(spike) * 0.3 + table.tip(neighbor) * 0.7) == color
+    }
+  }
+}
+
+test "a five and a seven are labeled the right way round" with test_tabs {
+  table = sit_down(:first, 1)
+  flaw = table.field.flaws[0]
+  table.tap(flaw.five)
+  wait(2s)
+
+  // In any font, the lower right of a 5 is inked, and that of a 7 isn't.
+  inks = [flaw.five, flaw.seven].map(spike => {
+    List
+      .filled_by(6, i => table.tip(spike) + Vector { x: 0.05 + 0.01 * F64(i), y: 0.06 })
+      .count(place => table.brightness_at(place) < 150)
+  })
+
+  expect inks[0] >= 3 and inks[1] == 0
 }

@@ -1,3 +1,4 @@
+// What stays in sight, and what a stray second press can't do when a search ends.
 import test_tabs { css, wait }
 import ./playing { Table, canvas, sit_at_phone, sit_down }
 
@@ -21,6 +22,13 @@ test "nor does an Enter that's held a little long" {
   table.tab.key_repeat("enter")
   table.tab.key_up("enter")
   expect table.tally() == "1 of 1, 0 of 3, 100"
+}
+
+test "a double click on giving up doesn't skip the reveal" {
+  table = sit_down(:wide, 1)
+  table.tab.double_click("Give up and reveal")
+  expect table.status()
+    == "Here's what was hiding. The broken rings mark the 4 flaws that got away."
 }
 
 type Way = touch | third_miss | double_click | enter_twice | held_enter | give_up | give_up_by_key

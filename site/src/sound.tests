@@ -41,3 +41,11 @@ test "the notes come one by one, and stop if another tab mutes them" {
   wait(3s)
   expect pitches() == [0, 2, 4]
 }
+
+test "muting outlasts a reload" {
+  tab = sit_down(:first, 1).tab
+  expect tab.attribute("Mute", "aria-pressed") == "false"
+  tab.click("Mute")
+  tab.reload()
+  expect tab.attribute("Mute", "aria-pressed") == "true"
+}
