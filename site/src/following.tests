@@ -3,7 +3,10 @@ import json
 import random
 import test_tabs { BrowserTab, css, wait }
 import ./chalk { Chalk, Slate }
-import ./playing { Listener, Table, back, confirm_message, gold, new_tab, sit_at_field_a, sit_down, untouched, wait_for_rise }
+import ./playing {
+  Listener, Table, back, confirm_message, gold, new_tab, sit_at_field_a, sit_down, untouched,
+  wait_for_rise,
+}
 import ./round { Round }
 import ./rows { extra_row }
 import ./search { Saved, Search }
@@ -195,6 +198,43 @@ test "the field starts afresh if its saved search is dropped, damaged or impossi
   table.tap(119)
   table.reload()
   expect table.tally() == "0 of 4, 1 of 3, 0"
+}
+
+test "the field starts afresh when another tab's 20 newer searches push its own out" {
+  set_time_limit(4m)
+  first = sit_at_field_a()
+  first.tap(58)
+  second = new_tab()
+  for seed in 1..=19 { sit_down(:first, seed, tab: second).tab.click("Hint") }
+  expect first.tally() == "1 of 4, 0 of 3, 100"
+  sit_down(:first, 20, tab: second).tab.click("Hint")
+  expect first.tally() == untouched(:wide) and first.status() == afresh
+  expect first.dots() == ["1"] and first.tab.texts(css("nav footer b")) == ["100"]
+}
+
+test "a search that was never saved stays as it is when another tab gives its field up" {
+  set_time_limit(120s)
+  first = sit_at_field_a()
+  first.touch(118)
+  second = sit_at_field_a()
+  second.tab.click("Give up and reveal")
+  expect second.tab.is_visible("The extra row")
+  first.tab.hide()
+  first.tab.show()
+  expect first.is_ringed(118) and first.status() == confirm_message
+}
+
+test "a page catches up while its spikes are rising, and catching up doesn't make them rise again" {
+  set_time_limit(120s)
+  first = sit_at_field_a()
+  first.tap(58)
+  second = Table { ..first, tab: new_tab() }
+  second.tab.visit("/")
+  first.tap(118)
+  expect second.tally() == "1 of 4, 1 of 3, 100" and second.tab.is_disabled("Hint")
+  wait_for_rise()
+  first.tap(119)
+  expect second.tally() == "1 of 4, 2 of 3, 100" and second.tab.is_enabled("Hint")
 }
 
 type Move = tap(Int) | mark(Int) | brush(Int) | join(Int) | hint | wipe | undo | give_up

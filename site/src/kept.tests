@@ -1,6 +1,8 @@
 // When a search is kept, and which one is resumed.
 import test_tabs { css, wait }
-import ./playing { Listener, back, copy_link, gold, gray, pink, sit_at_field_a, sit_down, untouched, wait_for_rise }
+import ./playing {
+  Listener, back, copy_link, gold, gray, pink, sit_at_field_a, sit_down, untouched, wait_for_rise,
+}
 import ./speaker { Speaker }
 import ./words { damaged_link, introduction }
 
@@ -180,6 +182,21 @@ test "a plain address passes over an impossible search to the one before it" {
   )
   table.tab.visit("/")
   expect table.status() == back and copy_link(table.tab) == "dish=1&seed=1"
+}
+
+test "an impossible search keeps its dot until its dish is chosen, which then pours a new field" {
+  set_time_limit(120s)
+  a = sit_at_field_a()
+  a.tap(118)
+  table = a.visit(:first, 1)
+  text = table.tab.stored(:local, "search/3/29")?.replace("[118]", "[58]")
+  table.tab.store(:local, "search/3/29", text, is_heard: false)
+  table.reload()
+  expect table.dots() == ["3"]
+  table.tab.click("Dish 3, Deep Field, 0 stars, unfinished")
+  expect table.status() == introduction(:wide) and table.tally() == untouched(:wide)
+  expect table.kept_keys().is_empty() and table.dots().is_empty()
+  expect table.poured(:wide).field != a.field
 }
 
 test "a damaged link with no dish pours the dish that she'd resume, and keeps its search" {

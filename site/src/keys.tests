@@ -1,7 +1,7 @@
 // Playing and chalking by the keyboard.
 import test_tabs { becomes_true, css, wait }
 import ./mesh { Mesh }
-import ./playing { canvas, gray, sit_at_field_a, sit_down, untouched }
+import ./playing { Table, canvas, gray, round_118, sit_at_field_a, sit_down, ticked, untouched }
 import ./stage
 import ./vector { Vector }
 
@@ -189,4 +189,28 @@ test "a line that L has started outlasts turning Broad on or off, since chalk st
   }
 
   expect table.is_joined(132, 67)
+}
+
+fn Table.hold_down(self, key: Str) {
+  @tab.key_down(key)
+  for _ in 0..3 { @tab.key_repeat(key) }
+  @tab.key_up(key)
+}
+
+test "B and Z act once however long they're held, and Ctrl+Z undoes nothing" {
+  set_time_limit(120s)
+  table = sit_at_field_a()
+  table.tab.focus(canvas())
+  table.hold_down("b")
+  expect table.pressed() == ["Chalk", "Broad"]
+  for spike in [118, 130] { table.tap(spike) }
+  ticks = round_118 + [129, 141, 142]
+  expect table.has_just_ticks(ticks)
+  table.tab.press("ctrl+z")
+  expect table.has_just_ticks(ticks)
+
+  table.hold_down("z")
+  expect table.has_just_ticks(round_118) and table.status() == ticked
+  table.tab.press("c")
+  expect table.status() == "Chalk is off, so you can choose a spike again."
 }

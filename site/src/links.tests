@@ -6,7 +6,9 @@ import sha256 { sha256 }
 import test_tabs { css, wait }
 import ./dish { Dish }
 import ./growth { grow }
-import ./playing { copy_link, new_tab, sit_down, status_of, wait_for_rise }
+import ./playing {
+  copy_link, new_tab, sit_at_field_a, sit_down, status_of, untouched, wait_for_rise,
+}
 import ./vector { Vector }
 import ./words { introduction }
 
@@ -131,4 +133,27 @@ test "a copied link names the field that's in the dish" with test_tabs {
   wait(2s)
   for flaw in shared.field.flaws { shared.tap(flaw.five) }
   expect shared.tally() == "4 of 4, 0 of 3, 400"
+}
+
+test "a linked field earns its stars even after she has seen its answers" with test_tabs {
+  set_time_limit(120s)
+  table = sit_at_field_a()
+  table.tab.click("Give up and reveal")
+  table.reload()
+  expect table.tally() == untouched(:wide) and table.status() == introduction(:wide)
+  for spike in [58, 79, 93, 154] { table.tap(spike) }
+  expect table.tally() == "4 of 4, 0 of 3, 400"
+  expect table.status() == "You found all 4 flaws! That's 3 stars, for a perfect search."
+  expect table.tab.is_visible("Dish 3, Deep Field, 3 stars")
+}
+
+test "a link that's cut short inside its seed opens another field without a word" with test_tabs {
+  set_time_limit(120s)
+  table = sit_at_field_a()
+  table.tap(58)
+  other = table.visit(:wide, 2)
+  expect other.tally() == untouched(:wide) and other.status() == introduction(:wide)
+  expect other.kept_keys() == ["search/3/29"]
+  expect copy_link(other.tab) == "dish=3&seed=2"
+  expect other.tab.is_visible("Link copied. Whoever opens it gets this same field.")
 }

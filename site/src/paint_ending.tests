@@ -151,3 +151,13 @@ test "the patches on either side of a seam are tinted differently" {
   wait_for_lines()
   expect redness_turned(table, 1.0) > redness_turned(table, -1.0) + 15
 }
+
+test "the reveal speaks of tints on dishes 5, 6 and 8, and on no other" {
+  set_time_limit(120s)
+  dish = Dish.all[each(0..8)]
+  tab = sit_down(dish, 1).tab
+  tab.click("Give up and reveal")
+  expect tab.is_visible("The extra row")
+  expect tab.has_text(css(".aside"), "The tints show which way each patch is turned.")
+    == (dish.number() is 5 | 6 | 8)
+}
