@@ -34,8 +34,8 @@ claim before kept.keep(_) { game.confirm_newest returned true }
 claim before kept.forget(_, _) { game.confirm_newest returned true }
 claim never uses kept.write except [kept.keep, kept.forget, kept.read_all, kept.resume]
 
-// Every note goes by way of `ring`, which is proved to keep quiet while the sound is off.
-claim never uses Speaker.play except [sound.ring]
+// Every note goes by way of `play_note`, which is proved to keep quiet while the sound is off.
+claim never uses Speaker.play except [sound.play_note]
 
 view Page() {
   <main class="dark">

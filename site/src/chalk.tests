@@ -70,7 +70,7 @@ fn slow_patch(spike: Int) -> List<Int> {
   match spike {
     58 => [58, 43, 57, 59, 65, 66, 67]
     43 => [43, 27, 28, 42, 44, 57, 58]
-    else => [spike] + field_a.mesh.rings[spike]
+    else => [spike] + field_a.mesh.neighbors[spike]
   }
 }
 

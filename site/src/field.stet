@@ -24,18 +24,21 @@ pub type Field { pub readonly mesh: Mesh, pub readonly flaws: List<Flaw> }
 pub spec fn is_pair(mesh: Mesh, flaw: Flaw) -> Bool {
   is_inner_with(mesh, flaw.five, 5)
     and is_inner_with(mesh, flaw.seven, 7)
-    and mesh.rings[flaw.five].has(flaw.seven)
-    and mesh.rings[flaw.seven].has(flaw.five)
+    and mesh.neighbors[flaw.five].has(flaw.seven)
+    and mesh.neighbors[flaw.seven].has(flaw.five)
 }
 
 spec fn stands_alone(mesh: Mesh, flaw: Flaw) -> Bool {
-  every other in mesh.rings[flaw.five] + mesh.rings[flaw.seven] {
-    other == flaw.five or other == flaw.seven or mesh.is_rim(other) or mesh.rings[other].size == 6
+  every other in mesh.neighbors[flaw.five] + mesh.neighbors[flaw.seven] {
+    other == flaw.five
+      or other == flaw.seven
+      or mesh.is_rim(other)
+      or mesh.neighbors[other].size == 6
   }
 }
 
 spec fn is_inner_with(mesh: Mesh, spike: Int, count: Int) -> Bool {
-  0 <= spike < mesh.points.size and not mesh.is_rim(spike) and mesh.rings[spike].size == count
+  0 <= spike < mesh.points.size and not mesh.is_rim(spike) and mesh.neighbors[spike].size == count
 }
 
 // It's none unless the odd spikes fall into pairs that don't touch, since it would otherwise be
@@ -65,12 +68,12 @@ fn is_odd(mesh: Mesh, spike: Int) -> Bool {
 
 fn only_odd_neighbor(mesh: Mesh, spike: Int) -> Int? {
   claim if result is some(odd) {
-    mesh.rings[spike].has(odd)
-      and every other in mesh.rings[spike] { is_odd(mesh, other) == (other == odd) }
+    mesh.neighbors[spike].has(odd)
+      and every other in mesh.neighbors[spike] { is_odd(mesh, other) == (other == odd) }
   }
 
-  if mesh.rings[spike].count(other => is_odd(mesh, other)) != 1 { return none }
-  mesh.rings[spike].first_where(other => is_odd(mesh, other))
+  if mesh.neighbors[spike].count(other => is_odd(mesh, other)) != 1 { return none }
+  mesh.neighbors[spike].first_where(other => is_odd(mesh, other))
 }
 
 // The position in `flaws` of the one that a spike belongs to.
@@ -79,7 +82,7 @@ pub fn Field.flaw_at(self, spike: Int) -> Int? {
 
   // The targets are all the fives and sevens inside the rim, and nothing else.
   claim if 0 <= spike < @mesh.points.size {
-    (result is not none) == (not @mesh.is_rim(spike) and @mesh.rings[spike].size is 5 | 7)
+    (result is not none) == (not @mesh.is_rim(spike) and @mesh.neighbors[spike].size is 5 | 7)
   }
 
   @flaws.find_where(flaw => flaw.has(spike))

@@ -112,7 +112,7 @@ task follow_other_pages {
 fn catch_up() {
   claim never uses kept.keep
   claim never uses save
-  claim never uses sound.ring
+  claim never uses sound.play_note
   claim @ringed is none and @grip == old @grip
 
   if kept.read(@dish, @seed) is some(saved) and kept.resume(saved, @round.field) is some(search) {
@@ -257,7 +257,7 @@ pub fn tap(spike: Int) {
 pub fn toggle_chalk() {
   claim @round == old @round
   claim if @is_chalking and not old @is_chalking { @ringed is none }
-  claim never uses sound.ring
+  claim never uses sound.play_note
   claim never uses save
   claim if not @round.is_over() { @is_chalking != old @is_chalking and not @is_broad }
 
@@ -267,7 +267,7 @@ pub fn toggle_chalk() {
 pub fn toggle_broad() {
   claim @round == old @round
   claim if @is_chalking and not old @is_chalking { @ringed is none }
-  claim never uses sound.ring
+  claim never uses sound.play_note
   claim never uses save
   claim if not @round.is_over() { @is_broad != old @is_broad and @is_chalking }
 
@@ -291,7 +291,7 @@ pub fn can_chalk() -> Bool { @is_chalking and not @is_rising }
 pub fn change_chalk(change: Change) {
   // Chalk never scores, costs anything or plays a note.
   claim @round == old @round
-  claim never uses sound.ring
+  claim never uses sound.play_note
   claim never uses save
 
   claim if old @age < rise_time { identical(@slate, old @slate) }
@@ -304,7 +304,7 @@ pub fn change_chalk(change: Change) {
 // A tap while chalk is on.
 pub fn tap_with_chalk(spike: Int) {
   claim @round == old @round
-  claim never uses sound.ring
+  claim never uses sound.play_note
   claim never uses save
   claim if not old @is_broad { change_chalk(:mark(spike)) called }
   claim if old @is_broad and old @age >= rise_time and old @round.is_at_stake(spike) {

@@ -9,7 +9,7 @@ test "the targets are the inner spikes that have five or seven Voronoi neighbors
     }
 
     neighbors = slow_neighbors(field.mesh.points, spike)
-    expect field.mesh.rings[spike].sorted() == neighbors
+    expect field.mesh.neighbors[spike].sorted() == neighbors
     expect (field.flaw_at(spike) is not none) == (neighbors.size is 5 | 7)
   }
 }
@@ -46,8 +46,8 @@ test "at least a tenth of the tries at each dish succeed" {
 fn unevenness(field: Field) -> F64 {
   spikes = field.mesh.points.map(point => Vector.of(point))
   var errors = List<F64>()
-  for spike, ring in field.mesh.rings {
-    for other in ring {
+  for spike, neighbors in field.mesh.neighbors {
+    for other in neighbors {
       errors.push((spikes[spike].distance(spikes[other]) - 1.0).abs())
     }
   }
@@ -64,7 +64,7 @@ test "later dishes have jitter" {
 test "no flaw touches another, so it's plain which five goes with which seven" {
   field = grow(each(Dish.island, Dish.tremor, Dish.night), each(0..10))
   for i, flaw in field.flaws {
-    for neighbor in field.mesh.rings[flaw.five] + field.mesh.rings[flaw.seven] {
+    for neighbor in field.mesh.neighbors[flaw.five] + field.mesh.neighbors[flaw.seven] {
       expect (field.flaw_at(neighbor) else i) == i
     }
   }

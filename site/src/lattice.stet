@@ -4,7 +4,7 @@
 // honeycomb, and a spike stands wherever that lands on one of the honeycomb's. Going once round a
 // flaw adds one step to the sum, so one more row goes in on one side than comes out on the other.
 import math { tau }
-import ./triangulation { rings_of }
+import ./triangulation { all_neighbors }
 import ./vector { Vector }
 
 const row_height = 0.75.sqrt()
@@ -80,13 +80,13 @@ pub fn relax(edit spikes: List<Vector>) {
 
 fn springs_of(spikes: [Vector]) -> List<(Int, Int)> {
   points = spikes.map(spike => spike.to_point() else panic("a spike has left the dish"))
-  rings = rings_of(points)
+  neighbors = all_neighbors(points)
   var springs = List<(Int, Int)>()
-  for spike, ring in rings {
-    for other in ring {
+  for spike, around in neighbors {
+    for other in around {
       // A long line bridges a notch in the ragged edge, and would pull it shut.
       if spikes[spike].distance(spikes[other]) > 1.6 { continue }
-      if spike < other or rings[other].is_empty() { springs.push((spike, other)) }
+      if spike < other or neighbors[other].is_empty() { springs.push((spike, other)) }
     }
   }
 

@@ -4,8 +4,8 @@ import ./samples { honeycomb, slow_neighbors }
 test "only the spikes inside the rim have neighbors" {
   mesh = Mesh.of(honeycomb(450), 250) else panic("refused")
   expect mesh.points.size == 19
-  expect mesh.rings.count(ring => ring.size == 6) == 7
-  expect mesh.rings.count(ring => ring.is_empty()) == 12
+  expect mesh.neighbors.count(around => around.size == 6) == 7
+  expect mesh.neighbors.count(around => around.is_empty()) == 12
   expect mesh.is_rim(0) and not mesh.is_rim(9)
 }
 
@@ -38,8 +38,8 @@ test "in a mesh that's accepted, nudges leave the Voronoi neighbors as they were
         y: mesh.points[i].y + if rng.chance(0.5) { 6 } else { -6 },
       })
 
-      for spike, ring in mesh.rings {
-        if not mesh.is_rim(spike) { expect ring.sorted() == slow_neighbors(moved, spike) }
+      for spike, around in mesh.neighbors {
+        if not mesh.is_rim(spike) { expect around.sorted() == slow_neighbors(moved, spike) }
       }
     }
   }

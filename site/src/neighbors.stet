@@ -1,6 +1,6 @@
 // What it means for two spikes to be neighbors, and the proof that a mesh lists all of a spike's
 // and no others. Nothing here runs.
-import ./mesh { Mesh, after, counts_are_true_and_steady, is_ring }
+import ./mesh { Mesh, after, counts_are_true_and_steady, is_surrounded }
 import ./nudge { is_nudged, is_triangle }
 import ./point { Point, clearance, turn }
 
@@ -24,23 +24,23 @@ pub proof fn no_nudge_changes_a_count(mesh: Mesh, spike: Int, moved: List<Point>
   claim if is_nudged(mesh.points, moved) { mesh.neighbor_count(spike) == true_count(moved, spike) }
 
   counts_are_true_and_steady(mesh, spike, moved)
-  ring_gives_count(mesh.points, spike, mesh.rings[spike])
+  surrounding_gives_count(mesh.points, spike, mesh.neighbors[spike])
 
-  // The same ring serves for the moved spikes, so the count is the same too.
-  if is_nudged(mesh.points, moved) { ring_gives_count(moved, spike, mesh.rings[spike]) }
+  // The same spikes surround it once they have moved, so the count is the same too.
+  if is_nudged(mesh.points, moved) { surrounding_gives_count(moved, spike, mesh.neighbors[spike]) }
 }
 
-proof fn ring_gives_count(points: [Point], spike: Int, ring: [Int]) {
-  require is_ring(points, spike, ring)
-  claim ring.size == true_count(points, spike)
+proof fn surrounding_gives_count(points: [Point], spike: Int, around: [Int]) {
+  require is_surrounded(points, spike, around)
+  claim around.size == true_count(points, spike)
 
   prove every other in 0..points.size {
-    ring.has(other) == are_neighbors(points, spike, other)
+    around.has(other) == are_neighbors(points, spike, other)
   } by {
-    ring_is_complete(points, spike, ring, other)
+    surrounding_is_complete(points, spike, around, other)
   }
 
-  each_counts_once(ring, points.size)
+  each_counts_once(around, points.size)
 }
 
 proof fn each_counts_once(spikes: [Int], total: Int) {
@@ -62,20 +62,20 @@ proof fn each_counts_once(spikes: [Int], total: Int) {
   }
 }
 
-// A ring's triangles go all the way round, so any other spike lies behind one of them, and is
+// The triangles go all the way round, so any other spike lies behind one of them, and is
 // screened off by it.
-pub proof fn ring_is_complete(points: [Point], spike: Int, ring: [Int], other: Int) {
-  require is_ring(points, spike, ring), 0 <= other < points.size
-  claim ring.has(other) == are_neighbors(points, spike, other)
+pub proof fn surrounding_is_complete(points: [Point], spike: Int, around: [Int], other: Int) {
+  require is_surrounded(points, spike, around), 0 <= other < points.size
+  claim around.has(other) == are_neighbors(points, spike, other)
 
-  if not ring.has(other) {
-    some_wedge_holds(points, spike, ring, other)
-    prove every i in 0..ring.size {
-      if is_in_wedge(points, spike, ring[i], after(ring, i), other) {
+  if not around.has(other) {
+    some_wedge_holds(points, spike, around, other)
+    prove every i in 0..around.size {
+      if is_in_wedge(points, spike, around[i], after(around, i), other) {
         not are_neighbors(points, spike, other)
       }
     } by {
-      is_screened(points, spike, ring[i], after(ring, i), other)
+      is_screened(points, spike, around[i], after(around, i), other)
     }
   }
 }
@@ -144,58 +144,66 @@ proof fn signs_balance(u: Int, x: Int, v: Int, y: Int, t: Int, k: Int) {
   claim if t < 0 { x > 0 or y > 0 }
 }
 
-// Otherwise the whole ring would be on one side of the line to `other`, and could never close.
-proof fn some_wedge_holds(points: [Point], spike: Int, ring: [Int], other: Int) {
-  require is_ring(points, spike, ring), 0 <= other < points.size
-  claim any i in 0..ring.size { is_in_wedge(points, spike, ring[i], after(ring, i), other) }
+// Otherwise they would all be on one side of the line to `other`, and could never close up.
+proof fn some_wedge_holds(points: [Point], spike: Int, around: [Int], other: Int) {
+  require is_surrounded(points, spike, around), 0 <= other < points.size
+  claim any i in 0..around.size {
+    is_in_wedge(points, spike, around[i], after(around, i), other)
+  }
 
-  if not is_in_any_wedge(points, spike, ring, other) {
-    last = ring.size - 1
-    prove every i in 0..ring.size {
-      if side(points, spike, ring[i], other) >= 0 { side(points, spike, ring[last], other) >= 0 }
+  if not is_in_any_wedge(points, spike, around, other) {
+    last = around.size - 1
+    prove every i in 0..around.size {
+      if side(points, spike, around[i], other) >= 0 {
+        side(points, spike, around[last], other) >= 0
+      }
     } by {
-      stays_on_side(points, spike, ring, other, i, last)
+      stays_on_side(points, spike, around, other, i, last)
     }
 
-    prove every i in 0..ring.size {
-      if side(points, spike, ring[last], other) >= 0 { side(points, spike, ring[i], other) > 0 }
+    prove every i in 0..around.size {
+      if side(points, spike, around[last], other) >= 0 { side(points, spike, around[i], other) > 0 }
     } by {
-      stays_on_side(points, spike, ring, other, 0, i)
+      stays_on_side(points, spike, around, other, 0, i)
     }
 
-    keeps_turning(points, spike, ring, other, last)
+    keeps_turning(points, spike, around, other, last)
   }
 }
 
-spec fn is_in_any_wedge(points: [Point], spike: Int, ring: [Int], other: Int) -> Bool {
-  any i in 0..ring.size { is_in_wedge(points, spike, ring[i], after(ring, i), other) }
+spec fn is_in_any_wedge(points: [Point], spike: Int, around: [Int], other: Int) -> Bool {
+  any i in 0..around.size {
+    is_in_wedge(points, spike, around[i], after(around, i), other)
+  }
 }
 
 // Crossing back over the line would put `other` in a wedge.
-proof fn stays_on_side(points: [Point], spike: Int, ring: [Int], other: Int, from: Int, to: Int) {
-  require is_ring(points, spike, ring), 0 <= other < points.size, 0 <= from <= to < ring.size
-  require not is_in_any_wedge(points, spike, ring, other)
-  claim if side(points, spike, ring[from], other) >= 0 and from < to {
-    side(points, spike, ring[to], other) > 0
+proof fn stays_on_side(points: [Point], spike: Int, around: [Int], other: Int, from: Int, to: Int) {
+  require is_surrounded(points, spike, around),
+    0 <= other < points.size,
+    0 <= from <= to < around.size
+  require not is_in_any_wedge(points, spike, around, other)
+  claim if side(points, spike, around[from], other) >= 0 and from < to {
+    side(points, spike, around[to], other) > 0
   }
 
-  if from < to { stays_on_side(points, spike, ring, other, from, to - 1) }
+  if from < to { stays_on_side(points, spike, around, other, from, to - 1) }
 }
 
 // Left turns that all stay on one side of a line add up to less than half a circle.
-proof fn keeps_turning(points: [Point], spike: Int, ring: [Int], other: Int, to: Int) {
-  require is_ring(points, spike, ring), 0 <= other < points.size, 1 <= to < ring.size
-  require ring.all(a => side(points, spike, a, other) > 0)
-    or ring.all(a => side(points, spike, a, other) < 0)
-  claim side(points, spike, ring[0], ring[to]) > 0
+proof fn keeps_turning(points: [Point], spike: Int, around: [Int], other: Int, to: Int) {
+  require is_surrounded(points, spike, around), 0 <= other < points.size, 1 <= to < around.size
+  require around.all(a => side(points, spike, a, other) > 0)
+    or around.all(a => side(points, spike, a, other) < 0)
+  claim side(points, spike, around[0], around[to]) > 0
 
   if to > 1 {
-    keeps_turning(points, spike, ring, other, to - 1)
+    keeps_turning(points, spike, around, other, to - 1)
     turns_add_up(
       points[spike],
-      points[ring[0]],
-      points[ring[to - 1]],
-      points[ring[to]],
+      points[around[0]],
+      points[around[to - 1]],
+      points[around[to]],
       points[other],
     )
   }

@@ -28,12 +28,12 @@ fn can_flip(points: [Point], step: Int) -> Bool {
 
 test "a honeycomb's triangle is steady, but only in the order that turns left" {
   points = honeycomb(900)
-  ring = triangulation.ring_around(points, 36)
-  expect is_steady_triangle(points, 36, ring[0], ring[1])
-  expect not is_steady_triangle(points, 36, ring[1], ring[0])
-  expect not is_steady_triangle(points, 36, ring[0], ring[2])
-  expect not is_steady_triangle(points, 36, ring[0], ring[3])
-  expect not is_steady_triangle(points, 36, ring[0], ring[0])
+  around = triangulation.neighbors_around(points, 36)
+  expect is_steady_triangle(points, 36, around[0], around[1])
+  expect not is_steady_triangle(points, 36, around[1], around[0])
+  expect not is_steady_triangle(points, 36, around[0], around[2])
+  expect not is_steady_triangle(points, 36, around[0], around[3])
+  expect not is_steady_triangle(points, 36, around[0], around[0])
 }
 
 test "a near square is refused, and a diamond that would survive two nudges isn't" {

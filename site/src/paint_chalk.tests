@@ -9,8 +9,9 @@ test "a mark is the same on a five, a seven and a six, near the light or far, an
   table = chalk_up()
   (taps, inked) = each((1, Vector { x: -0.05, y: 0.55 }), (2, Vector { y: 0.2 }))
   spikes = [58, 43, 100]
-  tips =
-    spikes.flat_map(spike => table.field.mesh.rings[spike] + [spike]).map(spike => table.tip(spike))
+  tips = spikes
+    .flat_map(spike => table.field.mesh.neighbors[spike] + [spike])
+    .map(spike => table.tip(spike))
   for spike in spikes { table.tap(spike) }
   table.tab.click("Wipe")
   table.point_at(table.tip(0))

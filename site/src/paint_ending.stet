@@ -16,7 +16,7 @@ pub fn paint_lines(pen: Pen, dish: Dish, mesh: Mesh, spread: F64) {
   paint_mesh(pen, mesh, spread * (dish.radius + 1.0))
 }
 
-// A flaw that the player didn't find gets a broken ring round it.
+// A flaw that the player didn't find gets a dashed circle, which the page calls a broken ring.
 pub fn paint_unfound(pen: Pen, round: Round, spread: F64) {
   mesh = round.field.mesh
   counted = progress(0.5, 1.0, spread)
@@ -48,10 +48,10 @@ fn paint_patches(pen: Pen, mesh: Mesh, strength: F64) {
 // Joins the neighbors that are within `reach` of the middle.
 fn paint_mesh(pen: Pen, mesh: Mesh, reach: F64) {
   pen.begin_path()
-  for spike, ring in mesh.rings {
+  for spike, neighbors in mesh.neighbors {
     from = tip_of(mesh, spike)
     grown = progress(0.0, 1.0, reach - from.length())
-    for neighbor in ring {
+    for neighbor in neighbors {
       // Two inner spikes each draw half of the line between them.
       share = if mesh.is_rim(neighbor) { grown } else { grown / 2.0 }
       to = from + (tip_of(mesh, neighbor) - from) * share

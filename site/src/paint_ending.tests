@@ -105,7 +105,7 @@ fn dashes_round(table: Table, flaw: Int) -> Int {
     .count(color => color.r > 130 and color.b > 130 and (color.b - color.r).abs() < 30)
 }
 
-test "a broken ring marks only the flaw that got away, and white rows flank the gold one" {
+test "a dashed circle goes round only the flaw that got away, and white rows flank the gold one" {
   table = sit_down(:pair, 1)
   table.tap(table.field.flaws[1].five)
   table.tab.click("Give up and reveal")

@@ -55,12 +55,12 @@ fn paint_cell(pen: Pen, mesh: Mesh, spike: Int, counted: F64) {
 }
 
 fn paint_spokes(pen: Pen, mesh: Mesh, spike: Int, counted: F64) {
-  (tip, ring) = (tip_of(mesh, spike), mesh.rings[spike])
-  pen.stroke_style = color_of(ring.size)
-  pen.fill_style = color_of(ring.size)
+  (tip, neighbors) = (tip_of(mesh, spike), mesh.neighbors[spike])
+  pen.stroke_style = color_of(neighbors.size)
+  pen.fill_style = color_of(neighbors.size)
   pen.line_width = 0.055
-  for i, neighbor in ring {
-    reach = progress(F64(i), F64(i + 1), counted * F64(ring.size))
+  for i, neighbor in neighbors {
+    reach = progress(F64(i), F64(i + 1), counted * F64(neighbors.size))
     end = tip + (tip_of(mesh, neighbor) - tip) * reach
     stroke_path(pen, [tip, end])
     fill_disc(pen, end, 0.085 * reach)
@@ -87,7 +87,7 @@ pub fn paint_ripple(pen: Pen, mesh: Mesh, spike: Int, seconds: F64) {
   pen.global_alpha = 1
 }
 
-// The ring round the spike that a tap would choose. It's faint at the rim.
+// The aim is a thin circle round the spike that a tap would choose. It's faint at the rim.
 pub fn paint_aim(pen: Pen, mesh: Mesh, spike: Int) {
   pen.stroke_style = if mesh.is_rim(spike) { "rgb(255 255 255 / 0.3)" } else { "#fff" }
   pen.line_width = 0.04

@@ -4,7 +4,7 @@ import ./playing { cyan, pink, sit_down }
 
 test "nothing marks a flaw until it's found or the reveal comes, even after a hint" {
   field = grow(:wide, 1)
-  six = field.mesh.rings.find_where(ring => ring.size == 6) else panic("no sixes")
+  six = field.mesh.neighbors.find_where(neighbors => neighbors.size == 6) else panic("no sixes")
   found = field.flaws[2]
   var round = Round(field)
   expect marks_of(round, none, 9.0, 0.0).is_empty()
@@ -32,7 +32,7 @@ test "a flaw is marked once it's found, with a line to each neighbor, and the ot
   expect table.badge(found.five) == pink and table.badge(found.seven) == cyan
   expect table.badge(hidden.five) != pink and table.badge(hidden.seven) != cyan
   for (spike, color) in [(found.five, pink), (found.seven, cyan)] {
-    for neighbor in table.field.mesh.rings[spike] {
+    for neighbor in table.field.mesh.neighbors[spike] {
       if found.has(neighbor) { continue }
       expect table.color_at(table.tip(spike) * 0.3 + table.tip(neighbor) * 0.7) == color
     }

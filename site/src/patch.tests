@@ -5,9 +5,9 @@ test "a patch has seven spikes whatever the count, and round a six they're it an
   set_time_limit(120s)
   mesh = grow(Dish.all[each(0..8)], each(0..4)).mesh
   for spike in mesh.spikes().filter(spike => not mesh.is_rim(spike)) {
-    (patch, ring) = (patch_of(mesh.points, spike), mesh.rings[spike])
+    (patch, neighbors) = (patch_of(mesh.points, spike), mesh.neighbors[spike])
     expect Set.of(patch).size == 7 and patch.has(spike)
-    expect ring.count(neighbor => patch.has(neighbor)) == min(6, ring.size)
+    expect neighbors.count(neighbor => patch.has(neighbor)) == min(6, neighbors.size)
   }
 }
 

@@ -138,7 +138,7 @@ pub fn Table.glow(self, place: Vector) -> Int {
 pub fn Table.sixes(self) -> List<Int> {
   mesh = @field.mesh
   mesh.spikes()
-    .filter(spike => mesh.rings[spike].size == 6)
+    .filter(spike => mesh.neighbors[spike].size == 6)
     .sorted_by(spike => @tip(spike).length())
 }
 

@@ -173,7 +173,7 @@ test "a press that began as chalk doesn't end as a guess" {
 test "the aim stays on the spike that's pressed, until the press becomes a drag" {
   table = sit_down(:wide, 1)
   pressed = table.sixes()[0]
-  next = table.field.mesh.rings[pressed][0]
+  next = table.field.mesh.neighbors[pressed][0]
   (from, step) = (table.tip(pressed) + Vector { y: 0.24 }, table.tip(next) - table.tip(pressed))
   table.point_at(from + step * 0.42)
   table.tab.pointer_down()

@@ -101,7 +101,7 @@ test "a five, a six and a seven get the same ring and message, and nothing else 
   wait(2s)
   table.tab.finger_up()
   var places: List<Vector> = [tip]
-  for neighbor in table.field.mesh.rings[spike] {
+  for neighbor in table.field.mesh.neighbors[spike] {
     toward = table.tip(neighbor) - tip
     places.extend([tip + toward.limited_to(0.15), tip + toward.limited_to(0.5), tip + toward])
   }

@@ -28,7 +28,7 @@ pub type Round {
   claim @misses.size <= 3
   // Only a spike that really has six neighbors is ever held against the player.
   claim every spike in @misses {
-    0 <= spike < @field.mesh.points.size and @field.mesh.rings[spike].size == 6
+    0 <= spike < @field.mesh.points.size and @field.mesh.neighbors[spike].size == 6
   }
   // No spike is missed twice, and a hint is always for the first flaw that's left.
   claim every i in 0..@misses.size { not @misses[..i].has(@misses[i]) }
@@ -78,7 +78,7 @@ pub fn Round.resume(take field: Field, progress: [Progress], misses: [Int]) -> R
   }
 
   for i, spike in misses {
-    if field.mesh.rings.get(spike)?.size != 6 or misses[..i].has(spike) { return none }
+    if field.mesh.neighbors.get(spike)?.size != 6 or misses[..i].has(spike) { return none }
   }
 
   Round { field, progress, misses, has_given_up: false }
@@ -93,7 +93,7 @@ pub spec fn is_unfinished(field: Field, progress: [Progress], misses: [Int]) -> 
     }
     and every i, spike in misses {
       0 <= spike < field.mesh.points.size
-        and field.mesh.rings[spike].size == 6
+        and field.mesh.neighbors[spike].size == 6
         and not misses[..i].has(spike)
     }
 }

@@ -19,7 +19,7 @@ test "a flaw scores once, whichever of its spikes is tapped" {
 test "the rim costs nothing, a six costs one miss, and the third miss ends the round" {
   sample = grow(:wide, 1)
   var round = Round(sample)
-  rim = sample.mesh.rings.find_where(ring => ring.is_empty()) else panic("no rim")
+  rim = sample.mesh.neighbors.find_where(neighbors => neighbors.is_empty()) else panic("no rim")
   plain = sixes(sample)
   expect round.tap(rim) == :rim
   expect round.tap(plain[0]) == :miss

@@ -19,15 +19,16 @@ pub spec fn is_row(mesh: Mesh, spikes: [Int]) -> Bool {
 }
 
 spec fn goes_straight(mesh: Mesh, from: Int, through: Int, to: Int) -> Bool {
-  ring = mesh.rings.get(through) else return false
-  ring.size == 6 and any i in 0..6 { ring[i] == from and ring[(i + 3) % 6] == to }
+  neighbors = mesh.neighbors.get(through) else return false
+  neighbors.size == 6 and any i in 0..6 { neighbors[i] == from and neighbors[(i + 3) % 6] == to }
 }
 
 // Five rows lead into a five, and the extra ones are the two on the far side from its seven.
 spec fn is_across_from_seven(mesh: Mesh, flaw: Flaw, neighbor: Int) -> Bool {
-  ring = mesh.rings[flaw.five]
-  ring.size != 5 or any i in 0..5 {
-    ring[i] == flaw.seven and (ring[(i + 2) % 5] == neighbor or ring[(i + 3) % 5] == neighbor)
+  neighbors = mesh.neighbors[flaw.five]
+  neighbors.size != 5 or any i in 0..5 {
+    neighbors[i] == flaw.seven
+      and (neighbors[(i + 2) % 5] == neighbor or neighbors[(i + 3) % 5] == neighbor)
   }
 }
 
@@ -35,7 +36,7 @@ spec fn is_across_from_seven(mesh: Mesh, flaw: Flaw, neighbor: Int) -> Bool {
 // that's easier to follow.
 pub fn extra_row(field: Field, flaw: Flaw) -> ExtraRow {
   claim result.spikes.last() == flaw.five and is_row(field.mesh, result.spikes)
-  claim field.mesh.rings[flaw.five].has(result.spikes[result.spikes.size - 2])
+  claim field.mesh.neighbors[flaw.five].has(result.spikes[result.spikes.size - 2])
   claim is_across_from_seven(field.mesh, flaw, result.spikes[result.spikes.size - 2])
 
   (one, other) = (row_toward(field.mesh, flaw, 1), row_toward(field.mesh, flaw, -1))
@@ -60,7 +61,7 @@ fn merit(mesh: Mesh, row: ExtraRow) -> (Bool, Int) { (mesh.is_rim(row.spikes[0])
 // `way` is 1 or -1, for the two ways round the five from its seven.
 fn row_toward(mesh: Mesh, flaw: Flaw, way: Int) -> ExtraRow {
   claim result.spikes.last() == flaw.five and is_row(mesh, result.spikes)
-  claim mesh.rings[flaw.five].has(result.spikes[result.spikes.size - 2])
+  claim mesh.neighbors[flaw.five].has(result.spikes[result.spikes.size - 2])
   claim if way is 1 | -1 {
     is_across_from_seven(mesh, flaw, result.spikes[result.spikes.size - 2])
   }
@@ -100,16 +101,16 @@ fn follow(mesh: Mesh, first: Int, second: Int) -> List<Int> {
 
 // The neighbor of `spike` that's so many steps round from the neighbor `from`.
 fn step_around(mesh: Mesh, spike: Int, from: Int, steps: Int) -> Int {
-  ring = mesh.rings[spike]
-  start = ring.find(from) else panic("a spike isn't its neighbor's neighbor")
-  ring[(start + steps).floor_mod(ring.size)]
+  neighbors = mesh.neighbors[spike]
+  start = neighbors.find(from) else panic("a spike isn't its neighbor's neighbor")
+  neighbors[(start + steps).floor_mod(neighbors.size)]
 }
 
 // The direction of a spike's rows. Its angle is multiplied by six, since a honeycomb looks the same
 // after a sixth of a turn. It's zero at the rim.
 pub fn alignment(mesh: Mesh, spike: Int) -> Vector {
   var sum = Vector {}
-  for neighbor in mesh.rings[spike] {
+  for neighbor in mesh.neighbors[spike] {
     toward = Vector.of(mesh.points[neighbor]) - Vector.of(mesh.points[spike])
     sum += Vector.at_angle(6.0 * toward.angle()) / 6.0
   }

@@ -22,14 +22,14 @@ test "the extra row runs through sixes to its five, between two rows that carry 
     expect row.spikes.last() == flaw.five
     expect mesh.neighbor_count(row.spikes[0]) != 6
     for i in 1..row.spikes.size {
-      expect mesh.rings[row.spikes[i]].has(row.spikes[i - 1])
+      expect mesh.neighbors[row.spikes[i]].has(row.spikes[i - 1])
       expect i == row.spikes.size - 1 or mesh.neighbor_count(row.spikes[i]) == 6
     }
 
     expect is_smooth(places(mesh, row.spikes))
     for side in row.flanks {
       expect is_smooth(places(mesh, side))
-      expect side.count(spike => mesh.rings[flaw.five].has(spike)) == 2
+      expect side.count(spike => mesh.neighbors[flaw.five].has(spike)) == 2
     }
   }
 }
@@ -43,7 +43,7 @@ test "past a lone flaw, the rows on either side of the extra one are neighbors" 
   expect field.mesh.is_rim(row.spikes[0])
   for i, spike in near {
     expect not row.spikes.has(spike) and not far.has(spike)
-    touches_far = field.mesh.rings[spike].any(neighbor => far.has(neighbor))
+    touches_far = field.mesh.neighbors[spike].any(neighbor => far.has(neighbor))
     if i < seven_at { expect not touches_far }
     if seven_at <= i <= seven_at + 1 and not field.mesh.is_rim(spike) { expect touches_far }
   }

@@ -41,9 +41,12 @@ pub fn number_at(round: Round, place: Vector) -> Int? {
 
 // The corners of a spike's cell in the honeycomb, which has a side for each neighbor.
 pub fn cell_of(mesh: Mesh, spike: Int) -> List<Vector> {
-  ring = mesh.rings[spike]
-  List.filled_by(ring.size, i => {
-    (tip_of(mesh, spike) + tip_of(mesh, ring[i]) + tip_of(mesh, ring[(i + 1) % ring.size])) / 3.0
+  neighbors = mesh.neighbors[spike]
+  List.filled_by(neighbors.size, i => {
+    (
+      tip_of(mesh, spike) + tip_of(mesh, neighbors[i])
+        + tip_of(mesh, neighbors[(i + 1) % neighbors.size])
+    ) / 3.0
   })
 }
 

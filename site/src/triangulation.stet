@@ -7,7 +7,7 @@ const reach = 2 * spacing
 
 // The neighbors of a spike in order round it, starting from the nearest. It's empty if they don't
 // surround the spike, as happens at the edge of the field.
-pub fn ring_around(points: [Point], spike: Int) -> List<Int> {
+pub fn neighbors_around(points: [Point], spike: Int) -> List<Int> {
   center = points[spike]
   var nearby = List<Int>()
   for other, point in points {
@@ -16,12 +16,12 @@ pub fn ring_around(points: [Point], spike: Int) -> List<Int> {
 
   // The nearest spike is always a neighbor.
   nearest = nearby.min_by(other => center.squared_distance(points[other])) else return []
-  var ring: List<Int> = [nearest]
+  var around: List<Int> = [nearest]
   loop {
-    next = next_neighbor(points, spike, ring[ring.size - 1], nearby) else return []
-    if next == nearest { return ring }
-    if ring.has(next) { return [] }
-    ring.push(next)
+    next = next_neighbor(points, spike, around[around.size - 1], nearby) else return []
+    if next == nearest { return around }
+    if around.has(next) { return [] }
+    around.push(next)
   }
 }
 
@@ -38,6 +38,6 @@ fn next_neighbor(points: [Point], spike: Int, neighbor: Int, nearby: [Int]) -> I
   best
 }
 
-pub fn rings_of(points: [Point]) -> List<List<Int>> {
-  List.filled_by(points.size, spike => ring_around(points, spike))
+pub fn all_neighbors(points: [Point]) -> List<List<Int>> {
+  List.filled_by(points.size, spike => neighbors_around(points, spike))
 }
