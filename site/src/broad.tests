@@ -1,6 +1,6 @@
 // Broad chalk on the page.
 import test_tabs
-import ./patch { patch_of }
+import ./cluster { cluster_of }
 import ./playing { Listener, Table, gray, round_118, sit_at_field_a, sit_down, ticked, untouched }
 import ./speaker { Speaker }
 
@@ -12,7 +12,7 @@ fn broad_up() -> Table {
   table
 }
 
-test "a broad click ticks a patch and says so, and Undo takes back just those" {
+test "a broad click ticks a cluster and says so, and Undo takes back just those" {
   set_time_limit(120s)
   table = broad_up()
   expect table.is_chalking() and table.pressed() == ["Chalk", "Broad"]
@@ -104,7 +104,7 @@ test "broad taps tick off all of dish 8, each spike once, and it resumes" {
   for spike in inner {
     if reached.has(spike) { continue }
     table.tap(spike)
-    for other in patch_of(mesh.points, spike) { reached.add(other) }
+    for other in cluster_of(mesh.points, spike) { reached.add(other) }
     expect table.status() == ticked
     expect table.kept_ticks() == inner.filter(other => reached.has(other))
   }

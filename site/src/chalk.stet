@@ -1,9 +1,10 @@
 // What the player has written on a field: marks on its spikes, and lines between them.
 import json { Json }
 import extra/undo { History }
-import ./patch { patch_of }
+import ./cluster { cluster_of }
 import ./round { Round }
 
+// A mark is one of these signs, written on a spike.
 pub type Sign = tick | question
 
 // A line has no direction, so it's always written from its lower spike.
@@ -12,7 +13,7 @@ pub data Line { low: Int, high: Int } where 0 <= low < high
 pub data Chalk { marks: Map<Int, Sign> = Map(), lines: Set<Line> = Set() }
 pub Chalk is Json
 
-pub type Change = mark(Int) | tick_patch(Int) | join(Int, Int) | wipe | undo
+pub type Change = mark(Int) | tick_cluster(Int) | join(Int, Int) | wipe | undo
 
 // A mark goes when its spike gets a number, and everything goes when the search ends.
 fn Chalk.left_in(self, round: Round) -> Chalk {
@@ -58,7 +59,7 @@ fn Chalk.mark(edit self, spike: Int) {
   }
 }
 
-fn Chalk.tick_patch(edit self, round: Round, tapped: Int) {
+fn Chalk.tick_cluster(edit self, round: Round, tapped: Int) {
   claim @lines == old @lines
   claim every spike: Int {
     @marks.get(spike)
@@ -70,16 +71,18 @@ fn Chalk.tick_patch(edit self, round: Round, tapped: Int) {
   }
 
   if not can_mark(round, tapped) { return }
-  patch = patch_of(round.field.mesh.points, tapped)
-  for i, spike in patch {
+  cluster = cluster_of(round.field.mesh.points, tapped)
+  for i, spike in cluster {
     invariant @lines == old @lines
     invariant every other: Int {
       @marks.get(other)
-        == if patch[..i].has(other) and is_markable(round, other) and not (old @marks).has(other) {
-          some(Sign.tick)
-        } else {
-          (old @marks).get(other)
-        }
+        == if cluster[..i].has(other)
+            and is_markable(round, other)
+            and not (old @marks).has(other) {
+              some(Sign.tick)
+            } else {
+              (old @marks).get(other)
+            }
     }
 
     if can_mark(round, spike) and not @marks.has(spike) { @marks[spike] = :tick }
@@ -121,7 +124,7 @@ spec fn is_reached(round: Round, tapped: Int, spike: Int) -> Bool {
   opaque
   is_markable(round, tapped)
     and is_markable(round, spike)
-    and patch_of(round.field.mesh.points, tapped).has(spike)
+    and cluster_of(round.field.mesh.points, tapped).has(spike)
 }
 
 spec fn sign_after(sign: Sign?) -> Sign? {
@@ -138,7 +141,7 @@ pub fn Slate.apply(edit self, round: Round, change: Change) -> Bool {
       @shown(round).marks.get(spike)
         == if spike == tapped and is_markable(round, spike) { sign_after(sign) } else { sign }
     }
-    :tick_patch(tapped) => @shown(round).lines == was.lines and every spike: Int {
+    :tick_cluster(tapped) => @shown(round).lines == was.lines and every spike: Int {
       spec is_ticked = is_reached(round, tapped, spike) and not was.marks.has(spike)
       @shown(round).marks.get(spike)
         == if is_ticked { some(Sign.tick) } else { was.marks.get(spike) }
@@ -155,7 +158,7 @@ pub fn Slate.apply(edit self, round: Round, change: Change) -> Bool {
   }
 
   // A broad tap never costs her a mark that she has made.
-  claim if change is :tick_patch(_) {
+  claim if change is :tick_cluster(_) {
     every spike, sign in was.marks { @shown(round).marks.get(spike) == sign }
   }
 
@@ -166,7 +169,7 @@ pub fn Slate.apply(edit self, round: Round, change: Change) -> Bool {
   var after = before
   match change {
     :mark(spike) => after.mark(spike)
-    :tick_patch(spike) => after.tick_patch(round, spike)
+    :tick_cluster(spike) => after.tick_cluster(round, spike)
     :join(one, other) => after.join(one, other)
     :wipe => after = Chalk {}
     :undo => return @undo(round)
@@ -214,7 +217,7 @@ fn ticked_and_undone(slate: Slate, round: Round, tapped: Int) -> Slate {
 
   was = slate.shown(round)
   var after = slate
-  if after.apply(round, :tick_patch(tapped)) {
+  if after.apply(round, :tick_cluster(tapped)) {
     // The step that was recorded shows in full, so Undo stops at it.
     left = was.left_in(round)
     prove left == was

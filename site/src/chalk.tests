@@ -22,7 +22,7 @@ test "a change that does nothing isn't a step for Undo" {
 test "away from the rim, a broad tap ticks seven spikes on a five, a seven and a six alike" {
   (round, spike) = (Round(field_a), each(58, 43, 119))
   var slate = Slate(Chalk {})
-  expect slate.apply(round, :tick_patch(spike))
+  expect slate.apply(round, :tick_cluster(spike))
   expect slate.shown(round).marks.values() == List.filled(7, Sign.tick)
 }
 
@@ -44,7 +44,7 @@ fn replay(deeds: [Deed], numbered: [Int]) -> Chalk {
   for spike in field_a.mesh.spikes() {
     var taps = 0
     for deed in since {
-      is_brushed = deed is :brushed(patch) and patch.has(spike)
+      is_brushed = deed is :brushed(cluster) and cluster.has(spike)
       if deed == :marked(spike) or (is_brushed and taps % 3 == 0) { taps += 1 }
     }
 
@@ -65,8 +65,8 @@ fn replay(deeds: [Deed], numbered: [Int]) -> Chalk {
 
 const spikes = [0, 43, 58, 67, 100]
 
-// The five's patch takes in 65, which isn't its neighbor, and the seven's leaves out 59, which is.
-fn slow_patch(spike: Int) -> List<Int> {
+// The five's cluster takes in 65, which isn't its neighbor. The seven's leaves out its neighbor 59.
+fn slow_cluster(spike: Int) -> List<Int> {
   match spike {
     58 => [58, 43, 57, 59, 65, 66, 67]
     43 => [43, 27, 28, 42, 44, 57, 58]
@@ -90,7 +90,7 @@ fn changes_of(step: Step) -> List<Change> {
   match step {
     :mark(i) => [:mark(spikes[i])]
     :mark_twice(i) => [:mark(spikes[i]), :mark(spikes[i])]
-    :brush(i) => [:tick_patch(spikes[i])]
+    :brush(i) => [:tick_cluster(spikes[i])]
     :join(i, j) => [:join(spikes[i], spikes[j])]
     :wipe => [:wipe]
     :undo => [:undo]
@@ -112,8 +112,8 @@ test "chalk and Undo agree with a slow model, as spikes get their numbers" (step
       before = replay(deeds, numbered)
       match change {
         :mark(spike) => if spike != 0 { deeds.push(:marked(spike)) }
-        :tick_patch(spike) => if spike != 0 and not numbered.has(spike) {
-          deeds.push(:brushed(slow_patch(spike)))
+        :tick_cluster(spike) => if spike != 0 and not numbered.has(spike) {
+          deeds.push(:brushed(slow_cluster(spike)))
         }
         :join(one, other) => deeds.push(:joined(one, other))
         :wipe => deeds.push(:wiped)
@@ -129,7 +129,7 @@ test "chalk and Undo agree with a slow model, as spikes get their numbers" (step
   }
 
   round.give_up()
-  for change in [Change.undo, :mark(132), :tick_patch(132), :join(0, 132)] {
+  for change in [Change.undo, :mark(132), :tick_cluster(132), :join(0, 132)] {
     expect not slate.apply(round, change)
   }
 

@@ -268,7 +268,7 @@ fn Model.make(edit self, move: Move) {
   match move {
     :tap(spike) => _ = @round.tap(spike)
     :mark(spike) => _ = @slate.apply(@round, :mark(spike))
-    :brush(spike) => _ = @slate.apply(@round, :tick_patch(spike))
+    :brush(spike) => _ = @slate.apply(@round, :tick_cluster(spike))
     :join(spike) => _ = @slate.apply(@round, :join(0, spike))
     :hint => @round.take_hint()
     :wipe => _ = @slate.apply(@round, :wipe)

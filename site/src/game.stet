@@ -285,7 +285,7 @@ fn hold_chalk(next: Grip) {
   }
 }
 
-// Whether a line can be started, or a patch ticked.
+// Whether a line can be started, or a cluster ticked.
 pub fn can_chalk() -> Bool { @is_chalking and not @is_rising }
 
 pub fn change_chalk(change: Change) {
@@ -308,7 +308,7 @@ pub fn tap_with_chalk(spike: Int) {
   claim never uses save
   claim if not old @is_broad { change_chalk(:mark(spike)) called }
   claim if old @is_broad and old @age >= rise_time and old @round.is_at_stake(spike) {
-    change_chalk(:tick_patch(spike)) called
+    change_chalk(:tick_cluster(spike)) called
   }
 
   // The words tell her nothing but whether the chalk changed, so they can't count for her.
@@ -322,7 +322,7 @@ pub fn tap_with_chalk(spike: Int) {
   if not @is_broad { return change_chalk(:mark(spike)) }
   if not can_chalk() or not @round.is_at_stake(spike) { return }
   before = @chalk
-  change_chalk(:tick_patch(spike))
+  change_chalk(:tick_cluster(spike))
   @message = if @chalk == before { words.nothing_to_tick } else { words.ticked }
 }
 

@@ -15,7 +15,7 @@ fn is_gold_along(table: Table, flaw: Int) -> Bool {
     .all(color => color == gold)
 }
 
-test "the reveal marks every flaw, and joins each spike to its neighbors" {
+test "the reveal numbers every flaw, and joins each spike to its neighbors" {
   table = sit_down(:first, 4)
   table.tab.click("Give up and reveal")
   table.point_at(Vector { x: 5.3 })

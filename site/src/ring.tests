@@ -164,12 +164,12 @@ test "Broad takes a finger's ring away and needs none, and goes off with the sea
   table.tab.tap("Broad")
   expect not table.is_ringed(47)
   table.touch(180)
-  patch = [180, 162, 163, 179, 181, 190, 200]
-  expect table.status() == ticked and table.has_just_ticks(patch)
+  cluster = [180, 162, 163, 179, 181, 190, 200]
+  expect table.status() == ticked and table.has_just_ticks(cluster)
 
   table.tab.tap("Give up and reveal")
   table.tab.press("b")
-  expect table.marks(patch) == "-------" and not table.is_chalking()
+  expect table.marks(cluster) == "-------" and not table.is_chalking()
   wait(1s)
   table.tab.tap("Pour this dish again")
   expect table.tab.attribute("Broad", "aria-pressed") == "false" and not table.is_chalking()

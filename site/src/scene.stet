@@ -5,8 +5,9 @@ import ./game
 import ./paint_chalk { Sketch }
 import ./paint_ending
 import ./paint_liquid
-import ./paint_marks
+import ./paint_numbers
 import ./paint_rows
+import ./paint_taps
 import ./pen { Pen }
 import ./rows { extra_row, hinted_row }
 import ./stage { tip_of }
@@ -22,9 +23,9 @@ pub fn paint(pen: Pen, sprites: OffscreenCanvas, lamp: Vector, aimed: Int?, sket
   // The numbers and the chalk of a resumed search wait for their spikes.
   if rise < 1.0 { return }
   spread = game.ending?.spread(game.age) else 0.0
-  marks = paint_marks.marks_of(game.round, game.last_tap, game.age, spread)
+  numbers = paint_numbers.numbers_of(game.round, game.last_tap, game.age, spread)
   if spread > 0.0 { paint_ending.paint_lines(pen, game.dish, mesh, spread) }
-  paint_marks.paint_neighbors(pen, mesh, marks)
+  paint_numbers.paint_neighbors(pen, mesh, numbers)
   if game.ending is some(ending) {
     paint_ending.paint_unfound(pen, game.round, spread)
     paint_rows.paint_row(
@@ -34,7 +35,7 @@ pub fn paint(pen: Pen, sprites: OffscreenCanvas, lamp: Vector, aimed: Int?, sket
       ending.traced(game.age),
     )
   } else if aimed is some(spike) {
-    paint_marks.paint_aim(pen, mesh, spike)
+    paint_taps.paint_aim(pen, mesh, spike)
   }
 
   if game.ending is none and game.round.hinted_flaw() is some(flaw) {
@@ -46,12 +47,12 @@ pub fn paint(pen: Pen, sprites: OffscreenCanvas, lamp: Vector, aimed: Int?, sket
     )
   }
 
-  paint_marks.paint_numbers(pen, mesh, marks)
+  paint_numbers.paint_numbers(pen, mesh, numbers)
   if game.last_tap is some(tap) {
-    paint_marks.paint_ripple(pen, mesh, tap.spike, game.age - tap.age)
+    paint_taps.paint_ripple(pen, mesh, tap.spike, game.age - tap.age)
   }
 
-  if game.ringed is some(spike) { paint_marks.paint_ring(pen, tip_of(mesh, spike)) }
+  if game.ringed is some(spike) { paint_taps.paint_ring(pen, tip_of(mesh, spike)) }
   tips = mesh.spikes().map(spike => tip_of(mesh, spike))
   paint_chalk.paint_chalk(pen, game.chalk, sketch, tips, game.round.numbered_spikes())
 }

@@ -1,14 +1,14 @@
-// The little patch that broad chalk covers. It has nothing to do with a dish's turned patches.
+// The cluster of spikes that broad chalk covers.
 import ./point { Point }
 
 const reach = 6
 
 // A spike and the six nearest to it. It's given only places, and isn't the spike's neighbors, since
 // the number of ticks would then betray a five or a seven.
-pub fn patch_of(points: [Point], spike: Int) -> List<Int> {
+pub fn cluster_of(points: [Point], spike: Int) -> List<Int> {
   require 0 <= spike < points.size
 
-  // Every patch has seven different spikes, whatever the count of the one in the middle.
+  // Every cluster has seven different spikes, whatever the count of the one in the middle.
   claim result.size == min(7, points.size) and result.has(spike)
   claim every i, member in result { 0 <= member < points.size and not result[..i].has(member) }
 

@@ -1,28 +1,29 @@
 import test_tabs { wait }
 import ./growth { grow }
 import ./playing { cyan, pink, sit_down }
+import ./vector { Vector }
 
-test "nothing marks a flaw until it's found or the reveal comes, even after a hint" {
+test "nothing numbers a flaw until it's found or the reveal comes, even after a hint" {
   field = grow(:wide, 1)
   six = field.mesh.neighbors.find_where(neighbors => neighbors.size == 6) else panic("no sixes")
   found = field.flaws[2]
   var round = Round(field)
-  expect marks_of(round, none, 9.0, 0.0).is_empty()
+  expect numbers_of(round, none, 9.0, 0.0).is_empty()
 
   round.take_hint()
   for spike in [0, six, found.seven] { _ = round.tap(spike) }
   last_tap = Tap { spike: found.seven, age: each(1.0, 8.9) }
-  marked = marks_of(round, last_tap, 9.0, 0.0).map(mark => mark.spike)
-  expect marked.sorted() == [six, found.five, found.seven].sorted()
+  numbered = numbers_of(round, last_tap, 9.0, 0.0).map(number => number.spike)
+  expect numbered.sorted() == [six, found.five, found.seven].sorted()
 
   // Nor does the way that taps are aimed, which favors just the spikes that have a number.
-  expect round.numbered_spikes().sorted() == marked.sorted()
+  expect round.numbered_spikes().sorted() == numbered.sorted()
 
-  revealed = marks_of(round, last_tap, 12.0, 1.0)
-  expect revealed.size == 9 and revealed.all(mark => mark.counted == 1.0)
+  revealed = numbers_of(round, last_tap, 12.0, 1.0)
+  expect revealed.size == 9 and revealed.all(number => number.counted == 1.0)
 }
 
-test "a flaw is marked once it's found, with a line to each neighbor, and the others stay hidden"
+test "a flaw is numbered once it's found, with a line to each neighbor, and the others stay hidden"
     with test_tabs {
   table = sit_down(:pair, 1)
   (found, hidden) = (table.field.flaws[1], table.field.flaws[0])
