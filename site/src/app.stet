@@ -9,6 +9,7 @@ import ./round { Round }
 import ./shelf { Shelf }
 import ./sound
 import ./speaker { Speaker, WebAudio }
+import ./scores
 
 with Speaker = WebAudio {}
 
@@ -26,7 +27,7 @@ claim never uses game.tap except [board.end_press, board.handle_key]
 
 // Nothing else writes to storage, so no other handler can overwrite the best results. `kept.write`
 // is proved to stay among the keys of searches.
-claim never uses Storage.set except [game.save, sound.toggle, kept.write]
+claim never uses Storage.set except [scores.add, sound.toggle, kept.write]
 
 // No handler saves or forgets a search until it has seen that no other page has changed it. The
 // only other writes drop one that's unreadable or impossible.

@@ -8,6 +8,7 @@ import ./pen { Pen }
 import ./press { Press }
 import ./scene
 import ./stage
+import ./timeline
 import ./vector { Vector }
 
 // More pixels than this across would cost time, and the sprites have no more detail to show.
@@ -212,7 +213,7 @@ fn animate(canvas: HTMLCanvasElement) {
     // A hidden tab gets no frames, so a long gap counts as a short one.
     seconds = min(now - last_frame, 250.0) / 1000.0
     last_frame = now
-    game.tick(seconds)
+    timeline.advance(seconds, game.round.field.flaws.size)
     if @lamp.goal is not none or not Window.matches_media("(prefers-reduced-motion: reduce)") {
       @lamp.advance(seconds, game.dish.inner_radius())
     }

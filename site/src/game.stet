@@ -3,21 +3,17 @@ import router
 import storage
 import ./chalk { Chalk, Change, Slate }
 import ./dish { Dish }
-import ./ending { Ending }
 import ./kept
 import ./links { Link }
-import ./records { Best, Records }
+import ./records { Best }
 import ./round { Round, tapped }
+import ./scores
 import ./search { Search }
 import ./sound
+import ./timeline { rise_time }
 import ./words
 
 const seed_count = 1_000_000
-
-// The spikes take this many seconds to rise.
-pub const rise_time = 1.5
-
-pub live records = storage.slot("records", Records {})
 
 // A search to put in the dish, and what to say about it.
 data Opening { search: Search, message: Text }
@@ -27,12 +23,6 @@ var first = open_address()
 pub var dish = @first.search.dish
 pub var seed = @first.search.seed
 pub var round = @first.search.round
-
-// The seconds since this field was opened, by which everything is animated.
-pub var age = 0.0
-
-// `age` only grows with the frames, so this holds however long the field took to open.
-pub live is_rising = @age < rise_time
 
 pub data Tap { spike: Int, age: F64 }
 
@@ -53,13 +43,7 @@ pub live is_broad = @grip == :broad
 var slate = Slate(@first.search.chalk)
 pub live chalk = @slate.shown(@round)
 
-pub var hinted_at = rise_time
-pub var ending: Ending? = none
-
 pub var message = @first.message
-
-// Views read this and not `ending`, which is touched in every frame.
-pub live followed_flaw = @ending?.flaw
 
 // Opening a field may have dropped an impossible search.
 task list_kept {
@@ -111,7 +95,7 @@ task follow_other_pages {
 // means as a note would be a guess.
 fn catch_up() {
   claim never uses kept.keep
-  claim never uses save
+  claim never uses scores.add
   claim never uses sound.play_note
   claim @ringed is none and @grip == old @grip
 
@@ -128,11 +112,11 @@ fn catch_up() {
 fn open_address() -> Opening {
   link = Link.read(router.query("dish"), router.query("seed"))
   if link.is_damaged {
-    wanted = link.dish else kept.latest(none, none)?.dish else @records.value.next_dish()
+    wanted = link.dish else kept.latest(none, none)?.dish else scores.records.value.next_dish()
     return Opening { ..fresh(wanted, none), message: words.damaged_link }
   }
 
-  resumed(link.dish, link.seed) else fresh(link.dish else @records.value.next_dish(), link.seed)
+  resumed(link.dish, link.seed) else fresh(link.dish else scores.records.value.next_dish(), link.seed)
 }
 
 fn resumed(dish: Dish?, seed: Int?) -> Opening? {
@@ -155,11 +139,6 @@ fn draw_seed(dish: Dish) -> Int {
   drawn
 }
 
-pub fn tick(seconds: F64) {
-  @age += seconds
-  if edit @ending is some(ending) { ending.advance(@age, @round.field.flaws.size) }
-}
-
 // Starts over, with a new field of the given dish.
 pub fn pour(next: Dish) { open(fresh(next, none)) }
 
@@ -177,10 +156,8 @@ fn take_up(opening: Opening) {
 
 fn open(opening: Opening) {
   take_up(opening)
-  @age = 0.0
-  @hinted_at = rise_time
+  timeline.start_over()
   @grip = :off
-  @ending = none
   Window.focus("dish")
 
   // Otherwise a reload would go back to the link's field.
@@ -199,16 +176,16 @@ pub fn touch(spike: Int) {
 
   // A first tap only rings the spike, and does just the same whatever its count is.
   spec is_first = old @round.is_at_stake(spike) and old @ringed != spike
-  claim if is_first and old @age >= rise_time {
+  claim if is_first and old timeline.age >= rise_time {
     @ringed == spike and @message == words.ringed and identical(@last_tap, old @last_tap)
   }
 
-  claim if old @age < rise_time { @ringed == old @ringed }
+  claim if old timeline.age < rise_time { @ringed == old @ringed }
 
   // Any other tap is taken.
-  claim tap(spike) called or is_first or old @age < rise_time
+  claim tap(spike) called or is_first or old timeline.age < rise_time
 
-  if @is_rising { return }
+  if timeline.is_rising { return }
   if @round.is_at_stake(spike) and @ringed != spike {
     @ringed = spike
     @message = words.ringed
@@ -225,7 +202,7 @@ pub fn tap(spike: Int) {
   // The player may leave at any moment, so the records never fall behind the search.
   spec played = tapped(old @round, spike)
   claim if played.score() != old @round.score() {
-    save(old @dish, Best.of(played)) called or @round == old @round
+    scores.add(old @dish, Best.of(played)) called or @round == old @round
   }
 
   claim if played != old @round and not played.is_over() { keep called or @round == old @round }
@@ -233,12 +210,12 @@ pub fn tap(spike: Int) {
   // `touch` relies on this, for the taps that it takes without a ring.
   claim if played == old @round { @round == old @round }
 
-  claim if old @age < rise_time { @round == old @round }
+  claim if old timeline.age < rise_time { @round == old @round }
 
   // A spike can't be tapped until it has reached the place where it's counted.
-  if @is_rising { return }
+  if timeline.is_rising { return }
   if @round.is_over() {
-    if @round.field.flaw_at(spike) is some(flaw) { follow_row(flaw) }
+    if @round.field.flaw_at(spike) is some(flaw) { timeline.follow_row(flaw) }
     return
   }
 
@@ -246,9 +223,9 @@ pub fn tap(spike: Int) {
   @ringed = none
   verdict = @round.tap(spike)
   is_unfinished = not @round.is_over()
-  if verdict is :found(_) { save(@dish, Best.of(@round)) }
+  if verdict is :found(_) { scores.add(@dish, Best.of(@round)) }
   if is_unfinished and verdict is :found(_) | :miss { keep() }
-  @last_tap = Tap { spike, age: @age }
+  @last_tap = Tap { spike, age: timeline.age }
   @message = words.after_tap(@round, spike, verdict)
   if verdict is :found(_) | :miss { sound.play_count(@round.field.mesh.neighbor_count(spike)) }
   if @round.is_over() { finish() }
@@ -258,7 +235,7 @@ pub fn toggle_chalk() {
   claim @round == old @round
   claim if @is_chalking and not old @is_chalking { @ringed is none }
   claim never uses sound.play_note
-  claim never uses save
+  claim never uses scores.add
   claim if not @round.is_over() { @is_chalking != old @is_chalking and not @is_broad }
 
   hold_chalk(if @is_chalking { :off } else { :fine })
@@ -268,7 +245,7 @@ pub fn toggle_broad() {
   claim @round == old @round
   claim if @is_chalking and not old @is_chalking { @ringed is none }
   claim never uses sound.play_note
-  claim never uses save
+  claim never uses scores.add
   claim if not @round.is_over() { @is_broad != old @is_broad and @is_chalking }
 
   hold_chalk(if @is_broad { :fine } else { :broad })
@@ -286,18 +263,18 @@ fn hold_chalk(next: Grip) {
 }
 
 // Whether a line can be started, or a cluster ticked.
-pub fn can_chalk() -> Bool { @is_chalking and not @is_rising }
+pub fn can_chalk() -> Bool { @is_chalking and not timeline.is_rising }
 
 pub fn change_chalk(change: Change) {
   // Chalk never scores, costs anything or plays a note.
   claim @round == old @round
   claim never uses sound.play_note
-  claim never uses save
+  claim never uses scores.add
 
-  claim if old @age < rise_time { identical(@slate, old @slate) }
+  claim if old timeline.age < rise_time { identical(@slate, old @slate) }
   claim after Slate.apply(_, _, _) returned true { keep called }
 
-  if @is_rising or not confirm_newest() { return }
+  if timeline.is_rising or not confirm_newest() { return }
   if @slate.apply(@round, change) { keep() }
 }
 
@@ -305,9 +282,9 @@ pub fn change_chalk(change: Change) {
 pub fn tap_with_chalk(spike: Int) {
   claim @round == old @round
   claim never uses sound.play_note
-  claim never uses save
+  claim never uses scores.add
   claim if not old @is_broad { change_chalk(:mark(spike)) called }
-  claim if old @is_broad and old @age >= rise_time and old @round.is_at_stake(spike) {
+  claim if old @is_broad and old timeline.age >= rise_time and old @round.is_at_stake(spike) {
     change_chalk(:tick_cluster(spike)) called
   }
 
@@ -329,26 +306,26 @@ pub fn tap_with_chalk(spike: Int) {
 // Asking again draws the same hint again, at no more cost.
 pub fn take_hint() {
   claim if @round != old @round { keep called }
-  claim if old @age < rise_time { @round == old @round }
+  claim if old timeline.age < rise_time { @round == old @round }
 
-  if @is_rising or @round.is_over() or not confirm_newest() { return }
+  if timeline.is_rising or @round.is_over() or not confirm_newest() { return }
   if @round.hinted_flaw() is none {
     @round.take_hint()
     keep()
   }
 
-  @hinted_at = @age
+  timeline.start_hint()
   @message = words.hint
 }
 
 pub fn give_up() {
-  claim if old @age >= rise_time and not old @round.is_over() {
+  claim if old timeline.age >= rise_time and not old @round.is_over() {
     finish called or confirm_newest returned false
   }
 
-  claim if old @age < rise_time { @round == old @round }
+  claim if old timeline.age < rise_time { @round == old @round }
 
-  if @is_rising or @round.is_over() or not confirm_newest() { return }
+  if timeline.is_rising or @round.is_over() or not confirm_newest() { return }
   @round.give_up()
   finish()
 
@@ -357,29 +334,19 @@ pub fn give_up() {
 }
 
 fn finish() {
-  claim save(old @dish, Best.of(old @round)) called
+  claim scores.add(old @dish, Best.of(old @round)) called
   claim kept.forget(old @dish, old @seed) called
 
   kept.forget(@dish, @seed)
-  save(@dish, Best.of(@round))
+  scores.add(@dish, Best.of(@round))
   @ringed = none
   @grip = :off
-  @ending = Ending(@age)
+  timeline.start_ending()
   @message = words.outcome(@round)
   if @round.is_cleared() { sound.play_cleared() }
-}
-
-fn save(played: Dish, outcome: Best) {
-  claim Records.add(_, played, outcome) called
-
-  @records.change(it => it.add(played, outcome))
 }
 
 fn keep() {
   kept.keep(Search { dish: @dish, seed: @seed, round: @round, chalk: @chalk })
   @last_kept = kept.read(@dish, @seed)
-}
-
-pub fn follow_row(flaw: Int) {
-  if edit @ending is some(ending) { ending.pick(flaw, @age) }
 }

@@ -5,13 +5,14 @@ import ./dish { Dish }
 import ./game
 import ./legend { Legend }
 import ./round { most_misses }
+import ./timeline
 import ./words
 
 pub view Panel() {
   <section class="panel">
     <Tally/>
     <p role="status">{game.message}</p>
-    if game.followed_flaw is some(flaw) {
+    if timeline.followed_flaw is some(flaw) {
       <Afterward followed={flaw}/>
     } else {
       <Searching/>
@@ -35,10 +36,10 @@ view Tally() {
 view Searching() {
   // A field that opens can scroll one of these under the second half of a double tap.
   <div class="actions">
-    <button disabled={game.is_rising} on.click={game.take_hint()}>
+    <button disabled={timeline.is_rising} on.click={game.take_hint()}>
       <Icon name={icons.lightbulb}/>"Hint"
     </button>
-    <button disabled={game.is_rising} on.click={game.give_up()}>
+    <button disabled={timeline.is_rising} on.click={game.give_up()}>
       <Icon name={icons.eye}/>"Give up and reveal"
     </button>
   </div>
@@ -90,7 +91,7 @@ view Afterward(followed: Int) {
           class="small"
           class.missed={not flaw.is_found}
           aria-pressed={i == followed}
-          on.click={game.follow_row(i)}
+          on.click={timeline.follow_row(i)}
         >
           "{i + 1} · {if flaw.is_found { "found" } else { "missed" }}"
         </button>

@@ -11,45 +11,46 @@ import ./paint_taps
 import ./pen { Pen }
 import ./rows { extra_row, hinted_row }
 import ./stage { tip_of }
+import ./timeline
 import ./vector { Vector }
 
 pub fn paint(pen: Pen, sprites: OffscreenCanvas, lamp: Vector, aimed: Int?, sketch: Sketch?) {
   (field, mesh) = (game.round.field, game.round.field.mesh)
-  rise = progress(0.0, game.rise_time, game.age)
+  rise = progress(0.0, timeline.rise_time, timeline.age)
   paint_liquid.paint_bowl(pen, game.dish, lamp)
   if game.is_chalking { paint_chalk.paint_band(pen, game.dish) }
   paint_liquid.paint_spikes(pen, sprites, game.dish, mesh, lamp, rise)
 
   // The numbers and the chalk of a resumed search wait for their spikes.
   if rise < 1.0 { return }
-  spread = game.ending?.spread(game.age) else 0.0
-  numbers = paint_numbers.numbers_of(game.round, game.last_tap, game.age, spread)
+  spread = timeline.ending?.spread(timeline.age) else 0.0
+  numbers = paint_numbers.numbers_of(game.round, game.last_tap, timeline.age, spread)
   if spread > 0.0 { paint_ending.paint_lines(pen, game.dish, mesh, spread) }
   paint_numbers.paint_neighbors(pen, mesh, numbers)
-  if game.ending is some(ending) {
+  if timeline.ending is some(ending) {
     paint_ending.paint_unfound(pen, game.round, spread)
     paint_rows.paint_row(
       pen,
       mesh,
       extra_row(field, field.flaws[ending.flaw]),
-      ending.traced(game.age),
+      ending.traced(timeline.age),
     )
   } else if aimed is some(spike) {
     paint_taps.paint_aim(pen, mesh, spike)
   }
 
-  if game.ending is none and game.round.hinted_flaw() is some(flaw) {
+  if timeline.ending is none and game.round.hinted_flaw() is some(flaw) {
     paint_rows.paint_hint(
       pen,
       mesh,
       hinted_row(field, field.flaws[flaw]),
-      game.age - game.hinted_at,
+      timeline.hint_age,
     )
   }
 
   paint_numbers.paint_numbers(pen, mesh, numbers)
   if game.last_tap is some(tap) {
-    paint_taps.paint_ripple(pen, mesh, tap.spike, game.age - tap.age)
+    paint_taps.paint_ripple(pen, mesh, tap.spike, timeline.age - tap.age)
   }
 
   if game.ringed is some(spike) { paint_taps.paint_ring(pen, tip_of(mesh, spike)) }

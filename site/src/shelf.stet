@@ -5,13 +5,14 @@ import widgets/toasts
 import ./dish { Dish }
 import ./game
 import ./kept
+import ./scores
 import ./sound
 
 pub view Shelf() {
   <nav aria-label="Dishes">
     <div class="shelf">
       for dish in Dish.all {
-        stars = game.records.value.of(dish).stars
+        stars = scores.records.value.of(dish).stars
         is_kept = kept.dishes.has(dish)
         unfinished = if is_kept { ", unfinished" } else { "" }
         <button
@@ -31,7 +32,7 @@ pub view Shelf() {
       }
     </div>
     <footer>
-      <p>"Best scores add up to " <b>{game.records.value.total_score().with_commas()}</b></p>
+      <p>"Best scores add up to " <b>{scores.records.value.total_score().with_commas()}</b></p>
       <button
         class="ghost icon"
         aria-label="Copy a link to this field"
