@@ -93,8 +93,8 @@ fn follow(event: PointerEvent) {
 fn end_press(event: PointerEvent) {
   // A finger never finds a flaw or loses a miss on a spike that wasn't already ringed.
   claim if event.touch {
-    game.round == old game.round
-      or (old game.ringed is not none and old game.ringed == old @press?.spike)
+    game.sitting.round == old game.sitting.round
+      or (old game.sitting.ringed is not none and old game.sitting.ringed == old @press?.spike)
   }
 
   // No tap is dropped, and that of a mouse or a pen needs no ring.

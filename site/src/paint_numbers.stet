@@ -1,10 +1,10 @@
 // Paints the number on each spike whose count has been shown, and the neighbors that it counts.
 import browser
 import ./easing { progress, smoothstep }
-import ./game { Tap }
 import ./mesh { Mesh }
 import ./pen { Pen, color_of, fill_disc, night, stroke_path, trace_path, write }
 import ./round { Round }
+import ./sitting { Tap }
 import ./stage { cell_of, number_radius, tip_of }
 
 // A new number takes this many seconds to count its way round the neighbors.

@@ -11,7 +11,7 @@ import ./words
 pub view Panel() {
   <section class="panel">
     <Tally/>
-    <p role="status">{game.message}</p>
+    <p role="status">{game.sitting.message}</p>
     if timeline.followed_flaw is some(flaw) {
       <Afterward followed={flaw}/>
     } else {

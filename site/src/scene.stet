@@ -24,7 +24,7 @@ pub fn paint(pen: Pen, sprites: OffscreenCanvas, lamp: Vector, aimed: Int?, sket
   // The numbers and the chalk of a resumed search wait for their spikes.
   if rise < 1.0 { return }
   spread = timeline.ending?.spread(timeline.age) else 0.0
-  numbers = paint_numbers.numbers_of(game.round, game.last_tap, timeline.age, spread)
+  numbers = paint_numbers.numbers_of(game.round, game.sitting.last_tap, timeline.age, spread)
   if spread > 0.0 { paint_ending.paint_lines(pen, game.dish, mesh, spread) }
   paint_numbers.paint_neighbors(pen, mesh, numbers)
   if timeline.ending is some(ending) {
@@ -40,20 +40,15 @@ pub fn paint(pen: Pen, sprites: OffscreenCanvas, lamp: Vector, aimed: Int?, sket
   }
 
   if timeline.ending is none and game.round.hinted_flaw() is some(flaw) {
-    paint_rows.paint_hint(
-      pen,
-      mesh,
-      hinted_row(field, field.flaws[flaw]),
-      timeline.hint_age,
-    )
+    paint_rows.paint_hint(pen, mesh, hinted_row(field, field.flaws[flaw]), timeline.hint_age)
   }
 
   paint_numbers.paint_numbers(pen, mesh, numbers)
-  if game.last_tap is some(tap) {
+  if game.sitting.last_tap is some(tap) {
     paint_taps.paint_ripple(pen, mesh, tap.spike, timeline.age - tap.age)
   }
 
-  if game.ringed is some(spike) { paint_taps.paint_ring(pen, tip_of(mesh, spike)) }
+  if game.sitting.ringed is some(spike) { paint_taps.paint_ring(pen, tip_of(mesh, spike)) }
   tips = mesh.spikes().map(spike => tip_of(mesh, spike))
   paint_chalk.paint_chalk(pen, game.chalk, sketch, tips, game.round.numbered_spikes())
 }
