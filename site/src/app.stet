@@ -2,6 +2,7 @@ import widgets/toasts { ToastList }
 import widgets/tooltips { Tooltips }
 import ./board { Board }
 import ./dish { Dish }
+import ./following
 import ./game
 import ./kept
 import ./panel { Panel }
@@ -22,6 +23,9 @@ claim never uses Round.give_up except [game.give_up]
 // the spikes are rising.
 claim never uses Round.take_hint except [game.take_hint]
 
+// Nothing else puts another search in the dish.
+claim never uses game.take_up except [game.open, following.catch_up]
+
 // A finger's tap can't go round `end_press`, which is proved to have it confirmed.
 claim never uses game.tap except [board.end_press, board.handle_key]
 
@@ -31,8 +35,8 @@ claim never uses Storage.set except [scores.add, sound.toggle, kept.write]
 
 // No handler saves or forgets a search until it has seen that no other page has changed it. The
 // only other writes drop one that's unreadable or impossible.
-claim before kept.keep(_) { game.confirm_newest returned true }
-claim before kept.forget(_, _) { game.confirm_newest returned true }
+claim before kept.keep(_) { following.is_behind returned false }
+claim before kept.forget(_, _) { following.is_behind returned false }
 claim never uses kept.write except [kept.keep, kept.forget, kept.read_all, kept.resume]
 
 // Every note goes by way of `play_note`, which is proved to keep quiet while the sound is off.

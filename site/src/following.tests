@@ -9,7 +9,7 @@ import ./playing {
 }
 import ./round { Round }
 import ./rows { extra_row }
-import ./search { Saved, Search }
+import ./search { Saved }
 import ./speaker { Speaker }
 
 with test_tabs, Speaker = Listener {}

@@ -1,13 +1,12 @@
 // The state of the game, and everything that can change it.
-import storage
 import ./chalk { Chalk, Change, Slate }
 import ./dish { Dish }
+import ./following
 import ./kept
 import ./opening
 import ./records { Best }
 import ./round { Round, tapped }
 import ./scores
-import ./search { Search }
 import ./sitting { Sitting, Tap }
 import ./sound
 import ./timeline { rise_time }
@@ -31,80 +30,13 @@ pub var grip = Grip.off
 pub live is_chalking = @grip != :off
 pub live is_broad = @grip == :broad
 
-// Opening a field may have dropped an impossible search.
-task list_kept {
-  restart on @dish, @seed
-
-  kept.look_again()
-}
-
-// Another page has changed the search, and this one has yet to catch up.
-var is_behind = false
-
-live other_pages = storage.watch(kept.prefix, on.outside_change: look_again())
-
-// A page can miss other pages' saves while she's away from it.
-task look_on_return {
-  loop {
-    await Window.wait_for(["visibilitychange", "focus"])
-    look_again()
-  }
-}
-
-fn look_again() {
-  kept.look_again()
-  if not @sitting.round.is_over() { _ = confirm_newest() }
-}
-
-// Every move asks this too, in case the page has heard nothing. If the answer is no, the move was
-// aimed at a state that has gone, and is dropped.
-fn confirm_newest() -> Bool {
-  claim result == any kept.read(dish, seed) returned newest {
-    dish == old @sitting.dish and seed == old @sitting.seed and newest == old @sitting.last_kept
-  }
-
-  @is_behind = kept.read(@sitting.dish, @sitting.seed) != @sitting.last_kept
-  not @is_behind
-}
-
-task follow_other_pages {
-  run while @is_behind
-
-  catch_up()
-}
-
-// The field is the same, so its spikes don't rise again. Chalk stays on, or else a tap that she
-// means as a note would be a guess.
-fn catch_up() {
-  claim never uses kept.keep
-  claim never uses scores.add
-  claim never uses sound.play_note
-  claim @sitting.ringed is none and @grip == old @grip
-
-  if kept.read(@sitting.dish, @sitting.seed) is some(saved)
-      and kept.resume(saved, @sitting.round.field) is some(search) {
-    @sitting = Sitting(search, words.resumed)
-  } else {
-    search = Search {
-      dish: @sitting.dish,
-      seed: @sitting.seed,
-      round: Round(@sitting.round.field),
-      chalk: Chalk {},
-    }
-
-    @sitting = Sitting(search, words.afresh)
-  }
-
-  @is_behind = false
-  kept.look_again()
-}
-
 // Starts over, with a new field of the given dish.
 pub fn pour(next: Dish) { open(opening.poured(next)) }
 
+pub fn take_up(take next: Sitting) { @sitting = next }
+
 fn open(take next: Sitting) {
-  @sitting = next
-  @is_behind = false
+  take_up(next)
   @grip = :off
   timeline.start_over()
   Window.focus("dish")
@@ -170,7 +102,7 @@ pub fn tap(spike: Int) {
     return
   }
 
-  if not confirm_newest() { return }
+  if following.is_behind() { return following.look_soon() }
   @sitting.ringed = none
   verdict = @sitting.round.tap(spike)
   is_unfinished = not @sitting.round.is_over()
@@ -228,7 +160,8 @@ pub fn change_chalk(change: Change) {
   claim if old timeline.age < rise_time { identical(@sitting.slate, old @sitting.slate) }
   claim after Slate.apply(_, _, _) returned true { Sitting.keep called }
 
-  if timeline.is_rising or not confirm_newest() { return }
+  if timeline.is_rising { return }
+  if following.is_behind() { return following.look_soon() }
   if @sitting.slate.apply(@sitting.round, change) { @sitting.keep() }
 }
 
@@ -264,7 +197,8 @@ pub fn take_hint() {
   claim if @sitting.round != old @sitting.round { Sitting.keep called }
   claim if old timeline.age < rise_time { @sitting.round == old @sitting.round }
 
-  if timeline.is_rising or @sitting.round.is_over() or not confirm_newest() { return }
+  if timeline.is_rising or @sitting.round.is_over() { return }
+  if following.is_behind() { return following.look_soon() }
   if @sitting.round.hinted_flaw() is none {
     @sitting.round.take_hint()
     @sitting.keep()
@@ -276,12 +210,13 @@ pub fn take_hint() {
 
 pub fn give_up() {
   claim if old timeline.age >= rise_time and not old @sitting.round.is_over() {
-    finish called or confirm_newest returned false
+    finish called or following.is_behind returned true
   }
 
   claim if old timeline.age < rise_time { @sitting.round == old @sitting.round }
 
-  if timeline.is_rising or @sitting.round.is_over() or not confirm_newest() { return }
+  if timeline.is_rising or @sitting.round.is_over() { return }
+  if following.is_behind() { return following.look_soon() }
   @sitting.round.give_up()
   finish()
 

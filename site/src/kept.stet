@@ -12,7 +12,7 @@ const most_kept = 20
 // The dish of each kept search.
 pub var dishes = List<Dish>()
 
-pub fn look_again() { @dishes = read_all().map(saved => saved.dish) }
+pub fn list_dishes() { @dishes = read_all().map(saved => saved.dish) }
 
 fn name_of(dish: Dish, seed: Int) -> Text { "{dish.number()}/{seed}" }
 
@@ -76,12 +76,12 @@ pub fn keep(search: Search) {
     if i + 1 >= most_kept { drop(other) }
   }
 
-  look_again()
+  list_dishes()
 }
 
 fn drop(saved: Saved) { _ = write(name_of(saved.dish, saved.seed), none) }
 
 pub fn forget(dish: Dish, seed: Int) {
   _ = write(name_of(dish, seed), none)
-  look_again()
+  list_dishes()
 }

@@ -9,7 +9,12 @@ import ./round { Progress, Round }
 pub data Search { dish: Dish, seed: Int, round: Round, chalk: Chalk }
 
 pub fn Search.fresh(dish: Dish, seed: Int) -> Search {
-  Search { dish, seed, round: Round(grow(dish, seed)), chalk: Chalk {} }
+  Search.untouched(dish, seed, grow(dish, seed))
+}
+
+// The same, for a field that has already been grown.
+pub fn Search.untouched(dish: Dish, seed: Int, take field: Field) -> Search {
+  Search { dish, seed, round: Round(field), chalk: Chalk {} }
 }
 
 // The field is grown again from its dish and seed. Of two searches, the one with the higher `order`
