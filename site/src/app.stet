@@ -7,10 +7,10 @@ import ./game
 import ./kept
 import ./panel { Panel }
 import ./round { Round }
+import ./scores
 import ./shelf { Shelf }
 import ./sound
 import ./speaker { Speaker, WebAudio }
-import ./scores
 
 with Speaker = WebAudio {}
 

@@ -1,5 +1,6 @@
 // The canvas, with its frame loop and its pointer.
 import browser
+import ./chalking
 import ./game
 import ./lamp { Lamp }
 import ./paint_chalk { Sketch }
@@ -38,7 +39,7 @@ task forget_aim {
 // A press that began as chalk mustn't end as a guess. Chalk also goes off when a search ends or a
 // field opens, so no unfinished line outlasts those.
 task forget_gestures {
-  restart on game.is_chalking
+  restart on chalking.is_on
 
   drop_press()
   @anchor = none
@@ -49,7 +50,7 @@ pub view Board() {
     id="dish"
     tabindex="0"
     role="application"
-    class.chalking={game.is_chalking}
+    class.chalking={chalking.is_on}
     aria-label="The dish. The arrow keys move the light from spike to spike, and Enter taps one. C turns chalk on and off, and B does the same for broad chalk."
     on.keydown={handle_key(event)}
     on.mount={await animate(element)}
@@ -81,7 +82,7 @@ fn start_press(event: PointerEvent) {
 fn follow(event: PointerEvent) {
   @lamp.goal = place_of(event)
   if @press is some(press) and press.is_dragged_to(event) {
-    if game.can_chalk() { @drag = press }
+    if chalking.can_start_line() { @drag = press }
     @press = none
   }
 
@@ -99,9 +100,9 @@ fn end_press(event: PointerEvent) {
 
   // No tap is dropped, and that of a mouse or a pen needs no ring.
   claim if old @press is some(press) and press.is_tap(event) {
-    if old game.grip == :broad {
-      game.tap_with_chalk(press.spike) called
-    } else if old game.grip == :fine {
+    if old chalking.grip == :broad {
+      chalking.tap(press.spike) called
+    } else if old chalking.grip == :fine {
       game.change_chalk(:mark(press.spike)) called
     } else if event.touch {
       game.touch(press.spike) called
@@ -111,13 +112,17 @@ fn end_press(event: PointerEvent) {
   }
 
   started = @press.take() else return end_drag(event)
-  if not started.is_tap(event) { return }
-  if game.is_chalking {
-    game.tap_with_chalk(started.spike)
-  } else if event.touch {
-    game.touch(started.spike)
+  if started.is_tap(event) { take_tap(started.spike, is_finger: event.touch) }
+}
+
+// Every tap comes here, whether it's by a pointer or by Enter.
+fn take_tap(spike: Int, is_finger: Bool = false) {
+  if chalking.is_on {
+    chalking.tap(spike)
+  } else if is_finger {
+    game.touch(spike)
   } else {
-    game.tap(started.spike)
+    game.tap(spike)
   }
 }
 
@@ -151,9 +156,7 @@ fn handle_key(event: KeyEvent) {
     "ArrowRight" => step(Vector { x: 1.0 })
     "ArrowUp" => step(Vector { y: -1.0 })
     "ArrowDown" => step(Vector { y: 1.0 })
-    "Enter" => if @aimed is some(spike) and not event.repeat {
-      if game.is_chalking { game.tap_with_chalk(spike) } else { game.tap(spike) }
-    }
+    "Enter" => if @aimed is some(spike) and not event.repeat { take_tap(spike) }
     "l" | "L" => if not event.repeat { join_by_key() }
     else => return handle_chalk_key(event)
   }
@@ -165,8 +168,8 @@ fn handle_key(event: KeyEvent) {
 pub fn handle_chalk_key(event: KeyEvent) {
   if event.ctrl or event.alt or event.meta or event.repeat { return }
   match event.key {
-    "c" | "C" => game.toggle_chalk()
-    "b" | "B" => game.toggle_broad()
+    "c" | "C" => chalking.toggle(:chalk)
+    "b" | "B" => chalking.toggle(:broad)
     "z" | "Z" => game.change_chalk(:undo)
     else => return
   }
@@ -175,7 +178,7 @@ pub fn handle_chalk_key(event: KeyEvent) {
 }
 
 fn join_by_key() {
-  if not game.can_chalk() { return }
+  if not chalking.can_start_line() { return }
   spike = @aimed else return
   if @anchor.take() is some(from) { game.change_chalk(:join(from, spike)) } else { @anchor = spike }
 }

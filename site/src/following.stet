@@ -3,6 +3,7 @@
 // The page looks at storage when it hears of a change, and when she returns to it. In case it has
 // missed both, every move in game.stet asks `is_behind` first.
 import storage
+import ./chalking
 import ./game
 import ./kept
 import ./search { Search }
@@ -53,7 +54,7 @@ fn catch_up() {
   claim never uses kept.keep
   claim never uses scores.add
   claim never uses sound.play_note
-  claim game.sitting.ringed is none and game.grip == old game.grip
+  claim game.sitting.ringed is none and chalking.grip == old chalking.grip
 
   (dish, seed, field) = (game.dish, game.seed, game.round.field)
   if kept.read(dish, seed) is some(saved) and kept.resume(saved, field) is some(search) {

@@ -1,11 +1,13 @@
-// The state of the game, and everything that can change it.
-import ./chalk { Chalk, Change, Slate }
+// The search that's in the dish, and the four moves that change it: a tap, chalk, a hint and giving
+// up. A page that's behind another drops a move, since she aimed it at a state that has gone.
+import ./chalk { Change, Slate }
+import ./chalking
 import ./dish { Dish }
 import ./following
 import ./kept
 import ./opening
 import ./records { Best }
-import ./round { Round, tapped }
+import ./round { tapped }
 import ./scores
 import ./sitting { Sitting, Tap }
 import ./sound
@@ -14,43 +16,38 @@ import ./words
 
 pub var sitting = opening.at_address()
 
-// These spare a view from being drawn again when some other part of the sitting changes. Claims and
-// the code that they cover read `sitting` itself, since the prover can't see through these.
+// These spare a view from being drawn again when some other part of the sitting changes. The moves
+// and their claims read `sitting` itself, since the prover can't follow `round` or `chalk`.
 pub live dish = @sitting.dish
 pub live seed = @sitting.seed
 pub live round = @sitting.round
 pub live chalk = @sitting.chalk()
 
-// Broad is a way of holding the chalk, so it can't be on while chalk is off.
-pub type Grip = off | fine | broad
-
-pub var grip = Grip.off
-
-// While this is on, the board turns taps and drags into chalk.
-pub live is_chalking = @grip != :off
-pub live is_broad = @grip == :broad
-
 // Starts over, with a new field of the given dish.
 pub fn pour(next: Dish) { open(opening.poured(next)) }
 
-pub fn take_up(take next: Sitting) { @sitting = next }
+// A stray click on the dish that's being searched doesn't leave the search.
+pub fn choose(chosen: Dish) {
+  if chosen != @dish or @round.is_over() { open(opening.of_dish(chosen)) }
+}
 
 fn open(take next: Sitting) {
   take_up(next)
-  @grip = :off
+  chalking.put_down()
   timeline.start_over()
   Window.focus("dish")
   opening.clear_address()
 }
 
-// A stray click on the dish that's being searched doesn't leave the search.
-pub fn choose(chosen: Dish) {
-  if chosen != @sitting.dish or @sitting.round.is_over() { open(opening.of_dish(chosen)) }
-}
+pub fn take_up(take next: Sitting) { @sitting = next }
+
+pub fn say(message: Str) { @sitting.message = message }
+
+pub fn drop_ring() { @sitting.ringed = none }
 
 // A finger often lands on the wrong spike, so a tap that could score or miss has to be confirmed.
 pub fn touch(spike: Int) {
-  proved require not @is_chalking
+  proved require not chalking.is_on
   claim old @sitting.ringed == spike or @sitting.round == old @sitting.round
 
   // A first tap only rings the spike, and does just the same whatever its count is.
@@ -69,7 +66,7 @@ pub fn touch(spike: Int) {
   if timeline.is_rising { return }
   if @sitting.round.is_at_stake(spike) and @sitting.ringed != spike {
     @sitting.ringed = spike
-    @sitting.message = words.ringed
+    say(words.ringed)
   } else {
     tap(spike)
   }
@@ -77,7 +74,7 @@ pub fn touch(spike: Int) {
 
 pub fn tap(spike: Int) {
   // While chalk is on, nothing that the player does on the dish scores or misses.
-  proved require not @is_chalking
+  proved require not chalking.is_on
   claim if @sitting.round.is_over() and not old @sitting.round.is_over() { finish called }
 
   // The player may leave at any moment, so the records never fall behind the search.
@@ -103,53 +100,19 @@ pub fn tap(spike: Int) {
   }
 
   if following.is_behind() { return following.look_soon() }
-  @sitting.ringed = none
+  drop_ring()
   verdict = @sitting.round.tap(spike)
   is_unfinished = not @sitting.round.is_over()
   if verdict is :found(_) { scores.add(@sitting.dish, Best.of(@sitting.round)) }
   if is_unfinished and verdict is :found(_) | :miss { @sitting.keep() }
   @sitting.last_tap = Tap { spike, age: timeline.age }
-  @sitting.message = words.after_tap(@sitting.round, spike, verdict)
+  say(words.after_tap(@sitting.round, spike, verdict))
   if verdict is :found(_) | :miss {
     sound.play_count(@sitting.round.field.mesh.neighbor_count(spike))
   }
 
   if @sitting.round.is_over() { finish() }
 }
-
-pub fn toggle_chalk() {
-  claim @sitting.round == old @sitting.round
-  claim if @is_chalking and not old @is_chalking { @sitting.ringed is none }
-  claim never uses sound.play_note
-  claim never uses scores.add
-  claim if not @sitting.round.is_over() { @is_chalking != old @is_chalking and not @is_broad }
-
-  hold_chalk(if @is_chalking { :off } else { :fine })
-}
-
-pub fn toggle_broad() {
-  claim @sitting.round == old @sitting.round
-  claim if @is_chalking and not old @is_chalking { @sitting.ringed is none }
-  claim never uses sound.play_note
-  claim never uses scores.add
-  claim if not @sitting.round.is_over() { @is_broad != old @is_broad and @is_chalking }
-
-  hold_chalk(if @is_broad { :fine } else { :broad })
-}
-
-fn hold_chalk(next: Grip) {
-  if @sitting.round.is_over() { return }
-  @grip = next
-  @sitting.ringed = none
-  @sitting.message = match next {
-    :off => words.chalk_off
-    :fine => words.chalk_on
-    :broad => words.broad_on
-  }
-}
-
-// Whether a line can be started, or a cluster ticked.
-pub fn can_chalk() -> Bool { @is_chalking and not timeline.is_rising }
 
 pub fn change_chalk(change: Change) {
   // Chalk never scores, costs anything or plays a note.
@@ -162,34 +125,11 @@ pub fn change_chalk(change: Change) {
 
   if timeline.is_rising { return }
   if following.is_behind() { return following.look_soon() }
-  if @sitting.slate.apply(@sitting.round, change) { @sitting.keep() }
-}
-
-// A tap while chalk is on.
-pub fn tap_with_chalk(spike: Int) {
-  claim @sitting.round == old @sitting.round
-  claim never uses sound.play_note
-  claim never uses scores.add
-  claim if not old @is_broad { change_chalk(:mark(spike)) called }
-  claim if old @is_broad
-      and old timeline.age >= rise_time
-      and old @sitting.round.is_at_stake(spike) {
-    change_chalk(:tick_cluster(spike)) called
+  is_changed = @sitting.slate.apply(@sitting.round, change)
+  if is_changed { @sitting.keep() }
+  if change is :tick_cluster(_) {
+    say(if is_changed { words.ticked } else { words.nothing_to_tick })
   }
-
-  // The words tell her nothing but whether the chalk changed, so they can't count for her.
-  claim @sitting.message == old @sitting.message
-    or if @sitting.chalk() == old @sitting.chalk() {
-      @sitting.message == "Nothing left to tick there."
-    } else {
-      @sitting.message == "Ticked the bare spikes there."
-    }
-
-  if not @is_broad { return change_chalk(:mark(spike)) }
-  if not can_chalk() or not @sitting.round.is_at_stake(spike) { return }
-  before = @sitting.chalk()
-  change_chalk(:tick_cluster(spike))
-  @sitting.message = if @sitting.chalk() == before { words.nothing_to_tick } else { words.ticked }
 }
 
 // Asking again draws the same hint again, at no more cost.
@@ -205,7 +145,7 @@ pub fn take_hint() {
   }
 
   timeline.start_hint()
-  @sitting.message = words.hint
+  say(words.hint)
 }
 
 pub fn give_up() {
@@ -230,9 +170,9 @@ fn finish() {
 
   kept.forget(@sitting.dish, @sitting.seed)
   scores.add(@sitting.dish, Best.of(@sitting.round))
-  @sitting.ringed = none
-  @grip = :off
+  drop_ring()
+  chalking.put_down()
   timeline.start_ending()
-  @sitting.message = words.outcome(@sitting.round)
+  say(words.outcome(@sitting.round))
   if @sitting.round.is_cleared() { sound.play_cleared() }
 }

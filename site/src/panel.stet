@@ -1,6 +1,7 @@
 // The words, figures and buttons beside the dish.
 import icons { Icon }
 import ./board { handle_chalk_key }
+import ./chalking
 import ./dish { Dish }
 import ./game
 import ./legend { Legend }
@@ -49,10 +50,10 @@ view Searching() {
     aria-label="Chalk tools"
     on.keydown={handle_chalk_key(event)}
   >
-    <button aria-pressed={game.is_chalking} on.click={game.toggle_chalk()}>
+    <button aria-pressed={chalking.is_on} on.click={chalking.toggle(:chalk)}>
       <Icon name={icons.pencil}/>"Chalk"
     </button>
-    <button aria-pressed={game.is_broad} on.click={game.toggle_broad()}>
+    <button aria-pressed={chalking.is_broad} on.click={chalking.toggle(:broad)}>
       <Icon name={icons.paint_roller}/>"Broad"
     </button>
     <button on.click={game.change_chalk(:undo)}><Icon name={icons.undo_2}/>"Undo"</button>

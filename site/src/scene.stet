@@ -1,5 +1,6 @@
 // Paints one frame of the game, from the back to the front.
 import browser
+import ./chalking
 import ./easing { progress }
 import ./game
 import ./paint_chalk { Sketch }
@@ -18,7 +19,7 @@ pub fn paint(pen: Pen, sprites: OffscreenCanvas, lamp: Vector, aimed: Int?, sket
   (field, mesh) = (game.round.field, game.round.field.mesh)
   rise = progress(0.0, timeline.rise_time, timeline.age)
   paint_liquid.paint_bowl(pen, game.dish, lamp)
-  if game.is_chalking { paint_chalk.paint_band(pen, game.dish) }
+  if chalking.is_on { paint_chalk.paint_band(pen, game.dish) }
   paint_liquid.paint_spikes(pen, sprites, game.dish, mesh, lamp, rise)
 
   // The numbers and the chalk of a resumed search wait for their spikes.
