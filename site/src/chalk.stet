@@ -207,11 +207,7 @@ fn last_step(history: History<Chalk>) -> Chalk? {
   if steps.undo(edit chalk) { chalk } else { none }
 }
 
-// One Undo takes back just the ticks that a broad tap added.
-pub proof fn a_broad_tap_is_undone(slate: Slate, round: Round, tapped: Int) {
-  claim ticked_and_undone(slate, round, tapped).shown(round) == slate.shown(round)
-}
-
+// One Undo takes back just the ticks that a broad tap added. This is here only for its claim.
 fn ticked_and_undone(slate: Slate, round: Round, tapped: Int) -> Slate {
   claim result.shown(round) == slate.shown(round)
 

@@ -16,14 +16,14 @@ pub data Number { spike: Int, counted: F64 }
 // The spikes that have been tapped, and their partners. The other flaws appear as the reveal
 // spreads.
 pub fn numbers_of(round: Round, last_tap: Tap?, age: F64, spread: F64) -> List<Number> {
-  tapped = last_tap?.spike else -1
+  tapped = last_tap?.spike
   fresh = progress(0.0, counting_time, age - (last_tap?.age else 0.0))
   var numbers =
     round.misses.map(spike => Number { spike, counted: if spike == tapped { fresh } else { 1.0 } })
   for i, flaw in round.field.flaws {
     counted = if not round.progress[i].is_found {
       progress(0.5, 1.0, spread)
-    } else if flaw.has(tapped) {
+    } else if tapped is some(spike) and flaw.has(spike) {
       fresh
     } else {
       1.0

@@ -7,6 +7,14 @@ import ./rows { ExtraRow }
 import ./stage { tip_of }
 import ./vector { Vector }
 
+// A hint stops this many steps before the five, so that she still has to count. That would leave
+// nothing of a short row, so a part of the first step always shows.
+const steps_held_back = 2.4
+const least_steps_shown = 0.6
+
+// How far each barb of a hint's arrow is turned from its shaft, in radians.
+const barb_angle = 0.6
+
 // A bead of light runs down the row, and then the rows beside it light up.
 pub fn paint_row(pen: Pen, mesh: Mesh, row: ExtraRow, traced: F64) {
   if traced == 0.0 { return }
@@ -24,12 +32,14 @@ pub fn paint_hint(pen: Pen, mesh: Mesh, row: [Int], seconds: F64) {
   if seconds <= 0.0 { return }
   places = row.map(spike => tip_of(mesh, spike))
   steps = F64(places.size - 1)
-  shown = first_part(places, max(steps - 2.4, 0.6) / steps * smoothstep(-0.1, 1.0, seconds))
+  steps_shown = max(steps - steps_held_back, least_steps_shown)
+  shown = first_part(places, steps_shown / steps * smoothstep(-0.1, 1.0, seconds))
   paint_thread(pen, shown)
 
   end = shown[shown.size - 1]
   back = Vector.at_angle((places[shown.size - 2] - places[shown.size - 1]).angle()) * 0.34
-  stroke_path(pen, [end + back * Vector.at_angle(0.6), end, end + back * Vector.at_angle(-0.6)])
+  (one, other) = (back * Vector.at_angle(barb_angle), back * Vector.at_angle(-barb_angle))
+  stroke_path(pen, [end + one, end, end + other])
 }
 
 fn paint_thread(pen: Pen, places: [Vector]) {

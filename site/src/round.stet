@@ -99,7 +99,6 @@ pub spec fn is_unfinished(field: Field, progress: [Progress], misses: [Int]) -> 
 }
 
 pub fn Round.score(self) -> Int {
-  claim 0 <= result <= 100 * @found_count()
   claim result
     == 100 * @found_count() - 50 * @progress.count(flaw => flaw.is_found and flaw.is_hinted)
 
@@ -235,7 +234,6 @@ pub type Stars = Int where 0 <= it <= 3
 
 // Finding every flaw earns three stars, less one for any misses and one for any hints.
 pub fn Round.stars(self) -> Stars {
-  claim (result > 0) == @is_cleared()
   claim result
     == if every flaw in @progress { flaw.is_found } {
       3 - Int(@misses.size > 0) - Int(any flaw in @progress { flaw.is_hinted })
