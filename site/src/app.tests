@@ -1,8 +1,25 @@
 // The page as a whole.
 import test_tabs { css, wait }
-import ./playing { canvas, sit_down, untouched }
+import ./playing { canvas, gold, sit_down, untouched }
+import ./rows { extra_row }
 
 with test_tabs
+
+test "the first field in README.md plays as it says" {
+  table = sit_down(:first, 1)
+  table.tab.click("Hint")
+  wait(2s)
+
+  // The row comes from the lower right, and its arrow stops just short of the fourth spike.
+  row = extra_row(table.field, table.field.flaws[0]).spikes.map(spike => table.tip(spike))
+  expect row.size == 6 and row[0].x > 2.0 and row[0].y > 2.0
+  expect table.color_at(row[2] * 0.5 + row[3] * 0.5) == gold and table.color_at(row[3]) != gold
+  expect row[5].y < 0.0 and row[5].length() < 1.0
+  table.tap_at(row[5])
+  expect table.status() == "You found the flaw! That's 2 stars, with one lost for taking a hint."
+  table.tab.click("Next dish")
+  expect table.tally() == "0 of 2, 0 of 3, 0"
+}
 
 test "the whole dish fits the window, and a tap still lands on its spike after a resize" {
   set_time_limit(120s)
