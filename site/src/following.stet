@@ -6,11 +6,11 @@ import storage
 import ./chalking
 import ./game
 import ./kept
+import ./scores
 import ./search { Search }
 import ./sitting { Sitting }
-import ./words
-import ./scores
 import ./sound
+import ./words
 
 var looks_asked_for = 0
 

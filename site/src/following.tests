@@ -3,7 +3,10 @@ import json
 import random
 import test_tabs { BrowserTab, css, wait }
 import ./chalk { Chalk, Slate }
-import ./playing { Listener, Table, back, confirm_message, gold, new_tab, sit_at_field_a, sit_down, untouched, wait_for_rise }
+import ./playing {
+  Listener, Table, back, confirm_message, gold, new_tab, sit_at_field_a, sit_down, untouched,
+  wait_for_rise,
+}
 import ./round { Round }
 import ./rows { extra_row }
 import ./search { Saved }

@@ -1,6 +1,8 @@
 // When a search is kept, and which one is resumed.
 import test_tabs { css, wait }
-import ./playing { Listener, back, copy_link, gold, gray, pink, sit_at_field_a, sit_down, untouched, wait_for_rise }
+import ./playing {
+  Listener, back, copy_link, gold, gray, pink, sit_at_field_a, sit_down, untouched, wait_for_rise,
+}
 import ./speaker { Speaker }
 import ./words { damaged_link, introduction }
 

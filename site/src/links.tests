@@ -6,7 +6,9 @@ import sha256 { sha256 }
 import test_tabs { css, wait }
 import ./dish { Dish }
 import ./growth { grow }
-import ./playing { copy_link, new_tab, sit_at_field_a, sit_down, status_of, untouched, wait_for_rise }
+import ./playing {
+  copy_link, new_tab, sit_at_field_a, sit_down, status_of, untouched, wait_for_rise,
+}
 import ./vector { Vector }
 import ./words { introduction }
 

@@ -62,8 +62,8 @@ proof fn each_counts_once(spikes: [Int], total: Int) {
   }
 }
 
-// The triangles go all the way round, so any other spike lies behind one of them, and is
-// screened off by it.
+// The triangles go all the way round, so any other spike lies behind one of them, and is screened
+// off by it.
 pub proof fn surrounding_is_complete(points: [Point], spike: Int, around: [Int], other: Int) {
   require is_surrounded(points, spike, around), 0 <= other < points.size
   claim around.has(other) == are_neighbors(points, spike, other)

@@ -1,7 +1,9 @@
 // What counts as a tap, and for which spike.
 import math { tau }
 import test_tabs { css, wait }
-import ./playing { Table, canvas, chalk_up, pink, sit_at_field_a, sit_down, untouched, wait_for_lines }
+import ./playing {
+  Table, canvas, chalk_up, pink, sit_at_field_a, sit_down, untouched, wait_for_lines,
+}
 import ./vector { Vector }
 
 with test_tabs

@@ -1,6 +1,8 @@
 // The ring by which a finger confirms its tap.
 import test_tabs { css, wait }
-import ./playing { Listener, canvas, confirm_message, gray, pitches, sit_at_phone, sit_down, ticked, untouched }
+import ./playing {
+  Listener, canvas, confirm_message, gray, pitches, sit_at_phone, sit_down, ticked, untouched,
+}
 import ./speaker { Speaker }
 import ./vector { Vector }
 

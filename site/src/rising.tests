@@ -1,6 +1,9 @@
 // What she does while the spikes are rising.
 import test_tabs { BrowserTab, css, wait }
-import ./playing { Table, back, canvas, new_tab, round_118, sit_at_field_a, sit_down, status_of, untouched, wait_for_rise }
+import ./playing {
+  Table, back, canvas, new_tab, round_118, sit_at_field_a, sit_down, status_of, untouched,
+  wait_for_rise,
+}
 import ./vector { Vector }
 
 with test_tabs
